@@ -24,7 +24,8 @@ Fault is Shown {
 // survive a power cut, and a cut may damage only the bytes of the call that it interrupts. Erased
 // bytes may read as anything.
 pub port Flash {
-  // Fills `into`, whose offset and size needn't be aligned.
+  // Fills `into`, whose offset and size needn't be aligned. Bytes that a cut has torn may read as
+  // anything, but reading them isn't a Fault.
   read(block: u32, offset: Size, edit into: [u8]) fails Fault
 
   // The offset and the size are multiples of `program_size`. If the chip has pages that a write

@@ -1,0 +1,147 @@
+// The only module that calls the chip. It caches reads, and gathers writes into whole program
+// units. Throughout the package, `n` is the size of a buffer in bytes.
+
+import ../flash { Flash, Geometry }
+import ./errors { Error }
+
+pub type Device<n> {
+  pub readonly geometry: Geometry,
+  cache: [u8; n],
+  cached_block: u32 = 0,
+  cached_start: Size = 0,
+  cached_size: Size = 0,
+  is_halted: Bool = false,
+}
+
+pub fn Device.new(geometry: Geometry) -> Device<n> {
+  require n > 0 and n % geometry.program_size == 0
+
+  Device { geometry, cache: [0; n] }
+}
+
+// Refuses all later calls. After a fault nobody knows how much was written, and only a new mount
+// can find out.
+pub fn Device.halt(edit self) { @is_halted = true }
+
+pub fn Device.check_running(self) {
+  if @is_halted { fail Error.flash_failed }
+}
+
+// Block numbers come from the flash itself, so one that's out of range means damage.
+pub fn Device.check_block(self, block: u32) {
+  if block >= @geometry.block_count { fail Error.corrupt }
+}
+
+// Passes some bytes to `visit` straight from the cache, a piece at a time, each with the number of
+// bytes that came before it.
+pub fn Device.scan(edit self, block: u32, offset: Size, size: Size, visit: fn(Size, [u8])) {
+  require offset + size <= @geometry.block_size
+
+  @check_running()
+  var done = 0
+  while done < size {
+    at = offset + done
+    if block != @cached_block or not @cached_start <= at < @cached_start + @cached_size {
+      @fill_cache(block, at)
+    }
+
+    start = at - @cached_start
+    piece = @cache[start..min(start + size - done, @cached_size)]
+    visit(done, piece)
+    done += piece.size
+  }
+}
+
+fn Device.fill_cache(edit self, block: u32, offset: Size) {
+  @check_block(block)
+  size = min(n, @geometry.block_size - offset)
+  Flash.read(block, offset, edit @cache[..size]) catch _ { fail @fault() }
+  (@cached_block, @cached_start, @cached_size) = (block, offset, size)
+}
+
+pub fn Device.read(edit self, block: u32, offset: Size, edit into: [u8]) {
+  if into.size >= n { return @read_uncached(block, offset, edit into) }
+  @scan(block, offset, into.size, (at, piece) => into[at..at + piece.size].copy_from(piece))
+}
+
+// For bytes whose neighbors won't be wanted, where filling the cache would waste the bus's time.
+pub fn Device.read_uncached(edit self, block: u32, offset: Size, edit into: [u8]) {
+  require offset + into.size <= @geometry.block_size
+
+  @check_running()
+  @check_block(block)
+  Flash.read(block, offset, edit into) catch _ { fail @fault() }
+}
+
+// Erases a block, and returns the writer that may then fill it.
+pub fn Device.erase(edit self, block: u32) -> Writer<n> {
+  @prepare_to_change(block)
+  Flash.erase(block) catch _ { fail @fault() }
+  Writer.resume(block, 0)
+}
+
+fn Device.program(edit self, block: u32, offset: Size, bytes: [u8]) {
+  @prepare_to_change(block)
+  Flash.program(block, offset, bytes) catch _ { fail @fault() }
+}
+
+fn Device.prepare_to_change(edit self, block: u32) {
+  @check_running()
+  @check_block(block)
+  if block == @cached_block { @cached_size = 0 }
+}
+
+fn Device.fault(edit self) -> Error {
+  @halt()
+  :flash_failed
+}
+
+// Fills the erased part of a block from front to back, and never goes over a byte again.
+pub unique type Writer<n> {
+  pub readonly block: u32,
+  pub readonly programmed: Size,
+  buffer: [u8; n],
+  buffered: Size = 0,
+}
+
+// The caller has to know that the block is still erased from this offset on.
+pub fn Writer.resume(block: u32, offset: Size) -> Writer<n> {
+  Writer { block, programmed: offset, buffer: [0; n] }
+}
+
+// Where the next byte will go.
+pub fn Writer.offset(self) -> Size { @programmed + @buffered }
+
+// The bytes after `programmed`, which haven't reached the chip yet.
+pub fn Writer.pending(self) -> [u8] { @buffer[..@buffered] }
+
+pub fn Writer.put(edit self, edit device: Device<n>, bytes: [u8]) {
+  require @offset() + bytes.size <= device.geometry.block_size
+
+  var rest = bytes
+  while not rest.is_empty() {
+    if @buffered == 0 and rest.size >= n {
+      // A long run goes straight to the chip, without being copied.
+      size = rest.size - rest.size % n
+      device.program(@block, @programmed, rest[..size])
+      @programmed += size
+      rest = rest[size..]
+    } else {
+      size = min(rest.size, n - @buffered)
+      @buffer[@buffered..@buffered + size].copy_from(rest[..size])
+      @buffered += size
+      rest = rest[size..]
+      if @buffered == n { @flush(edit device) }
+    }
+  }
+}
+
+// Programs all that's pending, padded to a whole program unit. The offset moves past the padding.
+pub fn Writer.flush(edit self, edit device: Device<n>) {
+  if @buffered == 0 { return }
+  size = @buffered.round_up(device.geometry.program_size)
+  @buffer[@buffered..size].fill(0xff)
+  device.program(@block, @programmed, @buffer[..size])
+  @programmed += size
+  @buffered = 0
+}

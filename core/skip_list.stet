@@ -1,0 +1,123 @@
+// A file's blocks form a list that points backward. Block i begins with a 32-bit pointer to block
+// i - 2^k for each 2^k that divides i, and the file's bytes fill the rest. Block 0 has no pointers.
+//
+//   0 <- 1 <- 2 <- 3 <- 4 <- 5 <- 6
+//   0 <------ 2 <------ 4 <------ 6
+//   0 <---------------- 4
+//
+// So appending never changes an earlier block, versions of a file share the blocks before their
+// first difference, and any block can be reached from the last in a logarithmic number of reads.
+
+import ../flash { BlockSize }
+import ./device { Device, Writer }
+import ./errors { Error }
+
+const pointer_size = 4
+
+pub const max_file_size = 0xffff_ffff
+
+// A count of a file's bytes, or a position among them.
+pub type FileSize = Int where 0 <= it <= max_file_size
+
+// A block's position in its file. Even with the smallest blocks, no file has more than this.
+pub type Index = Int where 0 <= it <= 1 << 25
+
+// A version of a file. `head` is its last block, and means nothing if the file is empty.
+pub data SkipList { head: u32 = 0, size: FileSize = 0 }
+
+// Where one of a file's bytes is kept.
+pub data Spot { index: Index, offset: Size }
+
+fn pointer_count(index: Index) -> Int {
+  if index == 0 { 0 } else { u32(index).trailing_zeros() + 1 }
+}
+
+// How many of a file's bytes come before a block. Blocks 1 to m hold 2m - popcount(m) pointers.
+pub fn bytes_before(index: Index, block_size: BlockSize) -> Int {
+  if index == 0 { return 0 }
+  last = index - 1
+  index * block_size - pointer_size * (2 * last - u32(last).count_ones())
+}
+
+pub fn locate(position: FileSize, block_size: BlockSize) -> Spot {
+  // Blocks have just under two pointers on average, so this is the right block or the next one.
+  guess = position / (block_size - 2 * pointer_size)
+  index = if bytes_before(guess, block_size) <= position { guess } else { guess - 1 }
+  offset = pointer_size * pointer_count(index) + position - bytes_before(index, block_size)
+  Spot { index, offset }
+}
+
+// Chooses the longest pointer of block `from` that doesn't go past block `to`.
+fn longest_jump(from: Index, to: Index) -> Int {
+  require to < from
+
+  min(u32(from).trailing_zeros(), u64(from - to).bit_width() - 1)
+}
+
+// Returns the block that's 2^level before this one in its file.
+fn follow<n>(edit device: Device<n>, block: u32, level: Int) -> u32 {
+  var bytes = [u8(0); pointer_size]
+  device.read_uncached(block, level * pointer_size, edit bytes)
+  bytes.load_le32(0)
+}
+
+fn SkipList.last_index(self, block_size: BlockSize) -> Index {
+  require @size > 0
+
+  locate(@size - 1, block_size).index
+}
+
+// Returns the number on the chip of one of the list's blocks.
+pub fn SkipList.find_block<n>(self, edit device: Device<n>, index: Index) -> u32 {
+  var block = @head, at = @last_index(device.geometry.block_size)
+  while at > index {
+    level = longest_jump(at, index)
+    block = follow(edit device, block, level)
+    at -= 1 << level
+  }
+
+  block
+}
+
+// Returns the list of the first `size` bytes, which shares this one's blocks.
+pub fn SkipList.prefix<n>(self, edit device: Device<n>, size: FileSize) -> SkipList {
+  require size <= @size
+
+  if size == 0 { return SkipList {} }
+  index = locate(size - 1, device.geometry.block_size).index
+  SkipList { head: @find_block(edit device, index), size }
+}
+
+// Writes the pointers of the block that's to follow this list, whose own blocks have to be full.
+pub fn SkipList.link_next<n>(self, edit device: Device<n>, edit writer: Writer<n>) {
+  var target = @head
+  for level in 0..pointer_count(locate(@size, device.geometry.block_size).index) {
+    // Two jumps of one level make a jump of the next.
+    if level > 0 { target = follow(edit device, target, level - 1) }
+    writer.put(edit device, target.le_bytes())
+  }
+}
+
+// Visits the list's blocks from last to first.
+pub fn SkipList.each_block<n>(self, edit device: Device<n>, visit: fn(u32)) {
+  if @size == 0 { return }
+  var block = @head, index = @last_index(device.geometry.block_size)
+  if index >= device.geometry.block_count { fail Error.corrupt }
+
+  visit(block)
+  if index % 2 == 1 {
+    block = follow(edit device, block, 0)
+    index -= 1
+    visit(block)
+  }
+
+  // An even block points to the two before it, so only half of the blocks are read.
+  while index > 0 {
+    var pointers = [u8(0); 2 * pointer_size]
+    device.read_uncached(block, 0, edit pointers)
+    visit(pointers.load_le32(0))
+    block = pointers.load_le32(pointer_size)
+    index -= 2
+    visit(block)
+  }
+}

@@ -21,8 +21,8 @@ Fault is Shown {
 }
 
 // No call crosses the end of a block. `program` and `erase` return only once their work would
-// survive a power cut, and a cut may damage only the bytes of the call that it interrupts. Erased
-// bytes may read as anything.
+// survive a power cut, and a cut may damage only the bytes of the call that it interrupts. An erase
+// has to destroy what the block held, but it doesn't matter what value it leaves.
 pub port Flash {
   // Fills `into`, whose offset and size needn't be aligned. Bytes that a cut has torn may read as
   // anything, but reading them isn't a Fault.

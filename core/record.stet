@@ -2,7 +2,7 @@
 //
 // A block has a header and then a log of commits. A commit is one or more records, a checksum, and
 // padding up to the next program unit. The checksum is the CRC-32 of the header's fields and of all
-// the block's records so far, so it can't vouch for leftovers from the block's earlier life.
+// the block's records so far.
 //
 //   header   "tfs1", and then 32 bits each: block size, block count, program size, revision, epoch,
 //            ordinal, and the CRC-32 of all that

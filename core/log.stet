@@ -1,0 +1,215 @@
+// Reads and writes the log of commits in one block of a pair. A commit counts only if its checksum
+// is there, so it takes effect all at once or not at all.
+
+import crc
+import ./device { Device, Writer }
+import ./errors { Error }
+import ./record { Address, Contents, FoundHeader, Header, Move, Place, Record }
+
+// What a pair's log adds up to, apart from the entries themselves.
+pub data Pair {
+  address: Address,
+  block: u32,  // The one of the two that holds the log.
+  header: Header,
+  end: Size = 0,  // Where the next commit would go.
+  checksum: u32 = 0,
+  entry_count: Int = 0,
+  entry_bytes: Int = 0,  // The size that the entries would have if they were compacted.
+  id_limit: Int = 0,     // All the entries' ids are less than this.
+  next: Address? = none,
+  parent: Place? = none,
+  move: Move? = none,
+}
+
+pub fn Pair.apply(edit self, change: Record) {
+  match change {
+    :add(id, _, name_size) => {
+      @entry_count += 1
+      @entry_bytes += record.entry_size(name_size)
+      @id_limit = max(@id_limit, Int(id) + 1)
+    }
+    :update(_, _) => {}
+    :remove(_, name_size) => {
+      @entry_count -= 1
+      @entry_bytes -= record.entry_size(name_size)
+    }
+    :next(next) => @next = next
+    :parent(place) => @parent = place
+    :move(move) => @move = move
+  }
+}
+
+// A file or a directory. Its name stays on the flash, at an offset in its pair's current block.
+pub data Entry { id: u16, contents: Contents, name_at: u32, name_size: u8 }
+
+pub fn read_header<n>(edit device: Device<n>, block: u32) -> (FoundHeader, u32) {
+  var bytes = [u8(0); record.header_size]
+  device.read_uncached(block, 0, edit bytes)
+  (record.decode_header(bytes, device.geometry), record.header_checksum(bytes))
+}
+
+// A pair, and its entry with the name that was wanted.
+pub data Search { pair: Pair, found: Entry? = none }
+
+// Reads a pair's latest state, and looks for a name in the same pass.
+pub fn search<n>(edit device: Device<n>, address: Address, name: [u8]) -> Search {
+  var newer = empty_log(edit device, address, address.first)
+  var older = empty_log(edit device, address, address.second)
+  if older is some(b) and (newer is none or newer is some(a) and is_later(b.header, a.header)) {
+    swap(edit newer, edit older)
+  }
+
+  // If a compaction was cut off, the newer block has no commit, and the older one still counts.
+  if newer is some(log) and verify(edit device, log, name) is some(result) { return result }
+  if older is some(log) and verify(edit device, log, name) is some(result) { return result }
+  fail Error.corrupt
+}
+
+// Revisions wrap around.
+fn is_later(a: Header, b: Header) -> Bool { i32.wrap(a.revision -% b.revision) > 0 }
+
+// Returns the state before a block's first commit, if the block has a header.
+fn empty_log<n>(edit device: Device<n>, address: Address, block: u32) -> Pair? {
+  (:valid(header), checksum) = read_header(edit device, block) else return none
+  Pair { address, block, header, end: record.header_size, checksum }
+}
+
+// Applies the log's commits up to the first that's incomplete. Returns none if there are none.
+fn verify<n>(edit device: Device<n>, empty: Pair, name: [u8]) -> Search? {
+  block_size = device.geometry.block_size
+  var committed: Search? = none, pair = empty, found: Entry? = none
+  var bytes = [u8(0); record.max_record_size]
+  loop {
+    (change, size) = read_record(edit device, pair.block, pair.end, edit bytes) else break
+    name_at = pair.end + size
+    pair.checksum = crc.crc32(pair.checksum, bytes[..size])
+    pair.end = name_at + change.name_size()
+    pair.apply(change)
+
+    var is_wanted = change.name_size() == name.size
+    device.scan(pair.block, name_at, change.name_size(), (at, piece) => {
+      pair.checksum = crc.crc32(pair.checksum, piece)
+      is_wanted = is_wanted and piece == name[at..at + piece.size]
+    })
+
+    if is_wanted and change is :add(_, _, _) or found is some(entry) and id_of(change) == entry.id {
+      found = changed_entry(found, change, name_at)
+    }
+
+    if record.ends_commit(bytes[0]) {
+      device.read(pair.block, pair.end, edit bytes[..record.checksum_size])
+      if bytes.load_le32(0) != pair.checksum { break }
+      if pair.entry_count < 0 or not 0 <= pair.entry_bytes <= block_size / 2 { fail Error.corrupt }
+      pair.end = after_checksum(device, pair.end)
+      committed = Search { pair, found }
+    }
+  }
+
+  committed
+}
+
+// Fills `entries` with those whose ids count up from `first_id`, in one pass over the log.
+pub fn read_entries<n>(edit device: Device<n>, pair: Pair, first_id: Int, edit entries: [Entry?]) {
+  entries.fill(none)
+  var offset: Size = record.header_size, bytes = [u8(0); record.max_record_size]
+  while offset < pair.end {
+    (change, size) =
+      read_record(edit device, pair.block, offset, edit bytes) else fail Error.corrupt
+
+    if id_of(change) is some(id) and edit entries.get(Int(id) - first_id) is some(entry) {
+      entry = changed_entry(entry, change, offset + size)
+    }
+
+    offset += size + change.name_size()
+    if record.ends_commit(bytes[0]) { offset = after_checksum(device, offset) }
+  }
+}
+
+// Returns the entry that a record is about, if any.
+pub fn id_of(change: Record) -> u16? {
+  match change {
+    :add(id, _, _) | :update(id, _) | :remove(id, _) => id
+    :next(_) | :parent(_) | :move(_) => none
+  }
+}
+
+fn changed_entry(before: Entry?, change: Record, name_at: Size) -> Entry? {
+  match change {
+    :add(id, contents, name_size) => Entry { id, contents, name_at: u32(name_at), name_size }
+    :update(_, contents) => Entry { ..(try before), contents }
+    :remove(_, _) => none
+    :next(_) | :parent(_) | :move(_) => before
+  }
+}
+
+// Reads a record into `bytes`, and returns it and its size without its name. Returns none unless
+// there's a record here that leaves room in the block for its name and a checksum.
+fn read_record<n>(
+  edit device: Device<n>,
+  block: u32,
+  offset: Size,
+  edit bytes: [u8; record.max_record_size],
+) -> (Record, Size)? {
+  room = device.geometry.block_size - record.checksum_size - offset
+  if room < record.prefix_size { return none }
+  device.read(block, offset, edit bytes[..record.prefix_size])
+  size = try record.fixed_size(bytes[0])
+  if room < size { return none }
+  device.read(block, offset + record.prefix_size, edit bytes[record.prefix_size..size])
+  change = try record.decode(bytes)
+  if room < size + change.name_size() { none } else { (change, size) }
+}
+
+// Where the next commit begins, if this one's records end at `offset`.
+pub fn after_checksum<n>(device: Device<n>, offset: Size) -> Size {
+  (offset + record.checksum_size).round_up(device.geometry.program_size)
+}
+
+// A commit that's being written, and the state that its pair will have once it's finished.
+pub unique type Commit<n> { pair: Pair, writer: Writer<n> }
+
+// Erases one block of a pair, and begins its log.
+pub fn Commit.first(
+  edit device: Device<n>,
+  address: Address,
+  block: u32,
+  header: Header,
+) -> Commit<n> {
+  bytes = header.encode(device.geometry)
+  var writer = device.erase(block)
+  writer.put(edit device, bytes)
+  pair = Pair { address, block, header, checksum: record.header_checksum(bytes) }
+  Commit { pair, writer }
+}
+
+// The caller has to know that the rest of the block is still erased.
+pub fn Commit.after(pair: Pair) -> Commit<n> {
+  Commit { pair, writer: Writer.resume(pair.block, pair.end) }
+}
+
+// If the record adds an entry, its name has to follow by `put_name`.
+pub fn Commit.put(edit self, edit device: Device<n>, change: Record, is_last: Bool) {
+  // Callers go by the sizes that the log gives, and only a damaged log gives wrong ones.
+  if @writer.offset() + change.size() + record.checksum_size > device.geometry.block_size {
+    fail Error.corrupt
+  }
+
+  encoded = change.encode(is_last)
+  @put_bytes(edit device, encoded.bytes[..encoded.size])
+  @pair.apply(change)
+}
+
+pub fn Commit.put_name(edit self, edit device: Device<n>, piece: [u8]) {
+  @put_bytes(edit device, piece)
+}
+
+fn Commit.put_bytes(edit self, edit device: Device<n>, bytes: [u8]) {
+  @pair.checksum = crc.crc32(@pair.checksum, bytes)
+  @writer.put(edit device, bytes)
+}
+
+pub fn Commit.finish(edit self, edit device: Device<n>) -> Pair {
+  @writer.put(edit device, @pair.checksum.le_bytes())
+  @writer.flush(edit device)
+  Pair { ..@pair, end: @writer.offset() }
+}

@@ -1,0 +1,183 @@
+// Keeps the directory pairs. A change is appended to the current block of its pair if it fits, and
+// otherwise the pair is compacted into its other block, with the change folded in.
+
+import ./device { Device }
+import ./errors { Error }
+import ./log { Commit, Entry, Pair, Search }
+import ./record { Address, Header, Record }
+
+// A block with this epoch is never appended to.
+pub const no_epoch: u32 = 0
+
+const recent_size = 4
+const window_size = 32
+
+// Some of one pair's entries. The rest stay on the flash, so memory doesn't grow with block size.
+type Window { pair: Address? = none, first_id: Int = 0, entries: [Entry?; window_size] }
+
+pub type Store<n> {
+  pub device: Device<n>,
+
+  // No block that an earlier mount erased has this epoch. Such a block may end in a torn commit
+  // that still looks erased, so it isn't safe to append to.
+  pub epoch: u32 = no_epoch,
+
+  // The pairs that were used last, most recent first.
+  recent: [Pair?; recent_size],
+  window: Window,
+}
+
+pub fn Store.new(take device: Device<n>) -> Store<n> {
+  Store { device, recent: [none; recent_size], window: Window { entries: [none; window_size] } }
+}
+
+pub fn Store.load(edit self, address: Address) -> Pair {
+  @device.check_running()
+  pair = @recall(address) else log.search(edit @device, address, []).pair
+  @remember(pair)
+  pair
+}
+
+pub fn Store.search(edit self, address: Address, name: [u8]) -> Search {
+  result = log.search(edit @device, address, name)
+  @remember(result.pair)
+  result
+}
+
+fn Store.recall(self, address: Address) -> Pair? {
+  @recent[try @recent.find_where(pair => pair?.address == address)]
+}
+
+fn Store.remember(edit self, pair: Pair) {
+  at = @recent.find_where(each => each?.address == pair.address) else (recent_size - 1)
+  for i in reverse 0..at { @recent[i + 1] = @recent[i] }
+  @recent[0] = pair
+}
+
+// Going through a pair's ids in order takes one pass over its log for each window of them.
+pub fn Store.entry(edit self, pair: Pair, id: u16) -> Entry? {
+  first_id = Int(id) - Int(id) % window_size
+  if @window.pair != pair.address or @window.first_id != first_id {
+    @window.pair = none
+    log.read_entries(edit @device, pair, first_id, edit @window.entries)
+    (@window.pair, @window.first_id) = (pair.address, first_id)
+  }
+
+  @window.entries[Int(id) - first_id]
+}
+
+// Returns the entry with the lowest id that's at least `from`.
+pub fn Store.entry_from(edit self, pair: Pair, from: Int) -> Entry? {
+  for id in from..pair.id_limit {
+    if @entry(pair, u16(id)) is some(entry) { return entry }
+  }
+
+  none
+}
+
+pub fn Store.free_id(edit self, pair: Pair) -> u16 {
+  if pair.entry_count < pair.id_limit {
+    for id in 0..pair.id_limit {
+      if @entry(pair, u16(id)) is none { return u16(id) }
+    }
+  }
+
+  u16.of(pair.id_limit) else fail Error.corrupt
+}
+
+// Starts a pair in two free blocks. If one of the records adds an entry, `name` is its name.
+pub fn Store.create(edit self, address: Address, ordinal: u32, records: [Record], name: [u8]) {
+  // Whatever the second block held before mustn't pass for a later revision.
+  _ = @device.erase(address.second)
+  header = Header { revision: 0, epoch: @epoch, ordinal }
+  var commit = Commit<n>.first(edit @device, address, address.first, header)
+  @put_all(edit commit, records, name)
+  @finish(edit commit)
+}
+
+// Applies the changes to a pair, all or none. If one adds an entry, `name` is its name.
+pub fn Store.commit(edit self, address: Address, changes: [Record], name: [u8] = []) {
+  pair = @load(address)
+  if not @can_append(pair, changes) { return @compact(pair, changes, name) }
+
+  var commit = Commit<n>.after(pair)
+  @put_all(edit commit, changes, name)
+  @finish(edit commit)
+}
+
+fn Store.can_append(self, pair: Pair, changes: [Record]) -> Bool {
+  end = pair.end + changes.sum(change => change.size()) + record.checksum_size
+  @epoch != no_epoch and pair.header.epoch == @epoch and end <= @device.geometry.block_size
+}
+
+// The entries take at most half a block, so this always fits, and never needs a free block.
+fn Store.compact(edit self, pair: Pair, changes: [Record], name: [u8]) {
+  var commit = @begin_next_revision(pair), from = 0
+  while @entry_from(pair, from) is some(entry) {
+    from = Int(entry.id) + 1
+    if changes.any(change => change is :remove(id, _) and id == entry.id) { continue }
+
+    var contents = entry.contents
+    for change in changes {
+      if change is :update(id, updated) and id == entry.id { contents = updated }
+    }
+
+    commit.put(edit @device, :add(entry.id, contents, entry.name_size), false)
+    @copy_name(edit commit, pair, entry)
+  }
+
+  var changed = pair
+  for change in changes {
+    changed.apply(change)
+    if change is :add(_, _, _) { @put(edit commit, change, name, false) }
+  }
+
+  if changed.parent is some(place) { commit.put(edit @device, :parent(place), false) }
+  if changed.move is some(move) { commit.put(edit @device, :move(move), false) }
+  commit.put(edit @device, :next(changed.next), true)
+  @finish(edit commit)
+}
+
+// Empties a pair of its entries and links, in one step.
+pub fn Store.clear(edit self, pair: Pair) {
+  var commit = @begin_next_revision(pair)
+  commit.put(edit @device, :next(none), true)
+  @finish(edit commit)
+}
+
+fn Store.begin_next_revision(edit self, pair: Pair) -> Commit<n> {
+  Address { first, second } = pair.address
+  header = Header { ..pair.header, revision: pair.header.revision +% 1, epoch: @epoch }
+  Commit<n>.first(
+    edit @device,
+    pair.address,
+    if pair.block == first { second } else { first },
+    header,
+  )
+}
+
+fn Store.copy_name(edit self, edit commit: Commit<n>, pair: Pair, entry: Entry) {
+  var buffer = [u8(0); 32]
+  for at in 0..Int(entry.name_size) by 32 {
+    size = min(buffer.size, Int(entry.name_size) - at)
+    @device.read(pair.block, Int(entry.name_at) + at, edit buffer[..size])
+    commit.put_name(edit @device, buffer[..size])
+  }
+}
+
+fn Store.put_all(edit self, edit commit: Commit<n>, records: [Record], name: [u8]) {
+  require not records.is_empty()
+
+  for i, each in records { @put(edit commit, each, name, i == records.size - 1) }
+}
+
+fn Store.put(edit self, edit commit: Commit<n>, change: Record, name: [u8], is_last: Bool) {
+  commit.put(edit @device, change, is_last)
+  if change is :add(_, _, _) { commit.put_name(edit @device, name) }
+}
+
+fn Store.finish(edit self, edit commit: Commit<n>) {
+  pair = commit.finish(edit @device)
+  @remember(pair)
+  if @window.pair == pair.address { @window.pair = none }
+}

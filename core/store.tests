@@ -1,0 +1,92 @@
+import ../flash { Flash, Geometry }
+import ../ram_flash { RamFlash, Tear }
+import ./record { Contents, Move, Place }
+import ./skip_list { SkipList }
+
+const geometry = Geometry { block_size: 2048, block_count: 4, program_size: 16 }
+const address = Address { first: 2, second: 3 }
+
+with Flash = RamFlash.new(geometry)
+
+fn file(size: Int) -> Contents { :file(SkipList { head: 9, size }) }
+
+fn mount(epoch: u32) -> Store<16> {
+  var store = Store<16>.new(Device.new(geometry))
+  store.epoch = epoch
+  store
+}
+
+// Returns a store whose pair has one file, "a", of size 0.
+fn with_one_file() -> Store<16> {
+  var store = mount(1)
+  store.create(address, 0, [:add(0, file(0), 1)], "a")
+  store
+}
+
+fn contents_of(name: Str) -> Contents? {
+  var store = mount(no_epoch)
+  store.search(address, name).found?.contents
+}
+
+test "changes are appended until the block fills, and then the blocks alternate" {
+  var store = with_one_file(), blocks: List<u32> = [2]
+  for size in 1..=400 {
+    store.commit(address, [:update(0, file(size))])
+    pair = store.load(address)
+    if blocks.last() != pair.block { blocks.push(pair.block) }
+    expect contents_of("a") == file(size)
+  }
+
+  // A block has room for 124 of these commits after its first.
+  expect blocks == [2, 3, 2, 3]
+  expect Flash.usage.erases == 2 + 3
+}
+
+test "compaction keeps the live entries and the links, and drops the rest" {
+  var store = with_one_file()
+  place = Place { directory: address, pair: address, id: 3 }
+  store.commit(address, [
+    :next(address),
+    :parent(place),
+    :move(Move { source: place, target: place }),
+  ])
+  for id in 1..70 {
+    store.commit(address, [:add(u16(id), file(id), 2)], id.zero_pad(2))
+  }
+
+  for id in 1..70 by 3 { store.commit(address, [:remove(u16(id), 2)]) }
+  before = store.load(address)
+
+  store = mount(2)
+  store.commit(address, [:remove(2, 2), :add(2, file(99), 2), :update(3, file(98))], "zz")
+  after = mount(3).load(address)
+  expect after.block != before.block and after.entry_bytes == before.entry_bytes
+  expect (after.next, after.parent, after.move) == (before.next, before.parent, before.move)
+  expect contents_of("zz") == file(99) and contents_of("02") is none
+  expect contents_of("03") == file(98)
+  for id in 4..70 {
+    expect contents_of(id.zero_pad(2)) == if id % 3 == 1 { none } else { some(file(id)) }
+  }
+
+  expect store.free_id(after) == 1
+}
+
+test "a new mount doesn't append after a torn commit, even one that left no trace" {
+  var store = with_one_file()
+  Flash.cut_power_after(0, each(Tear.unchanged, :first_half, :second_half, :noise))
+  expect store.commit(address, [:update(0, file(1))]) fails :flash_failed
+  Flash.restore_power()
+  expect contents_of("a") == file(0)
+
+  store = mount(each(no_epoch, 2))
+  store.commit(address, [:update(0, file(2))])
+  expect contents_of("a") == file(2)
+}
+
+test "a new pair ignores what its blocks held before" {
+  var store = with_one_file()
+  store = mount(2)
+  store.commit(address, [:update(0, file(1))])
+  store.create(address, 0, [:add(0, file(5), 1)], "b")
+  expect contents_of("a") is none and contents_of("b") == file(5)
+}

@@ -1,0 +1,66 @@
+// Hands out free blocks. Nothing on the flash records which they are. A bitmap covers a window of
+// the volume, and when that runs out, it slides on and is filled by marking every block in use.
+//
+// A block that's freed is only noticed when the window next comes round, which spreads the wear.
+
+import ../flash { BlockCount }
+import ./errors { Error }
+
+pub type Lookahead<n> {
+  block_count: BlockCount,
+
+  // The window is the `size` blocks from `start`, and wraps around the end of the volume.
+  start: Size,
+  size: Size = 0,
+  is_used: [u8; n],
+
+  // The window's first `next` blocks have already been considered.
+  next: Size = 0,
+}
+
+// The seed chooses where to begin, so that each mount doesn't wear the same blocks.
+pub fn Lookahead.new(block_count: BlockCount, seed: u32) -> Lookahead<n> {
+  require n > 0
+
+  Lookahead { block_count, start: Int(seed) % block_count, is_used: [0; n] }
+}
+
+// `mark_all` has to mark every block that's in use, including those handed out earlier that the
+// caller still wants. This fails for lack of space only once it has seen all blocks marked.
+pub fn Lookahead.allocate(edit self, mark_all: fn(edit Lookahead<n>) fails Error) -> u32 {
+  var searched = 0
+  loop {
+    if @take_free() is some(block) { return block }
+    if searched >= @block_count { fail Error.no_space }
+
+    // If `mark_all` fails, the window is left used up, since its bitmap can't be trusted.
+    @slide()
+    mark_all(edit self)
+    @next = 0
+    searched += @size
+  }
+}
+
+pub fn Lookahead.mark(edit self, block: u32) {
+  position = if block >= @start { Int(block) - @start } else { Int(block) + @block_count - @start }
+  if position < @size { @is_used[position / 8] |= u8(1) << (position % 8) }
+}
+
+fn Lookahead.slide(edit self) {
+  @start = @block_at(@size)
+  @size = min(8 * n, @block_count)
+  @next = @size
+  @is_used.fill(0)
+}
+
+fn Lookahead.take_free(edit self) -> u32? {
+  while @next < @size {
+    position = @next
+    @next += 1
+    if (@is_used[position / 8] & (u8(1) << (position % 8))) == 0 { return @block_at(position) }
+  }
+
+  none
+}
+
+fn Lookahead.block_at(self, position: Size) -> u32 { u32((@start + position) % @block_count) }

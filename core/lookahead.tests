@@ -1,0 +1,42 @@
+type SmallCount = Int where 2 <= it <= 40
+type Step = allocate | free(u8)
+
+fn allocate_one(edit lookahead: Lookahead<1>, used: [u32]) -> u32 {
+  lookahead.allocate((edit window) => {
+    for block in used { window.mark(block) }
+  })
+}
+
+test "it hands out only free blocks, and refuses only when there are none" (
+  block_count: SmallCount,
+  seed: u32,
+  steps: List<Step>,
+) {
+  var lookahead = Lookahead<1>.new(block_count, seed), used = List<u32>()
+
+  // Starting nearly full makes the steps reach a full volume.
+  for step in List.filled(block_count - 2, Step.allocate) + steps {
+    match step {
+      :allocate if used.size == block_count => {
+        expect allocate_one(edit lookahead, used) fails :no_space
+      }
+      :allocate => {
+        block = allocate_one(edit lookahead, used)
+        expect block < block_count and not used.has(block)
+        used.push(block)
+      }
+      :free(pick) => if not used.is_empty() { _ = used.swap_remove(Int(pick) % used.size) }
+    }
+  }
+}
+
+test "it goes round the whole volume before it reuses a block" {
+  var lookahead = Lookahead<1>.new(20, 17)
+  for turn in 0..45 { expect allocate_one(edit lookahead, []) == (17 + turn) % 20 }
+}
+
+test "a window whose marking failed isn't used" {
+  var lookahead = Lookahead<1>.new(8, 0)
+  expect lookahead.allocate((edit _) => fail Error.corrupt) fails :corrupt
+  expect allocate_one(edit lookahead, [0, 1]) == 2
+}

@@ -16,6 +16,7 @@ pub data Pair {
   entry_count: Int = 0,
   entry_bytes: Int = 0,  // The size that the entries would have if they were compacted.
   id_limit: Int = 0,     // All the entries' ids are less than this.
+  may_have_directories: Bool = false,
   next: Address? = none,
   parent: Place? = none,
   move: Move? = none,
@@ -23,12 +24,13 @@ pub data Pair {
 
 pub fn Pair.apply(edit self, change: Record) {
   match change {
-    :add(id, _, name_size) => {
+    :add(id, contents, name_size) => {
+      if contents is :directory(_) { @may_have_directories = true }
       @entry_count += 1
       @entry_bytes += record.entry_size(name_size)
       @id_limit = max(@id_limit, Int(id) + 1)
     }
-    :update(_, _) => {}
+    :update(_, contents) => if contents is :directory(_) { @may_have_directories = true }
     :remove(_, name_size) => {
       @entry_count -= 1
       @entry_bytes -= record.entry_size(name_size)

@@ -1,0 +1,72 @@
+// Walks the whole volume. Each directory records the place of its own entry, so the walk can climb
+// back out of it, and needs no stack however deep the tree is.
+
+import ./errors { Error }
+import ./log { Pair }
+import ./record { Address, Place }
+import ./store { Store }
+
+pub const root = Address { first: 0, second: 1 }
+
+// Visits each pair of each directory once.
+pub fn each_pair<n>(edit store: Store<n>, visit: fn(edit Store<n>, Pair) fails Error) {
+  var position = Position { directory: root, pair: root }
+
+  // A walk that finds more pairs than there's room for is going round in circles.
+  for _ in 0..store.device.geometry.block_count / 2 {
+    visit(edit store, store.load(position.pair))
+    position = next_position(edit store, position) else return
+  }
+
+  fail Error.corrupt
+}
+
+data Position { directory: Address, pair: Address }
+
+// Goes down into the pair's first subdirectory, or else along to its directory's next pair. With
+// neither, it goes back up to just after the directory's own entry, and tries the same from there.
+fn next_position<n>(edit store: Store<n>, from: Position) -> Position? {
+  var at = from, from_id = 0
+  for _ in 0..store.device.geometry.block_count / 2 {
+    pair = store.load(at.pair)
+    if subdirectory_from(edit store, pair, from_id) is some((id, child)) {
+      place = Place { directory: at.directory, pair: at.pair, id }
+      if store.load(child).parent != place { fail Error.corrupt }
+      return Position { directory: child, pair: child }
+    }
+
+    if pair.next is some(next) { return Position { ..at, pair: next } }
+    if at.directory == root { return none }
+
+    parent = store.load(at.directory).parent else fail Error.corrupt
+    at = Position { directory: parent.directory, pair: parent.pair }
+    from_id = Int(parent.id) + 1
+  }
+
+  fail Error.corrupt
+}
+
+fn subdirectory_from<n>(edit store: Store<n>, pair: Pair, from_id: Int) -> (u16, Address)? {
+  if not pair.may_have_directories { return none }
+  var from = from_id
+  while store.entry_from(pair, from) is some(entry) {
+    if entry.contents is :directory(child) { return (entry.id, child) }
+    from = Int(entry.id) + 1
+  }
+
+  none
+}
+
+// Visits each block that a directory or a synced file uses.
+pub fn each_block<n>(edit store: Store<n>, visit: fn(u32)) {
+  each_pair(edit store, (edit walked, pair) => {
+    visit(pair.address.first)
+    visit(pair.address.second)
+
+    var from = 0
+    while walked.entry_from(pair, from) is some(entry) {
+      if entry.contents is :file(list) { list.each_block(edit walked.device, visit) }
+      from = Int(entry.id) + 1
+    }
+  })
+}

@@ -4,11 +4,14 @@
 
 pub module
 
+part volume/directories
+
 import ./core/device { Device }
+import ./core/directory { Room, Vacancy }
 import ./core/errors
 import ./core/log
 import ./core/lookahead { Lookahead }
-import ./core/record { Header }
+import ./core/record { Address, Contents, Header, Place }
 import ./core/store { Store }
 import ./core/tree { root }
 import ./flash { Flash, Geometry }
@@ -99,4 +102,21 @@ fn Volume.why_root_is_unreadable(edit self) -> Error {
   }
 
   :not_formatted
+}
+
+// `held` has the blocks that this operation was given earlier, and that nothing refers to yet.
+fn Volume.allocate(edit self, held: [u32]) -> u32 {
+  @lookahead.allocate((edit window) => {
+    for block in held { window.mark(block) }
+    tree.each_block(edit @store, block => window.mark(block))
+  })
+}
+
+fn Volume.allocate_pair(edit self, held: [u32]) -> Address {
+  require held.size <= 2
+
+  first = @allocate(held)
+  var all_held = [first; 3]
+  all_held[..held.size].copy_from(held)
+  Address { first, second: @allocate(all_held) }
 }

@@ -1,0 +1,100 @@
+// A directory is a chain of pairs, each with up to half a block of entries in no special order. It
+// splits by adding a pair for the entry that fits in none. Only its first pair can be empty.
+
+import ./errors { Error }
+import ./log { Pair }
+import ./record { Address, Contents, Place }
+import ./store { Store }
+import ./tree { root }
+
+pub const max_name_size = 255
+
+// An entry, and where it is.
+pub data Found { place: Place, contents: Contents, name_size: u8 }
+
+// Where a new entry could go: in a pair that has room, or else in a new one after the last.
+pub type Vacancy = inside(Address) | after(Address)
+
+pub type Lookup = present(Found) | absent(Vacancy)
+
+// A name in a directory, whether or not it has an entry.
+pub data Key { directory: Address, name: Str }
+
+// The place that's been chosen for a new entry. If its pair is new too, it's to follow `after`.
+pub data Room { place: Place, after: Address? }
+
+// The rule for splitting. Keeping to half a block leaves the other half for appending changes.
+pub fn has_room(entry_bytes: Int, name_size: Size, block_size: Int) -> Bool {
+  entry_bytes + record.entry_size(name_size) <= block_size / 2
+}
+
+// Finds the directory that holds a path's last name. Returns none if the path is the root.
+pub fn resolve<n>(edit store: Store<n>, path: Str) -> Key? {
+  from path
+
+  var key: Key? = none
+  for name in path.split('/') {
+    if name.is_empty() { continue }
+    check_name(name, store.device.geometry.block_size)
+    directory = if key is some(parent) { enter(edit store, parent) } else { root }
+    key = Key { directory, name }
+  }
+
+  key
+}
+
+// Finds the directory at a path.
+pub fn open<n>(edit store: Store<n>, path: Str) -> Address {
+  enter(edit store, resolve(edit store, path) else return root)
+}
+
+fn check_name(name: Str, block_size: Int) {
+  // There's no working directory, and taking these as plain names would surprise a caller.
+  if name == "." or name == ".." { fail Error.invalid_path }
+  if name.size > max_name_size or not has_room(0, name.size, block_size) {
+    fail Error.name_too_long
+  }
+}
+
+fn enter<n>(edit store: Store<n>, key: Key) -> Address {
+  :present(found) = lookup(edit store, key) else fail Error.not_found
+  :directory(address) = found.contents else fail Error.not_a_directory
+  address
+}
+
+// Reads each pair once, until it finds the name.
+pub fn lookup<n>(edit store: Store<n>, key: Key) -> Lookup {
+  var result = store.search(key.directory, key.name), vacancy: Vacancy? = none
+  loop {
+    pair = result.pair
+    if result.found is some(entry) {
+      place = Place { directory: key.directory, pair: pair.address, id: entry.id }
+      return :present(Found { place, contents: entry.contents, name_size: entry.name_size })
+    }
+
+    if vacancy is none
+        and has_room(pair.entry_bytes, key.name.size, store.device.geometry.block_size) {
+      vacancy = :inside(pair.address)
+    }
+
+    next = pair.next else return :absent(vacancy else :after(pair.address))
+    result = store.search(next, key.name)
+    check_order(pair, result.pair)
+  }
+}
+
+// A chain whose ordinals rise can't be a circle.
+fn check_order(pair: Pair, next: Pair) {
+  if next.header.ordinal <= pair.header.ordinal { fail Error.corrupt }
+}
+
+// Adds an entry. One commit makes it appear, even if the directory splits.
+pub fn insert<n>(edit store: Store<n>, room: Room, contents: Contents, name: Str) {
+  Place { pair, id, .. } = room.place
+  add = [record.Record.add(id, contents, u8(name.size))]
+  last = room.after else return store.commit(pair, add, name)
+
+  ordinal = store.load(last).header.ordinal.checked_add(1) else fail Error.corrupt
+  store.create(pair, ordinal, add, name)
+  store.commit(last, [:next(pair)])
+}

@@ -1,0 +1,49 @@
+// The calls that work on names.
+//
+// A path is a list of names with slashes between them, and always starts from the root.
+
+part of tinyfs
+
+// A file has the size that it was last synced with.
+pub type Kind = file(Size) | directory
+
+fn kind_of(contents: Contents) -> Kind {
+  match contents {
+    :file(list) => :file(list.size)
+    :directory(_) => :directory
+  }
+}
+
+// Says what's at a path, if anything is.
+pub fn Volume.stat(edit self, path: Str) -> Kind? fails Error uses Flash {
+  key = (directory.resolve(edit @store, path) catch :not_found { return none })
+    else return :directory
+
+  :present(found) = directory.lookup(edit @store, key) else return none
+  kind_of(found.contents)
+}
+
+// Its parent has to exist already.
+pub fn Volume.make_directory(edit self, path: Str) fails Error uses Flash {
+  key = directory.resolve(edit @store, path) else fail :already_exists
+  :absent(vacancy) = directory.lookup(edit @store, key) else fail :already_exists
+
+  // Until its entry is committed nothing refers to the new pair, so a cut leaves its blocks free.
+  room = @make_room(key.directory, vacancy)
+  address = @allocate_pair([room.place.pair.first, room.place.pair.second])
+  @store.create(address, 0, [:parent(room.place)], [])
+  directory.insert(edit @store, room, :directory(address), key.name)
+}
+
+// Chooses a place for a new entry, but writes nothing yet.
+fn Volume.make_room(edit self, head: Address, vacancy: Vacancy) -> Room {
+  match vacancy {
+    :inside(pair) => {
+      id = @store.free_id(@store.load(pair))
+      Room { place: Place { directory: head, pair, id }, after: none }
+    }
+    :after(last) => {
+      Room { place: Place { directory: head, pair: @allocate_pair([]), id: 0 }, after: last }
+    }
+  }
+}

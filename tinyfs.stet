@@ -4,7 +4,7 @@
 
 pub module
 
-part volume/directories
+part volume/directories, volume/listing
 
 import ./core/device { Device }
 import ./core/directory { Room, Vacancy }
@@ -22,7 +22,13 @@ pub type Error = errors.Error
 //
 // `n` is the size of each buffer in bytes, and has to be a multiple of the chip's program size.
 // `max_open` is how many files may be open at once. Only one Volume may use a chip at a time.
-pub unique type Volume<n, max_open> { store: Store<n>, lookahead: Lookahead<n> }
+pub unique type Volume<n, max_open> {
+  store: Store<n>,
+  lookahead: Lookahead<n>,
+
+  // Counts the changes that may have taken a pair away from under a listing.
+  removals: Int = 0,
+}
 
 // Makes an empty volume in place of whatever the chip held, and mounts it.
 pub fn Volume.format(geometry: Geometry) -> Volume<n, max_open> fails Error uses Flash {
@@ -48,6 +54,7 @@ pub fn Volume.mount(geometry: Geometry) -> Volume<n, max_open> fails Error uses 
 // `:flash_failed`.
 pub fn Volume.remount(edit self) fails Error uses Flash {
   @store = Store.new(Device.new(@geometry()))
+  @removals += 1
   @start() catch e {
     @store.device.halt()
     fail e

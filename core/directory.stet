@@ -98,3 +98,34 @@ pub fn insert<n>(edit store: Store<n>, room: Room, contents: Contents, name: Str
   store.create(pair, ordinal, add, name)
   store.commit(last, [:next(pair)])
 }
+
+// Removes an entry in one commit, which never needs a free block. If the entry is all that keeps a
+// pair in the chain, that commit unlinks the pair instead.
+pub fn delete<n>(edit store: Store<n>, found: Found) {
+  Place { directory, pair: address, id } = found.place
+  pair = store.load(address)
+  if address == directory or pair.entry_count > 1 {
+    return store.commit(address, [:remove(id, found.name_size)])
+  }
+
+  previous = find_pair(edit store, directory, each => each.next == address) else fail Error.corrupt
+  store.commit(previous.address, [:next(pair.next)])
+}
+
+pub fn is_empty<n>(edit store: Store<n>, directory: Address) -> Bool {
+  pair = store.load(directory)
+  pair.entry_count == 0 and pair.next is none
+}
+
+pub fn next_pair<n>(edit store: Store<n>, pair: Pair) -> Pair? {
+  next = store.load(try pair.next)
+  check_order(pair, next)
+  next
+}
+
+// Returns the first of a directory's pairs that passes a test.
+pub fn find_pair<n>(edit store: Store<n>, directory: Address, matches: fn(Pair) -> Bool) -> Pair? {
+  var pair = store.load(directory)
+  while not matches(pair) { pair = try next_pair(edit store, pair) }
+  pair
+}

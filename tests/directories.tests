@@ -75,3 +75,76 @@ test "a split with no room for the new directory too changes nothing" {
   expect volume.used_blocks() == 18
   if chip.block_count >= 20 { expect volume.make_directory("0001/a") succeeds }
 }
+
+fn names(edit volume: Small, path: Str) -> List<Text> {
+  var listing = volume.list(path), found = List<Text>()
+  while volume.next_entry(edit listing) is some(entry) { found.push(entry.name()) }
+  found.sorted()
+}
+
+// Makes a root whose 24 entries fill three pairs.
+fn with_three_pairs() -> Small {
+  var volume = Small.format(geometry)
+  for i in 0..24 { volume.make_directory(i.zero_pad(4)) }
+  volume
+}
+
+test "only an empty directory can be removed" {
+  var volume = Small.format(geometry)
+  for path in ["a", "a/b"] { volume.make_directory(path) }
+  expect volume.remove("a") fails :not_empty
+  expect volume.remove("b") fails :not_found
+  expect volume.remove("/") fails :invalid_path
+  for path in ["a/b", "a"] { volume.remove(path) }
+  expect names(edit volume, "/") == [] and volume.used_blocks() == 2
+  expect volume.list("a") fails :not_found
+}
+
+test "a pair that's emptied is given back, and room in one that isn't is used again" {
+  var volume = with_three_pairs()
+  for i in 8..16 { volume.remove(i.zero_pad(4)) }
+  expect volume.used_blocks() == 2 * 16 + 4
+
+  volume.remove("0003")
+  volume.make_directory("0099")
+  expect volume.used_blocks() == 2 * 16 + 4
+}
+
+test "a directory isn't empty just because its first pair is" {
+  var volume = Small.format(geometry)
+  volume.make_directory("a")
+  for i in 0..9 { volume.make_directory("a/{i.zero_pad(4)}") }
+  for i in 0..8 { volume.remove("a/{i.zero_pad(4)}") }
+  expect volume.remove("a") fails :not_empty
+  expect names(edit volume, "a") == ["0008"]
+}
+
+test "a listing has each entry once, even if they're removed as it goes" {
+  var volume = with_three_pairs(), seen = List<Text>()
+  every_nth = each(1, 2, 100)
+  var listing = volume.list("/")
+  while volume.next_entry(edit listing) is some(entry) {
+    expect entry.kind == :directory
+    seen.push(entry.name())
+    if seen.size % every_nth == 0 { volume.remove(entry.name()) }
+  }
+
+  expect seen.sorted() == List.filled_by(24, i => i.zero_pad(4))
+}
+
+test "a listing isn't misled when its pair's blocks are reused" {
+  var volume = with_three_pairs()
+  var listing = volume.list("/")
+  for _ in 0..10 { _ = volume.next_entry(edit listing) }
+  for i in 8..16 { volume.remove(i.zero_pad(4)) }
+  for _ in 0..100 {
+    volume.make_directory("0000/x")
+    volume.remove("0000/x")
+  }
+
+  for i in 16..24 {
+    expect volume.next_entry(edit listing)?.name() == i.zero_pad(4)
+  }
+
+  expect volume.next_entry(edit listing) is none
+}

@@ -35,6 +35,20 @@ pub fn Volume.make_directory(edit self, path: Str) fails Error uses Flash {
   directory.insert(edit @store, room, :directory(address), key.name)
 }
 
+// Removes a file or an empty directory. This works even if the volume is full.
+pub fn Volume.remove(edit self, path: Str) fails Error uses Flash {
+  key = directory.resolve(edit @store, path) else fail :invalid_path
+  :present(found) = directory.lookup(edit @store, key) else fail :not_found
+  @check_disposable(found.contents)
+  @removals += 1
+  directory.delete(edit @store, found)
+}
+
+fn Volume.check_disposable(edit self, contents: Contents) {
+  :directory(address) = contents else return
+  if not directory.is_empty(edit @store, address) { fail Error.not_empty }
+}
+
 // Chooses a place for a new entry, but writes nothing yet.
 fn Volume.make_room(edit self, head: Address, vacancy: Vacancy) -> Room {
   match vacancy {

@@ -1,0 +1,60 @@
+// Lists a directory one entry at a time.
+
+part of tinyfs
+
+// A position in a directory. It holds nothing of the volume's, so it needn't be closed.
+pub type Listing {
+  path: Str,
+
+  // The next entry is the first that's not before this id of the pair with this ordinal.
+  ordinal: u32 = 0,
+  id: Int = 0,
+
+  // Where that pair is. It can be trusted until the volume's count of removals changes.
+  pair: Address,
+  removals: Int,
+}
+
+pub type Entry { pub readonly kind: Kind, name_bytes: [u8; directory.max_name_size], name_size: u8 }
+
+pub fn Entry.name(self) -> Str {
+  @name_bytes[..@name_size].utf8() else panic("a name is checked when it's read")
+}
+
+// Begins a listing, in no special order, for `next_entry` to go through. The volume may be changed
+// along the way. Entries that are added or renamed meanwhile may or may not be listed, but all the
+// others are listed once.
+pub fn Volume.list(edit self, path: Str) -> Listing fails Error uses Flash {
+  from path
+
+  Listing { path, pair: directory.open(edit @store, path), removals: @removals }
+}
+
+// Returns none at the end. It fails with `:not_found` if the directory has been removed or renamed.
+pub fn Volume.next_entry(edit self, edit listing: Listing) -> Entry? fails Error uses Flash {
+  var pair = try @current_pair(listing)
+  loop {
+    if pair.header.ordinal != listing.ordinal { listing.id = 0 }
+    (listing.pair, listing.ordinal) = (pair.address, pair.header.ordinal)
+    listing.removals = @removals
+    if @store.entry_from(pair, listing.id) is some(entry) {
+      listing.id = Int(entry.id) + 1
+      return @read_entry(pair, entry)
+    }
+
+    pair = try directory.next_pair(edit @store, pair)
+  }
+}
+
+fn Volume.current_pair(edit self, listing: Listing) -> log.Pair? {
+  if listing.removals == @removals { return @store.load(listing.pair) }
+  head = directory.open(edit @store, listing.path)
+  directory.find_pair(edit @store, head, pair => pair.header.ordinal >= listing.ordinal)
+}
+
+fn Volume.read_entry(edit self, pair: log.Pair, entry: log.Entry) -> Entry {
+  var name_bytes = [u8(0); directory.max_name_size]
+  @store.device.read(pair.block, entry.name_at, edit name_bytes[..entry.name_size])
+  if name_bytes[..entry.name_size].utf8() is none { fail Error.corrupt }
+  Entry { kind: kind_of(entry.contents), name_bytes, name_size: entry.name_size }
+}

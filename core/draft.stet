@@ -1,0 +1,144 @@
+// The contents of an open file. Nothing here changes a byte that's already on the flash.
+//
+// A draft is a new *front*, followed by whatever of an older list, the *base*, lies beyond it. The
+// front only grows at its end. Once it covers the base it's a whole version, and becomes the base.
+
+import ./device { Device, Writer }
+import ./skip_list { FileSize, SkipList }
+
+pub unique type Draft<n> {
+  pub readonly base: SkipList = SkipList {},
+  pub readonly front_size: FileSize = 0,
+
+  // The front is these full blocks, and then the one that's being written, if any.
+  full: SkipList = SkipList {},
+  writer: Writer<n>? = none,
+
+  // The bytes that were found last, so that reading on in the same block needs no seek.
+  extent: Extent = Extent {},
+}
+
+// The file's bytes from `start` up to `end` are in one block, beginning at `offset`.
+data Extent { start: FileSize = 0, end: FileSize = 0, block: u32 = 0, offset: Size = 0 }
+
+pub fn Draft.new(base: SkipList) -> Draft<n> { Draft { base } }
+
+pub fn Draft.size(self) -> FileSize { max(@front_size, @base.size) }
+
+// Visits each block that the draft needs, some of them twice.
+pub fn Draft.each_block(self, edit device: Device<n>, visit: fn(u32)) {
+  @base.each_block(edit device, visit)
+  @full.each_block(edit device, visit)
+  if @writer is some(writer) { visit(writer.block) }
+}
+
+pub fn Draft.read(edit self, edit device: Device<n>, position: FileSize, edit into: [u8]) {
+  require position + into.size <= @size()
+
+  var done = 0
+  while done < into.size {
+    at = position + done
+    if not @extent.start <= at < @extent.end { @extent = @find_extent(edit device, at) }
+    piece_end = min(into.size, done + @extent.end - at)
+    @read_block(edit device, @extent.offset + at - @extent.start, edit into[done..piece_end])
+    done = piece_end
+  }
+}
+
+fn Draft.find_extent(self, edit device: Device<n>, start: FileSize) -> Extent {
+  block_size = device.geometry.block_size
+  spot = skip_list.locate(start, block_size)
+  (block, limit) = if start < @full.size {
+    (@full.find_block(edit device, spot.index), @full.size)
+  } else if start < @front_size {
+    (@front().head, @front_size)
+  } else {
+    (@base.find_block(edit device, spot.index), @base.size)
+  }
+
+  Extent { start, end: min(limit, start + block_size - spot.offset), block, offset: spot.offset }
+}
+
+// Reads from the extent's block. If that's being written, its last bytes are still in the buffer.
+fn Draft.read_block(self, edit device: Device<n>, offset: Size, edit into: [u8]) {
+  end = offset + into.size
+  if @writer is some(writer) and writer.block == @extent.block and end > writer.programmed {
+    split = max(offset, writer.programmed)
+    pending = writer.pending()[split - writer.programmed..end - writer.programmed]
+    into[split - offset..].copy_from(pending)
+    device.read(writer.block, offset, edit into[..split - offset])
+  } else {
+    device.read(@extent.block, offset, edit into)
+  }
+}
+
+fn Draft.front(self) -> SkipList {
+  if @writer is some(writer) { SkipList { head: writer.block, size: @front_size } } else { @full }
+}
+
+// Starts the front with all the base's blocks that a change at this position leaves alone.
+pub fn Draft.share_blocks_before(edit self, edit device: Device<n>, position: FileSize) {
+  require @front_size == 0
+
+  block_size = device.geometry.block_size
+  index = skip_list.locate(min(position, @base.size), block_size).index
+  @full = @base.prefix(edit device, skip_list.bytes_before(index, block_size))
+  @front_size = @full.size
+}
+
+pub fn Draft.needs_block(self) -> Bool { @writer is none }
+
+pub fn Draft.add_block(edit self, edit device: Device<n>, free_block: u32) {
+  require @needs_block()
+
+  var writer = device.erase(free_block)
+  @full.link_next(edit device, edit writer)
+  @writer = writer
+}
+
+// Adds as many of the bytes to the front as fit in its block, and returns how many that was.
+pub fn Draft.put(edit self, edit device: Device<n>, bytes: [u8]) -> Size {
+  edit writer = @writer else panic("the front is given a block before any bytes")
+  room = device.geometry.block_size - writer.offset()
+  size = min(bytes.size, room)
+  writer.put(edit device, bytes[..size])
+  @front_size += size
+  @extent = Extent {}
+  if size == room {
+    writer.flush(edit device)
+    @full = @front()
+    @writer = none
+  }
+
+  size
+}
+
+// Puts all of the front on the flash, and makes it the base. The front can go on growing in the
+// same block unless that took padding, since padded bytes can't be programmed again.
+pub fn Draft.promote_front(edit self, edit device: Device<n>) {
+  var is_padded = false
+  if edit @writer is some(writer) {
+    end = writer.offset()
+    writer.flush(edit device)
+    is_padded = writer.offset() != end
+  }
+
+  @base = @front()
+  @extent = Extent {}
+  if is_padded { @drop_front() }
+}
+
+pub fn Draft.drop_front(edit self) { self = Draft.new(@base) }
+
+// This never needs a free block.
+pub fn Draft.shrink(edit self, edit device: Device<n>, size: FileSize) {
+  require size < @size()
+
+  if size < @front_size {
+    @promote_front(edit device)
+    @drop_front()
+  }
+
+  @base = @base.prefix(edit device, size)
+  @extent = Extent {}
+}

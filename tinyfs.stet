@@ -4,14 +4,16 @@
 
 pub module
 
-part volume/directories, volume/listing
+part volume/directories, volume/files, volume/listing
 
 import ./core/device { Device }
-import ./core/directory { Room, Vacancy }
+import ./core/directory { Found, Key, Name, Room, Vacancy }
+import ./core/draft { Draft }
 import ./core/errors
 import ./core/log
 import ./core/lookahead { Lookahead }
 import ./core/record { Address, Contents, Header, Place }
+import ./core/skip_list { FileSize, SkipList }
 import ./core/store { Store }
 import ./core/tree { root }
 import ./flash { Flash, Geometry }
@@ -25,6 +27,10 @@ pub type Error = errors.Error
 pub unique type Volume<n, max_open> {
   store: Store<n>,
   lookahead: Lookahead<n>,
+  files: [OpenFile<n>; max_open],
+
+  // Each File gets a new number, so that one that's been closed can't reach its slot's next user.
+  last_serial: Int = unused_serial,
 
   // Counts the changes that may have taken a pair away from under a listing.
   removals: Int = 0,
@@ -50,10 +56,11 @@ pub fn Volume.mount(geometry: Geometry) -> Volume<n, max_open> fails Error uses 
   volume
 }
 
-// Starts again from what's on the chip, as after a restart. Call it to recover from
-// `:flash_failed`.
+// Starts again from what's on the chip, as after a restart, and so closes all files without
+// syncing them. Call it to recover from `:flash_failed`.
 pub fn Volume.remount(edit self) fails Error uses Flash {
   @store = Store.new(Device.new(@geometry()))
+  for edit open in @files { open = OpenFile.unused() }
   @removals += 1
   @start() catch e {
     @store.device.halt()
@@ -74,6 +81,7 @@ fn Volume.unmounted(geometry: Geometry) -> Volume<n, max_open> {
   Volume {
     store: Store.new(Device.new(geometry)),
     lookahead: Lookahead.new(geometry.block_count, 0),
+    files: [OpenFile.unused(); max_open],
   }
 }
 
@@ -116,6 +124,9 @@ fn Volume.allocate(edit self, held: [u32]) -> u32 {
   @lookahead.allocate((edit window) => {
     for block in held { window.mark(block) }
     tree.each_block(edit @store, block => window.mark(block))
+    for open in @files {
+      open.draft.each_block(edit @store.device, block => window.mark(block))
+    }
   })
 }
 

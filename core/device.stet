@@ -97,7 +97,7 @@ fn Device.fault(edit self) -> Error {
 }
 
 // Fills the erased part of a block from front to back, and never goes over a byte again.
-pub unique type Writer<n> {
+pub type Writer<n> {
   pub readonly block: u32,
   pub readonly programmed: Size,
   buffer: [u8; n],

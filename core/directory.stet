@@ -7,7 +7,18 @@ import ./record { Address, Contents, Place }
 import ./store { Store }
 import ./tree { root }
 
-pub const max_name_size = 255
+const max_name_size = 255
+
+// A name that's kept in memory.
+pub data Name { buffer: [u8; max_name_size] = [0; max_name_size], size: u8 = 0 }
+
+pub fn Name.of(bytes: [u8]) -> Name {
+  var name = Name { size: u8(bytes.size) }
+  name.buffer[..bytes.size].copy_from(bytes)
+  name
+}
+
+pub fn Name.bytes(self) -> [u8] { @buffer[..@size] }
 
 // An entry, and where it is.
 pub data Found { place: Place, contents: Contents, name_size: u8 }
@@ -18,7 +29,7 @@ pub type Vacancy = inside(Address) | after(Address)
 pub type Lookup = present(Found) | absent(Vacancy)
 
 // A name in a directory, whether or not it has an entry.
-pub data Key { directory: Address, name: Str }
+pub data Key { directory: Address, name: [u8] }
 
 // The place that's been chosen for a new entry. If its pair is new too, it's to follow `after`.
 pub data Room { place: Place, after: Address? }
@@ -89,7 +100,7 @@ fn check_order(pair: Pair, next: Pair) {
 }
 
 // Adds an entry. One commit makes it appear, even if the directory splits.
-pub fn insert<n>(edit store: Store<n>, room: Room, contents: Contents, name: Str) {
+pub fn insert<n>(edit store: Store<n>, room: Room, contents: Contents, name: [u8]) {
   Place { pair, id, .. } = room.place
   add = [record.Record.add(id, contents, u8(name.size))]
   last = room.after else return store.commit(pair, add, name)

@@ -6,7 +6,7 @@
 import ./device { Device, Writer }
 import ./skip_list { FileSize, SkipList }
 
-pub unique type Draft<n> {
+pub type Draft<n> {
   pub readonly base: SkipList = SkipList {},
   pub readonly front_size: FileSize = 0,
 

@@ -27,6 +27,7 @@ pub fn Volume.stat(edit self, path: Str) -> Kind? fails Error uses Flash {
 pub fn Volume.make_directory(edit self, path: Str) fails Error uses Flash {
   key = directory.resolve(edit @store, path) else fail :already_exists
   :absent(vacancy) = directory.lookup(edit @store, key) else fail :already_exists
+  @check_not_being_written(key)
 
   // Until its entry is committed nothing refers to the new pair, so a cut leaves its blocks free.
   room = @make_room(key.directory, vacancy)
@@ -39,6 +40,7 @@ pub fn Volume.make_directory(edit self, path: Str) fails Error uses Flash {
 pub fn Volume.remove(edit self, path: Str) fails Error uses Flash {
   key = directory.resolve(edit @store, path) else fail :invalid_path
   :present(found) = directory.lookup(edit @store, key) else fail :not_found
+  @check_not_being_written(key)
   @check_disposable(found.contents)
   @removals += 1
   directory.delete(edit @store, found)
@@ -47,6 +49,9 @@ pub fn Volume.remove(edit self, path: Str) fails Error uses Flash {
 fn Volume.check_disposable(edit self, contents: Contents) {
   :directory(address) = contents else return
   if not directory.is_empty(edit @store, address) { fail Error.not_empty }
+
+  // A new file may be waiting to get its entry there.
+  if @files.any(open => open.mode != :read and open.directory == address) { fail Error.busy }
 }
 
 // Chooses a place for a new entry, but writes nothing yet.

@@ -15,10 +15,10 @@ pub type Listing {
   removals: Int,
 }
 
-pub type Entry { pub readonly kind: Kind, name_bytes: [u8; directory.max_name_size], name_size: u8 }
+pub type Entry { pub readonly kind: Kind, stored_name: Name }
 
 pub fn Entry.name(self) -> Str {
-  @name_bytes[..@name_size].utf8() else panic("a name is checked when it's read")
+  @stored_name.bytes().utf8() else panic("a name is checked when it's read")
 }
 
 // Begins a listing, in no special order, for `next_entry` to go through. The volume may be changed
@@ -53,8 +53,8 @@ fn Volume.current_pair(edit self, listing: Listing) -> log.Pair? {
 }
 
 fn Volume.read_entry(edit self, pair: log.Pair, entry: log.Entry) -> Entry {
-  var name_bytes = [u8(0); directory.max_name_size]
-  @store.device.read(pair.block, entry.name_at, edit name_bytes[..entry.name_size])
-  if name_bytes[..entry.name_size].utf8() is none { fail Error.corrupt }
-  Entry { kind: kind_of(entry.contents), name_bytes, name_size: entry.name_size }
+  var name = Name { size: entry.name_size }
+  @store.device.read(pair.block, entry.name_at, edit name.buffer[..entry.name_size])
+  if name.bytes().utf8() is none { fail Error.corrupt }
+  Entry { kind: kind_of(entry.contents), stored_name: name }
 }

@@ -1,0 +1,98 @@
+import ../flash { Flash, Geometry }
+import ../ram_flash { RamFlash }
+import ../tinyfs { Mode, Volume }
+import ./helpers { load, pattern, read_rest }
+
+const geometry = Geometry { block_size: 256, block_count: 80, program_size: 4 }
+
+type Small = Volume<8, 2>
+
+with Flash = RamFlash.new(geometry)
+
+test "a saved file is there after a restart" {
+  (size, blocks) = each((0, 0), (1, 1), (256, 1), (257, 2), (508, 2), (509, 3), (9000, 37))
+  var volume = Small.format(geometry)
+  volume.save("a", pattern(size))
+
+  volume = Small.mount(geometry)
+  expect volume.stat("a") == :file(size) and load(edit volume, "a") == pattern(size)
+  expect volume.used_blocks() == 2 + blocks
+}
+
+test "each mode does what it says" {
+  (mode, expected) = each((Mode.update, "XYc"), (Mode.append, "abcXY"), (Mode.replace, "XY"))
+  var volume = Small.format(geometry)
+  volume.save("old", "abc")
+  for path in ["old", "new"] {
+    file = volume.open(path, mode)
+    volume.write(file, "XY")
+    volume.close(file)
+  }
+
+  expect load(edit volume, "old").utf8() == expected and load(edit volume, "new") == "XY".bytes
+}
+
+test "nothing changes until a file is synced, and a new one doesn't even exist" {
+  var volume = Small.format(geometry)
+  volume.save("old", "abc")
+  for path in ["old", "new"] {
+    file = volume.open(path, :replace)
+    volume.write(file, pattern(600))
+    expect volume.size(file) == 600
+    expect volume.stat("old") == :file(3) and volume.stat("new") is none
+    if each(true, false) { volume.discard(file) } else { volume.remount() }
+  }
+
+  expect load(edit volume, "old") == "abc".bytes and volume.stat("new") is none
+}
+
+test "a reader keeps its version while the file is replaced, removed and written over" {
+  var volume = Small.format(geometry)
+  volume.save("a", pattern(1000))
+  reader = volume.open("a", :read)
+  for seed in 1..30 { volume.save("a", pattern(1000, seed)) }
+  volume.remove("a")
+  expect read_rest(edit volume, reader) == pattern(1000)
+}
+
+test "a write that runs out of space closes the file, and leaves its old contents" {
+  var volume = Small.format(geometry)
+  volume.save("a", pattern(1000))
+  file = volume.open("a", :update)
+  expect volume.write(file, pattern(20_000, 1)) fails :no_space
+  expect volume.close(file) fails :closed
+  expect load(edit volume, "a") == pattern(1000)
+  expect volume.save("b", pattern(17_000)) succeeds
+}
+
+test "a name that's being written is refused to others" {
+  var volume = Small.format(geometry)
+  volume.make_directory("d")
+  file = volume.open("d/a", :append)
+  expect volume.open("d/a", :update) fails :busy
+  expect volume.make_directory("d/a") fails :busy
+  expect volume.remove("d") fails :busy
+  volume.sync(file)
+  expect volume.remove("d/a") fails :busy
+  volume.close(file)
+  expect volume.remove("d/a") succeeds
+}
+
+test "mistaken calls are refused" {
+  var volume = Small.format(geometry)
+  volume.make_directory("d")
+  volume.save("a", "abc")
+  expect volume.open("b", :read) fails :not_found
+  expect volume.open(each("d", "/"), each(Mode.all)) fails :is_a_directory
+  expect volume.open("a/b", :replace) fails :not_a_directory
+  expect volume.list("a") fails :not_a_directory
+
+  (first, second) = (volume.open("a", :read), volume.open("a", :read))
+  expect volume.open("a", :read) fails :too_many_files
+  expect volume.write(first, "x") fails :read_only
+
+  // This takes the slot that `first` had.
+  third = volume.open("a", :update)
+  expect volume.write(first, "x") fails :closed
+  expect volume.is_open(second) and volume.is_open(third)
+}

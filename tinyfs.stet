@@ -4,15 +4,16 @@
 
 pub module
 
-part volume/directories, volume/files, volume/listing
+part volume/directories, volume/files, volume/listing, volume/renaming
 
 import ./core/device { Device }
-import ./core/directory { Found, Key, Name, Room, Vacancy }
+import ./core/directory { Found, Key, Lookup, Name, Room, Vacancy }
 import ./core/draft { Draft }
 import ./core/errors
 import ./core/log
 import ./core/lookahead { Lookahead }
-import ./core/record { Address, Contents, Header, Place }
+import ./core/moves
+import ./core/record { Address, Contents, Header, Place, Record }
 import ./core/skip_list { FileSize, SkipList }
 import ./core/store { Store }
 import ./core/tree { root }
@@ -47,7 +48,7 @@ pub fn Volume.format(geometry: Geometry) -> Volume<n, max_open> fails Error uses
 }
 
 // Fails with `:not_formatted` if it finds no sign of a volume, and `:corrupt` if it finds a damaged
-// one.
+// one. It writes to the chip only to finish a rename that was cut off.
 pub fn Volume.mount(geometry: Geometry) -> Volume<n, max_open> fails Error uses Flash {
   require n > 0 and n % geometry.program_size == 0
 
@@ -93,6 +94,7 @@ fn Volume.write_empty_root(edit self) {
 
 fn Volume.start(edit self) {
   _ = @store.load(root) catch :corrupt { fail @why_root_is_unreadable() }
+  moves.finish(edit @store)
 
   var last_epoch = store.no_epoch, seed = u32(0)
   tree.each_pair(edit @store, (edit _, pair) => {

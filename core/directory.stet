@@ -39,8 +39,9 @@ pub fn has_room(entry_bytes: Int, name_size: Size, block_size: Int) -> Bool {
   entry_bytes + record.entry_size(name_size) <= block_size / 2
 }
 
-// Finds the directory that holds a path's last name. Returns none if the path is the root.
-pub fn resolve<n>(edit store: Store<n>, path: Str) -> Key? {
+// Finds the directory that holds a path's last name. Returns none if the path is the root, and
+// fails if it leads through the directory `outside`.
+pub fn resolve<n>(edit store: Store<n>, path: Str, outside: Address? = none) -> Key? {
   from path
 
   var key: Key? = none
@@ -48,6 +49,7 @@ pub fn resolve<n>(edit store: Store<n>, path: Str) -> Key? {
     if name.is_empty() { continue }
     check_name(name, store.device.geometry.block_size)
     directory = if key is some(parent) { enter(edit store, parent) } else { root }
+    if directory == outside { fail Error.invalid_path }
     key = Key { directory, name }
   }
 

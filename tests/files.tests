@@ -96,3 +96,75 @@ test "mistaken calls are refused" {
   expect volume.write(first, "x") fails :closed
   expect volume.is_open(second) and volume.is_open(third)
 }
+
+test "a write in the middle changes only its own bytes, and shares the blocks before them" {
+  var volume = Small.format(geometry), expected = pattern(2000)
+  volume.save("a", expected)
+  erases = Flash.usage.erases
+
+  // Of the file's eight blocks, the sixth has bytes 1252 to 1503.
+  file = volume.open("a", :update)
+  volume.seek(file, 1300)
+  volume.write(file, "new")
+  expected[1300..1303].copy_from("new")
+  expect volume.position(file) == 1303 and read_rest(edit volume, file) == expected[1303..]
+  volume.close(file)
+  expect load(edit volume, "a") == expected and Flash.usage.erases - erases == 3
+}
+
+test "gaps are filled with zeros, and not with what was cut off" {
+  var volume = Small.format(geometry)
+  file = volume.open("a", :replace)
+  volume.write(file, "abcdef")
+  volume.resize(file, 2)
+  volume.resize(file, 4)
+  volume.seek(file, 700)
+  expect read_rest(edit volume, file) == []
+  volume.write(file, "z")
+  volume.close(file)
+  expect load(edit volume, "a") == concat(["ab", List.filled(698, u8(0)), "z"])
+}
+
+test "a file can't grow past what its size can count" {
+  var volume = Small.format(geometry)
+  var file = volume.open("a", :replace)
+  volume.seek(file, each(0xffff_ffff, 1 << 56))
+  expect volume.write(file, "x") fails :file_too_large
+  file = volume.open("a", :replace)
+  expect volume.resize(file, 1 << 32) fails :file_too_large
+}
+
+test "a file can fill every block, and then be cut short or removed" {
+  var volume = Small.format(geometry)
+
+  // 78 blocks have 150 pointers.
+  capacity = 78 * 256 - 150 * 4
+  expect volume.save("a", pattern(capacity + 1)) fails :no_space
+  volume.save("a", pattern(capacity))
+  expect volume.used_blocks() == 80 and volume.save("b", "x") fails :no_space
+
+  volume.remount()
+  if each(true, false) {
+    file = volume.open("a", :update)
+    volume.resize(file, 1000)
+    volume.close(file)
+    expect load(edit volume, "a") == pattern(1000)
+  } else {
+    volume.remove("a")
+  }
+
+  expect volume.save("b", "x") succeeds
+}
+
+test "appending and syncing whole program units copies nothing" {
+  var volume = Small.format(geometry)
+  file = volume.open("log", :append)
+  volume.sync(file)
+  for record in pattern(5000).chunks(20) {
+    volume.write(file, record)
+    volume.sync(file)
+  }
+
+  expect load(edit volume, "log") == pattern(5000)
+  expect Flash.erase_counts[2..].sum() == volume.used_blocks() - 2
+}

@@ -84,6 +84,19 @@ pub fn Volume.write(edit self, file: File, bytes: [u8]) fails Error uses Flash {
   @write_slot(@slot_of(file), bytes) catch e { fail @abandon(file, e) }
 }
 
+// Sets where the next read or write begins, which may be past the end of the file.
+pub fn Volume.seek(edit self, file: File, position: Size) fails Error {
+  @files[@slot_of(file)].position = position
+}
+
+pub fn Volume.position(self, file: File) -> Size fails Error { @files[@slot_of(file)].position }
+
+// Cuts the file short or extends it with zeros, and leaves its position alone. Cutting it short
+// works even if the volume is full.
+pub fn Volume.resize(edit self, file: File, size: Size) fails Error uses Flash {
+  @resize_slot(@slot_of(file), size) catch e { fail @abandon(file, e) }
+}
+
 // Makes all that was written to the file survive a power cut.
 pub fn Volume.sync(edit self, file: File) fails Error uses Flash {
   @sync_slot(@slot_of(file)) catch e { fail @abandon(file, e) }
@@ -141,6 +154,19 @@ fn Volume.write_slot(edit self, slot: Size, bytes: [u8]) {
 
   @move_front_to(slot, position)
   @extend_front(slot, bytes)
+}
+
+fn Volume.resize_slot(edit self, slot: Size, size: Size) {
+  edit open = @files[slot]
+  if open.mode == :read { fail Error.read_only }
+  if size > skip_list.max_file_size { fail Error.file_too_large }
+  if size == open.draft.size() { return }
+  open.is_changed = true
+  if size < open.draft.size() {
+    open.draft.shrink(edit @store.device, size)
+  } else {
+    @move_front_to(slot, size)
+  }
 }
 
 fn Volume.sync_slot(edit self, slot: Size) {

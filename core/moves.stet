@@ -1,0 +1,43 @@
+// Moves an entry from one pair to another. That takes several commits, so the move is first noted
+// in the root, where the next mount will find it if the power fails:
+//
+//   1. The root notes the source's and the target's places.
+//   2. The target gets the source's contents. From here on, the move counts as having happened.
+//   3. If it's a directory, it's told its new parent.
+//   4. The source is deleted.
+//   5. The root's note is cleared.
+//
+// No block is allocated while the note is there, since the tree can't be walked then.
+
+import ./directory { Found }
+import ./record { Move, Place }
+import ./store { Store }
+import ./tree { root }
+
+// Takes step 1. The caller takes step 2, and then calls `finish`.
+pub fn begin<n>(edit store: Store<n>, source: Place, target: Place) {
+  store.commit(root, [:move(Move { source, target })])
+}
+
+// Completes the move that's under way, if there is one, or calls it off if step 2 wasn't taken.
+// It's safe to cut this off and call it again.
+pub fn finish<n>(edit store: Store<n>) {
+  move = store.load(root).move else return
+
+  // Two entries only have the same contents otherwise if both are empty files, and then step 2 has
+  // nothing to do.
+  if find(edit store, move.source) is some(source)
+      and find(edit store, move.target)?.contents == source.contents {
+    if source.contents is :directory(moved) { store.commit(moved, [:parent(move.target)]) }
+    directory.delete(edit store, source)
+  }
+
+  store.commit(root, [:move(none)])
+}
+
+// The target's pair may not have joined its directory yet, and the source's may have left.
+fn find<n>(edit store: Store<n>, place: Place) -> Found? {
+  pair = try directory.find_pair(edit store, place.directory, each => each.address == place.pair)
+  entry = try store.entry(pair, place.id)
+  Found { place, contents: entry.contents, name_size: entry.name_size }
+}

@@ -1,0 +1,78 @@
+part of tinyfs
+
+// Renames or moves a file or a directory, all at once. A file replaces any file at `to`, and a
+// directory replaces any empty directory.
+pub fn Volume.rename(edit self, from: Str, to: Str) fails Error uses Flash {
+  old_key = directory.resolve(edit @store, from) else fail :invalid_path
+  :present(source) = directory.lookup(edit @store, old_key) else fail :not_found
+
+  // A directory that was moved into itself would be cut off from the root.
+  moved = if source.contents is :directory(address) { some(address) } else { none }
+  key = directory.resolve(edit @store, to, outside: moved) else fail :invalid_path
+  target = directory.lookup(edit @store, key)
+  if target is :present(found) and found == source { return }
+
+  @check_not_being_written(old_key)
+  @check_not_being_written(key)
+  if target is :present(found) { @check_replaceable(found.contents, source.contents) }
+
+  @removals += 1
+  if @rename_within_pair(source, key, target) { return }
+  match target {
+    :present(found) => @move(source, found.place, (edit store) => {
+      store.commit(found.place.pair, [:update(found.place.id, source.contents)])
+    })
+    :absent(vacancy) => {
+      room = @make_room(key.directory, vacancy)
+      @move(source, room.place, (edit store) => {
+        directory.insert(edit store, room, source.contents, key.name)
+      })
+    }
+  }
+}
+
+fn Volume.check_replaceable(edit self, target: Contents, source: Contents) {
+  match (target, source) {
+    (:file(_), :directory(_)) => fail Error.not_a_directory
+    (:directory(_), :file(_)) => fail Error.is_a_directory
+    else => @check_disposable(target)
+  }
+}
+
+// If the entry can keep its place, one commit renames it. Returns whether that was so.
+fn Volume.rename_within_pair(edit self, source: Found, key: Key, target: Lookup) -> Bool {
+  Place { directory: head, pair, id } = source.place
+  remove = Record.remove(id, source.name_size)
+  add = Record.add(id, source.contents, u8(key.name.size))
+  match target {
+    :present(found) => {
+      if found.place.pair != pair { return false }
+      @store.commit(pair, [remove, :remove(found.place.id, found.name_size), add], key.name)
+    }
+    :absent(_) => {
+      others = @store.load(pair).entry_bytes - record.entry_size(source.name_size)
+      fits = directory.has_room(others, key.name.size, @geometry().block_size)
+      if key.directory != head or not fits { return false }
+      @store.commit(pair, [remove, add], key.name)
+    }
+  }
+
+  true
+}
+
+fn Volume.move(
+  edit self,
+  source: Found,
+  target: Place,
+  fill_target: fn(edit Store<n>) fails Error,
+) {
+  {
+    moves.begin(edit @store, source.place, target)
+    fill_target(edit @store)
+    moves.finish(edit @store)
+  } catch e {
+    // The entry may be in both places, until a mount settles it.
+    @store.device.halt()
+    fail e
+  }
+}

@@ -1,0 +1,100 @@
+// Takes the model's actions on a real volume.
+
+import ../flash { Geometry }
+import ../tinyfs { Error, File, Volume }
+import ./helpers { load }
+import ./model { Action, FileAction, Model, Tree, handle_count }
+
+pub type Outcome = done(List<u8>) | refused(Error)
+
+pub unique type Rig<n> { pub volume: Volume<n, handle_count>, files: List<File> }
+
+pub fn Rig.new(geometry: Geometry) -> Rig<n> {
+  var volume = Volume<n, handle_count>.format(geometry)
+  closed = volume.open("unused", :replace)
+  volume.discard(closed)
+  Rig { volume, files: List.filled(handle_count, closed) }
+}
+
+pub fn Rig.attempt(edit self, action: Action) -> Outcome {
+  :done(@apply(action) catch error { return :refused(error) })
+}
+
+pub fn predict(edit model: Model, action: Action) -> Outcome {
+  :done(model.apply(action) catch error { return :refused(error) })
+}
+
+fn Rig.apply(edit self, action: Action) -> List<u8> {
+  match action {
+    :make_directory(path) => @volume.make_directory(path)
+    :remove(path) => @volume.remove(path)
+    :rename(from, to) => @volume.rename(from, to)
+    :save(path, bytes) => @volume.save(path, bytes)
+    :open(handle, path, mode) => {
+      @volume.discard(@files[handle])
+      @files[handle] = @volume.open(path, mode)
+    }
+    :on_file(handle, call) => return @on_file(@files[handle], call)
+    :remount => @volume.remount()
+  }
+
+  []
+}
+
+fn Rig.on_file(edit self, file: File, call: FileAction) -> List<u8> {
+  match call {
+    :read(size) => {
+      var bytes = List.filled(size, u8(0))
+      bytes.truncate(@volume.read(file, edit bytes))
+      return bytes
+    }
+    :write(bytes) => @volume.write(file, bytes)
+    :seek(position) => @volume.seek(file, position)
+    :resize(size) => @volume.resize(file, size)
+    :sync => @volume.sync(file)
+    :close => @volume.close(file)
+    :discard => @volume.discard(file)
+  }
+
+  []
+}
+
+// Returns all that a restart would find on the chip.
+pub fn tree_on_chip(geometry: Geometry) -> Tree {
+  var volume = Volume<256, 1>.mount(geometry), tree: Tree = Map(), directories: List<Text> = [""]
+  while directories.pop() is some(directory) {
+    var listing = volume.list(directory)
+    while volume.next_entry(edit listing) is some(entry) {
+      path = "{directory}/{entry.name()}"
+      expect not tree.has(path) and volume.stat(path) == entry.kind
+      match entry.kind {
+        :directory => {
+          tree[path] = :directory
+          directories.push(path)
+        }
+        :file(size) => {
+          bytes = load(edit volume, path)
+          expect bytes.size == size
+          tree[path] = :file(bytes)
+        }
+      }
+    }
+  }
+
+  tree
+}
+
+// Removes everything, and expects that one file can then take every block but the root's.
+pub fn Rig.expect_all_space_back(edit self) {
+  @volume.remount()
+  geometry = @volume.geometry()
+  for path in tree_on_chip(geometry).keys().sorted().reversed() { @volume.remove(path) }
+  expect @volume.used_blocks() == 2
+
+  var capacity = geometry.block_size
+  for index in 1..geometry.block_count - 2 {
+    capacity += geometry.block_size - 4 * (u32(index).trailing_zeros() + 1)
+  }
+
+  expect @volume.save("all", List.filled(capacity, u8(1))) succeeds
+}

@@ -168,7 +168,7 @@ pub fn after_checksum<n>(device: Device<n>, offset: Size) -> Size {
 }
 
 // A commit that's being written, and the state that its pair will have once it's finished.
-pub unique type Commit<n> { pair: Pair, writer: Writer<n> }
+pub unique type Commit<n> { pair: Pair, writer: Writer<n>, name_bytes_due: Size = 0 }
 
 // Erases one block of a pair, and begins its log.
 pub fn Commit.first(
@@ -199,9 +199,13 @@ pub fn Commit.put(edit self, edit device: Device<n>, change: Record, is_last: Bo
   encoded = change.encode(is_last)
   @put_bytes(edit device, encoded.bytes[..encoded.size])
   @pair.apply(change)
+  @name_bytes_due = change.name_size()
 }
 
 pub fn Commit.put_name(edit self, edit device: Device<n>, piece: [u8]) {
+  require piece.size <= @name_bytes_due
+
+  @name_bytes_due -= piece.size
   @put_bytes(edit device, piece)
 }
 

@@ -87,6 +87,8 @@ pub fn Store.free_id(edit self, pair: Pair) -> u16 {
 
 // Starts a pair in two free blocks. If one of the records adds an entry, `name` is its name.
 pub fn Store.create(edit self, address: Address, ordinal: u32, records: [Record], name: [u8]) {
+  require is_name_for(records, name)
+
   // Whatever the second block held before mustn't pass for a later revision.
   _ = @device.erase(address.second)
   header = Header { revision: 0, epoch: @epoch, ordinal }
@@ -97,12 +99,18 @@ pub fn Store.create(edit self, address: Address, ordinal: u32, records: [Record]
 
 // Applies the changes to a pair, all or none. If one adds an entry, `name` is its name.
 pub fn Store.commit(edit self, address: Address, changes: [Record], name: [u8] = []) {
+  require is_name_for(changes, name)
+
   pair = @load(address)
   if not @can_append(pair, changes) { return @compact(pair, changes, name) }
 
   var commit = Commit<n>.after(pair)
   @put_all(edit commit, changes, name)
   @finish(edit commit)
+}
+
+fn is_name_for(records: [Record], name: [u8]) -> Bool {
+  records.all(each => each is not :add(_, _, _) or each.name_size() == name.size)
 }
 
 fn Store.can_append(self, pair: Pair, changes: [Record]) -> Bool {

@@ -36,7 +36,7 @@ pub type Model { pub tree: Tree = Map(), handles: Map<Int, Handle> = Map() }
 
 pub fn Model.new() -> Model { Model {} }
 
-fn parent(path: Str) -> Str { path.cut_last('/').0 }
+fn parent(path: Str) -> Str { path[..path.find_last('/') else 0] }
 
 fn is_under(path: Str, directory: Str) -> Bool { path.starts_with("{directory}/") }
 

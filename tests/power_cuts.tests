@@ -1,0 +1,220 @@
+// The simulated chip also panics if a byte is programmed twice, so each test goes on writing after
+// its cuts.
+
+import random
+import ../flash { Fault, Flash, Geometry }
+import ../ram_flash { RamFlash, Tear }
+import ../tinyfs { Volume }
+import ./helpers { pattern }
+import ./model { Action, Model }
+import ./rig { Rig, predict, tree_on_chip }
+
+const geometry = Geometry { block_size: 256, block_count: 48, program_size: 4 }
+
+// A real volume and the model, kept in step.
+unique type Trial { rig: Rig<64>, model: Model }
+
+fn Trial.new() -> Trial { Trial { rig: Rig.new(geometry), model: Model.new() } }
+
+// Returns false if the flash failed, and then the model hasn't taken the action.
+fn Trial.step(edit self, action: Action) -> Bool {
+  match @rig.attempt(action) {
+    :refused(:flash_failed) => return false
+    :refused(:no_space) => @model.run_out_of_space(action)
+    outcome => expect outcome == predict(edit @model, action)
+  }
+
+  true
+}
+
+// Expects the whole tree to be as it was before the interrupted action, or as it would be after it.
+fn Trial.expect_before_or_after(edit self, action: Action) {
+  before = @model.tree
+  _ = predict(edit @model, action)
+  found = tree_on_chip(geometry)
+  expect found == before or found == @model.tree
+  _ = predict(edit @model, :remount)
+  @model.tree = found
+}
+
+// Cuts the power at one of the writes that the actions make, and then at one that the next mount
+// makes. Returns how many of those two cuts came about.
+fn cut_twice(setup: [Action], actions: [Action], first: Size, second: Size, tear: Tear) -> Int {
+  var chip = RamFlash.new(geometry)
+  var trial = with Flash = edit chip { Trial.new() }
+  with Flash = edit chip { expect setup.all(action => trial.step(action)) }
+
+  chip.cut_power_after(first, tear)
+  interrupted =
+    (with Flash = edit chip { actions.find_where(each => not trial.step(each)) }) else return 0
+
+  chip.cut_power_after(second, tear)
+  has_mounted = with Flash = edit chip { trial.rig.attempt(:remount) != :refused(:flash_failed) }
+  chip.restore_power()
+  with Flash = edit chip {
+    trial.rig.volume.remount()
+    trial.expect_before_or_after(actions[interrupted])
+    for action in actions[interrupted..] { expect trial.step(action) }
+    expect tree_on_chip(geometry) == trial.model.tree
+    trial.rig.expect_all_space_back()
+  }
+
+  if has_mounted { 1 } else { 2 }
+}
+
+fn survives_every_cut(setup: [Action], actions: [Action]) {
+  // After a mount each pair has to be compacted, and otherwise a change is usually appended.
+  full_setup = if each(false, true) { setup + [Action.remount] } else { setup.list() }
+  tear = each(Tear.all)
+  var first = 0, second = 0
+  loop {
+    match cut_twice(full_setup, actions, first, second, tear) {
+      0 => break
+      1 => (first, second) = (first + 1, 0)
+      else => second += 1
+    }
+  }
+
+  expect first > 0
+}
+
+// An entry with this name fills a pair by itself.
+const long = "x".repeat(116)
+
+const sample: List<Action> = [
+  :make_directory("/d"),
+  :make_directory("/d/sub"),
+  :make_directory("/e"),
+  :make_directory("/e/empty"),
+  :save("/a", pattern(600, 1)),
+  :save("/b", []),
+  :save("/d/sub/c", pattern(10, 2)),
+  :save("/e/f", pattern(300, 3)),
+  :save("/e/g", []),
+  :save("/d/{long}", pattern(10, 4)),
+]
+
+test "a file that's saved is whole, old or absent" {
+  survives_every_cut(sample, [:save(each("/a", "/new", "/{long}"), pattern(700, 9))])
+}
+
+test "a log keeps each record that was synced" {
+  size = each(100, 101)
+  var actions: List<Action> = [:open(0, "/a", :append)]
+  for seed in 0..4 {
+    actions.extend([:on_file(0, :write(pattern(size, seed))), :on_file(0, :sync)])
+  }
+
+  survives_every_cut(sample, actions)
+}
+
+test "several changes to a file land together, while another is being written" {
+  survives_every_cut(sample, [
+    :open(0, "/a", :update),
+    :open(1, "/e/f", :append),
+    :on_file(0, :seek(300)),
+    :on_file(0, :write(pattern(20))),
+    :on_file(1, :write(pattern(250))),
+    :on_file(0, :seek(10)),
+    :on_file(0, :write(pattern(20))),
+    :on_file(0, :resize(500)),
+    :on_file(1, :close),
+    :on_file(0, :close),
+  ])
+}
+
+test "making a directory is all or nothing, even if its parent splits" {
+  survives_every_cut(sample, [:make_directory(each("/new", "/e/{long}"))])
+}
+
+test "removing is all or nothing, even if a pair goes too" {
+  survives_every_cut(sample, [:remove(each("/a", "/e/empty", "/d/{long}"))])
+}
+
+test "a file that's renamed is in exactly one place" {
+  (from, to) = each(
+    ("/a", "/b"),
+    ("/a", "/e/new"),
+    ("/a", "/e/f"),
+    ("/b", "/e/g"),
+    ("/a", "/{long}"),
+    ("/d/{long}", "/d/short"),
+    ("/d/{long}", "/e/{long}"),
+  )
+
+  survives_every_cut(sample, [:rename(from, to)])
+}
+
+test "a directory that's renamed is in exactly one place" {
+  (from, to) = each(("/d", "/new"), ("/d", "/e/empty"), ("/d", "/{long}"), ("/d/sub", "/e/new"))
+  survives_every_cut(sample, [:rename(from, to)])
+}
+
+test "formatting leaves the old volume or an empty one" {
+  var chip = RamFlash.new(geometry)
+  var trial = with Flash = edit chip { Trial.new() }
+  with Flash = edit chip { expect sample.all(action => trial.step(action)) }
+  chip.cut_power_after(each(0..2), each(Tear.all))
+  with Flash = edit chip { expect Volume<64, 1>.format(geometry) fails :flash_failed }
+  chip.restore_power()
+  found = with Flash = edit chip { tree_on_chip(geometry) }
+  expect found == trial.model.tree or found.is_empty()
+}
+
+test "a long life with cuts at random" (seed: u64) with Flash = RamFlash.new(geometry) {
+  var trial = Trial.new(), rng = random.new(seed), cuts = 0
+  Flash.cut_power_after(rng.below(60), :noise)
+  while cuts < 20 {
+    action = trial.model.invent_action(edit rng)
+    if trial.step(action) { continue }
+
+    cuts += 1
+
+    // Finishing a rename may take three compactions, of up to five writes each.
+    loop {
+      Flash.cut_power_after(rng.below(20), Tear.all[rng.below(5)])
+      if trial.rig.attempt(:remount) != :refused(:flash_failed) { break }
+    }
+
+    Flash.cut_power_after(rng.below(60), Tear.all[rng.below(5)])
+    trial.expect_before_or_after(action)
+  }
+
+  Flash.restore_power()
+  trial.rig.expect_all_space_back()
+}
+
+// Passes calls on to the chip, but fails one read.
+type Glitch { reads_before_it: Int }
+
+Glitch is Flash {
+  forward program, erase
+
+  fn read(edit self, block: u32, offset: Size, edit into: [u8]) fails Fault {
+    @reads_before_it -= 1
+    if @reads_before_it == -1 { fail Fault {} }
+    Flash.read(block, offset, edit into)
+  }
+}
+
+test "a read that fails does no more harm than a cut" {
+  action =
+    each(Action.save("/{long}", pattern(700)), :rename("/d", "/e/empty"), :remove("/d/{long}"))
+  var reads = 0
+  loop {
+    with Flash = RamFlash.new(geometry) {
+      var trial = Trial.new()
+      expect (sample + [Action.remount]).all(each => trial.step(each))
+      if with Flash = Glitch { reads_before_it: reads } { trial.step(action) } { break }
+
+      expect trial.rig.attempt(:save("/other", [1])) == :refused(:flash_failed)
+      trial.rig.volume.remount()
+      trial.expect_before_or_after(action)
+      trial.rig.expect_all_space_back()
+    }
+
+    reads += 1
+  }
+
+  expect reads > 0
+}

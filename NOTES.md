@@ -16,4 +16,4 @@
    always remove a file from a full volume.
 5. The memory that I set aside is enough, however large or deep the volume grows.
 6. A directory's compacted entries never fill more than half a block. It splits instead.
-7. Damaged flash gives me an error, and never crashes or hangs my firmware.
+7. Damaged flash may cost me files, but it never crashes or hangs my firmware.

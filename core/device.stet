@@ -99,7 +99,7 @@ fn Device.fault(edit self) -> Error {
 // Fills the erased part of a block from front to back, and never goes over a byte again.
 pub type Writer<n> {
   pub readonly block: u32,
-  pub readonly programmed: Size,
+  programmed: Size,
   buffer: [u8; n],
   buffered: Size = 0,
 }
@@ -112,8 +112,16 @@ pub fn Writer.resume(block: u32, offset: Size) -> Writer<n> {
 // Where the next byte will go.
 pub fn Writer.offset(self) -> Size { @programmed + @buffered }
 
-// The bytes after `programmed`, which haven't reached the chip yet.
-pub fn Writer.pending(self) -> [u8] { @buffer[..@buffered] }
+// Reads back what was put, whether or not it has reached the chip yet.
+pub fn Writer.read(self, edit device: Device<n>, offset: Size, edit into: [u8]) {
+  require offset + into.size <= @offset()
+
+  on_chip = (@programmed - offset).clamp(0, into.size)
+  if on_chip > 0 { device.read(@block, offset, edit into[..on_chip]) }
+  if on_chip < into.size {
+    into[on_chip..].copy_from(@buffer[offset + on_chip - @programmed..][..into.size - on_chip])
+  }
+}
 
 pub fn Writer.put(edit self, edit device: Device<n>, bytes: [u8]) {
   require @offset() + bytes.size <= device.geometry.block_size

@@ -19,10 +19,9 @@ test "pieces of any size read back, with padding after each flush" (pieces: List
     }
 
     // Reading one byte at a time goes through the cache, which mustn't be stale.
-    var found = List.filled(writer.programmed, u8(0))
-    for at in reverse 0..found.size { device.read(2, at, edit found[at..at + 1]) }
-    expect concat([found, writer.pending()]) == expected
-    expect writer.offset() == expected.size
+    var found = List.filled(writer.offset(), u8(0))
+    for at in reverse 0..found.size { writer.read(edit device, at, edit found[at..at + 1]) }
+    expect found == expected
   }
 }
 

@@ -40,7 +40,13 @@ pub fn Draft.read(edit self, edit device: Device<n>, position: FileSize, edit in
     at = position + done
     if not @extent.start <= at < @extent.end { @extent = @find_extent(edit device, at) }
     piece_end = min(into.size, done + @extent.end - at)
-    @read_block(edit device, @extent.offset + at - @extent.start, edit into[done..piece_end])
+    offset = @extent.offset + at - @extent.start
+    if @writer is some(writer) and @full.size <= at < @front_size {
+      writer.read(edit device, offset, edit into[done..piece_end])
+    } else {
+      device.read(@extent.block, offset, edit into[done..piece_end])
+    }
+
     done = piece_end
   }
 }
@@ -57,19 +63,6 @@ fn Draft.find_extent(self, edit device: Device<n>, start: FileSize) -> Extent {
   }
 
   Extent { start, end: min(limit, start + block_size - spot.offset), block, offset: spot.offset }
-}
-
-// Reads from the extent's block. If that's being written, its last bytes are still in the buffer.
-fn Draft.read_block(self, edit device: Device<n>, offset: Size, edit into: [u8]) {
-  end = offset + into.size
-  if @writer is some(writer) and writer.block == @extent.block and end > writer.programmed {
-    split = max(offset, writer.programmed)
-    pending = writer.pending()[split - writer.programmed..end - writer.programmed]
-    into[split - offset..].copy_from(pending)
-    device.read(writer.block, offset, edit into[..split - offset])
-  } else {
-    device.read(@extent.block, offset, edit into)
-  }
 }
 
 fn Draft.front(self) -> SkipList {

@@ -58,3 +58,9 @@ test "shrinking takes no block" {
   draft.shrink(edit device, size)
   expect contents(edit draft, edit device) == counting(size) and Flash.usage.erases == 3
 }
+
+test "a damaged base that points at the block being written doesn't cause a panic" {
+  var device = Device<16>.new(geometry), draft = Draft<16>.new(SkipList { head: 0, size: 200 })
+  extend(edit draft, edit device, counting(5))
+  expect contents(edit draft, edit device)[..5] == counting(5)
+}

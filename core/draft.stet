@@ -53,7 +53,7 @@ pub fn Draft.read(edit self, edit device: Device<n>, position: FileSize, edit in
 
 fn Draft.find_extent(self, edit device: Device<n>, start: FileSize) -> Extent {
   block_size = device.geometry.block_size
-  spot = skip_list.locate(start, block_size)
+  spot = skip_list.locate(start, device.geometry)
   (block, limit) = if start < @full.size {
     (@full.find_block(edit device, spot.index), @full.size)
   } else if start < @front_size {
@@ -73,9 +73,8 @@ fn Draft.front(self) -> SkipList {
 pub fn Draft.share_blocks_before(edit self, edit device: Device<n>, position: FileSize) {
   require @front_size == 0
 
-  block_size = device.geometry.block_size
-  index = skip_list.locate(min(position, @base.size), block_size).index
-  @full = @base.prefix(edit device, skip_list.bytes_before(index, block_size))
+  index = skip_list.locate(min(position, @base.size), device.geometry).index
+  @full = @base.prefix(edit device, skip_list.bytes_before(index, device.geometry))
   @front_size = @full.size
 }
 

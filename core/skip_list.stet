@@ -1,5 +1,6 @@
 // A file's blocks form a list that points backward. Block i begins with a 32-bit pointer to block
-// i - 2^k for each 2^k that divides i, and the file's bytes fill the rest. Block 0 has no pointers.
+// i - 2^k for each 2^k that divides i, and perhaps some padding. The file's bytes fill the rest.
+// Block 0 has no pointers.
 //
 //   0 <- 1 <- 2 <- 3 <- 4 <- 5 <- 6
 //   0 <------ 2 <------ 4 <------ 6
@@ -8,7 +9,7 @@
 // So appending never changes an earlier block, versions of a file share the blocks before their
 // first difference, and any block can be reached from the last in a logarithmic number of reads.
 
-import ../flash { BlockSize }
+import ../flash { Geometry }
 import ./device { Device, Writer }
 import ./errors { Error }
 
@@ -32,19 +33,43 @@ fn pointer_count(index: Index) -> Int {
   if index == 0 { 0 } else { u32(index).trailing_zeros() + 1 }
 }
 
-// How many of a file's bytes come before a block. Blocks 1 to m hold 2m - popcount(m) pointers.
-pub fn bytes_before(index: Index, block_size: BlockSize) -> Int {
-  if index == 0 { return 0 }
-  last = index - 1
-  index * block_size - pointer_size * (2 * last - u32(last).count_ones())
+// Room for pointers is set aside in groups of this many. A group is a program unit, so that a
+// file's bytes line up with the units, unless that would waste more than a sixteenth of a block.
+fn group_size(geometry: Geometry) -> Int {
+  unit = geometry.program_size
+  if unit % pointer_size == 0 and unit <= geometry.block_size / 16 {
+    unit / pointer_size
+  } else {
+    1
+  }
 }
 
-pub fn locate(position: FileSize, block_size: BlockSize) -> Spot {
-  // Blocks have just under two pointers on average, so this is the right block or the next one.
-  guess = position / (block_size - 2 * pointer_size)
-  index = if bytes_before(guess, block_size) <= position { guess } else { guess - 1 }
-  offset = pointer_size * pointer_count(index) + position - bytes_before(index, block_size)
-  Spot { index, offset }
+// The offset in a block at which the file's bytes begin.
+fn data_offset(index: Index, geometry: Geometry) -> Size {
+  pointer_size * pointer_count(index).round_up(group_size(geometry))
+}
+
+// How many of a file's bytes come before a block.
+pub fn bytes_before(index: Index, geometry: Geometry) -> Int {
+  if index == 0 { return 0 }
+
+  // All blocks but the first have one group, one in 2^size has a second, and so on.
+  size = group_size(geometry)
+  var groups = 0
+  for level in 0..u64(index - 1).bit_width() by size { groups += (index - 1) >> level }
+  index * geometry.block_size - groups * size * pointer_size
+}
+
+pub fn locate(position: FileSize, geometry: Geometry) -> Spot {
+  var index: Index = 0
+  loop {
+    rest = position - bytes_before(index, geometry)
+    offset = data_offset(index, geometry) + rest
+    if offset < geometry.block_size { return Spot { index, offset } }
+
+    // This can't overshoot, and falls short only by the pointers that it passes.
+    index += max(1, rest / geometry.block_size)
+  }
 }
 
 // Chooses the longest pointer of block `from` that doesn't go past block `to`.
@@ -61,15 +86,15 @@ fn follow<n>(edit device: Device<n>, block: u32, level: Int) -> u32 {
   bytes.load_le32(0)
 }
 
-fn SkipList.last_index(self, block_size: BlockSize) -> Index {
+fn SkipList.last_index(self, geometry: Geometry) -> Index {
   require @size > 0
 
-  locate(@size - 1, block_size).index
+  locate(@size - 1, geometry).index
 }
 
 // Returns the number on the chip of one of the list's blocks.
 pub fn SkipList.find_block<n>(self, edit device: Device<n>, index: Index) -> u32 {
-  var block = @head, at = @last_index(device.geometry.block_size)
+  var block = @head, at = @last_index(device.geometry)
   while at > index {
     level = longest_jump(at, index)
     block = follow(edit device, block, level)
@@ -84,24 +109,27 @@ pub fn SkipList.prefix<n>(self, edit device: Device<n>, size: FileSize) -> SkipL
   require size <= @size
 
   if size == 0 { return SkipList {} }
-  index = locate(size - 1, device.geometry.block_size).index
+  index = locate(size - 1, device.geometry).index
   SkipList { head: @find_block(edit device, index), size }
 }
 
 // Writes the pointers of the block that's to follow this list, whose own blocks have to be full.
 pub fn SkipList.link_next<n>(self, edit device: Device<n>, edit writer: Writer<n>) {
+  first_byte = locate(@size, device.geometry)
   var target = @head
-  for level in 0..pointer_count(locate(@size, device.geometry.block_size).index) {
+  for level in 0..pointer_count(first_byte.index) {
     // Two jumps of one level make a jump of the next.
     if level > 0 { target = follow(edit device, target, level - 1) }
     writer.put(edit device, target.le_bytes())
   }
+
+  while writer.offset() < first_byte.offset { writer.put(edit device, [0xff; pointer_size]) }
 }
 
 // Visits the list's blocks from last to first.
 pub fn SkipList.each_block<n>(self, edit device: Device<n>, visit: fn(u32)) {
   if @size == 0 { return }
-  var block = @head, index = @last_index(device.geometry.block_size)
+  var block = @head, index = @last_index(device.geometry)
   if index >= device.geometry.block_count { fail Error.corrupt }
 
   visit(block)

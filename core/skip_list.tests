@@ -17,14 +17,40 @@ fn distances(index: Int) -> List<Int> {
 }
 
 test "a file's bytes fill each block after its pointers, with no gaps" {
-  block_size = each(256, 264, 4096)
+  // The last number is what the pointers should be padded to.
+  (block_size, program_size, unit) = each(
+    (256, 1, 4),
+    (264, 6, 4),
+    (4096, 4, 4),
+    (256, 8, 8),
+    (256, 16, 16),
+    (256, 32, 4),
+    (1024, 64, 64),
+  )
+
+  chip = Geometry { ..geometry, block_size, program_size }
   var position = 0
   for index in 0..70 {
-    for offset in 4 * distances(index).size..block_size {
-      expect locate(position, block_size) == Spot { index, offset }
+    for offset in (4 * distances(index).size).round_up(unit)..block_size {
+      expect locate(position, chip) == Spot { index, offset }
       position += 1
     }
   }
+}
+
+test "each block begins where the last one ended, up to the largest file" (far: FileSize) {
+  chip = Geometry {
+    ..geometry,
+    block_size: each(256, 4096, 1 << 20),
+    program_size: each(1, 16, 256),
+  }
+
+  position = each(far, max_file_size - far, max_file_size)
+  Spot { index, offset } = locate(position, chip)
+  start = data_offset(index, chip)
+  expect 4 * distances(index).size <= start <= offset < chip.block_size
+  expect bytes_before(index, chip) + offset - start == position
+  expect bytes_before(index + 1, chip) - bytes_before(index, chip) == chip.block_size - start
 }
 
 // Scatters a file's blocks over the chip.

@@ -46,7 +46,8 @@ test "it agrees on a chip that's often full, and wider than its bitmap" (seed: u
 }
 
 test "it agrees on chips of other shapes" {
-  (block_size, program_size) = each((256, 256), (264, 8), (512, 128), (4096, 1), (4096, 16))
+  (block_size, program_size) =
+    each((256, 16), (256, 256), (264, 8), (512, 128), (4096, 1), (4096, 16), (4096, 256))
   geometry = Geometry { block_size, block_count: 300, program_size }
   with Flash = RamFlash.new(geometry) {
     expect compare(Rig<256>.new(geometry), each(u64(1), 2), 500) == 0

@@ -157,14 +157,18 @@ test "a file can fill every block, and then be cut short or removed" {
 }
 
 test "appending and syncing whole program units copies nothing" {
-  var volume = Small.format(geometry)
-  file = volume.open("log", :append)
-  volume.sync(file)
-  for record in pattern(5000).chunks(20) {
-    volume.write(file, record)
+  (program_size, record_size) = each((1, 7), (4, 20), (8, 8), (16, 48))
+  chip = Geometry { ..geometry, program_size }
+  with Flash = RamFlash.new(chip) {
+    var volume = Volume<16, 2>.format(chip)
+    file = volume.open("log", :append)
     volume.sync(file)
-  }
+    for record in pattern(5000).chunks(record_size) {
+      volume.write(file, record)
+      volume.sync(file)
+    }
 
-  expect load(edit volume, "log") == pattern(5000)
-  expect Flash.erase_counts[2..].sum() == volume.used_blocks() - 2
+    expect load(edit volume, "log") == pattern(5000)
+    expect Flash.erase_counts[2..].sum() == volume.used_blocks() - 2
+  }
 }

@@ -91,9 +91,10 @@ pub fn Rig.expect_all_space_back(edit self) {
   for path in tree_on_chip(geometry).keys().sorted().reversed() { @volume.remove(path) }
   expect @volume.used_blocks() == 2
 
+  unit = if geometry.program_size <= geometry.block_size / 16 { geometry.program_size } else { 1 }
   var capacity = geometry.block_size
   for index in 1..geometry.block_count - 2 {
-    capacity += geometry.block_size - 4 * (u32(index).trailing_zeros() + 1)
+    capacity += geometry.block_size - (4 * (u32(index).trailing_zeros() + 1)).round_up(unit)
   }
 
   expect @volume.save("all", List.filled(capacity, u8(1))) succeeds

@@ -11,7 +11,7 @@ pub type Device<n> {
   cached_start: Size = 0,
   cached_size: Size = 0,
   is_halted: Bool = false,
-}
+} where n > 0
 
 pub fn Device.new(geometry: Geometry) -> Device<n> {
   require n > 0 and n % geometry.program_size == 0
@@ -126,8 +126,27 @@ pub fn Writer.read(self, edit device: Device<n>, offset: Size, edit into: [u8]) 
 pub fn Writer.put(edit self, edit device: Device<n>, bytes: [u8]) {
   require @offset() + bytes.size <= device.geometry.block_size
 
+  // It programs only its own block, and only bytes after all those that it has programmed before.
+  claim if succeeds { @offset() == (old self).offset() + bytes.size }
+  claim before Flash.program(block, offset, _) {
+    block == old @block
+      and offset >= old @programmed
+      and every Flash.program(_, earlier, sent) returned _ { earlier + sent.size <= offset }
+  }
+
+  claim if succeeds {
+    every Flash.program(_, offset, sent) returned _ {
+      old @programmed <= offset and offset + sent.size <= @programmed
+    }
+  }
+
   var rest = bytes
   while not rest.is_empty() {
+    invariant @programmed >= old @programmed
+    invariant every Flash.program(_, offset, sent) returned _ {
+      old @programmed <= offset and offset + sent.size <= @programmed
+    }
+
     if @buffered == 0 and rest.size >= n {
       // A long run goes straight to the chip, without being copied.
       size = rest.size - rest.size % n
@@ -146,6 +165,13 @@ pub fn Writer.put(edit self, edit device: Device<n>, bytes: [u8]) {
 
 // Programs all that's pending, padded to a whole program unit. The offset moves past the padding.
 pub fn Writer.flush(edit self, edit device: Device<n>) {
+  // It programs its own block once at most, just after what it has programmed before.
+  claim before Flash.program(block, offset, _) { block == old @block and offset == old @programmed }
+  claim Flash.program.calls.size <= 1 and @programmed >= old @programmed
+  claim if succeeds {
+    every Flash.program(_, offset, sent) returned _ { offset + sent.size == @programmed }
+  }
+
   if @buffered == 0 { return }
   size = @buffered.round_up(device.geometry.program_size)
   @buffer[@buffered..size].fill(0xff)

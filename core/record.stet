@@ -219,3 +219,9 @@ pub fn decode_header(bytes: [u8; header_size], geometry: Geometry) -> FoundHeade
     ordinal: bytes.load_le32(24),
   })
 }
+
+pub proof fn record_reads_back(record: Record, is_last: Bool) {
+  claim decode(record.encode(is_last).bytes) == record
+  claim fixed_size(record.encode(is_last).bytes[0]) == record.encode(is_last).size
+  claim ends_commit(record.encode(is_last).bytes[0]) == is_last
+}

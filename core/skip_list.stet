@@ -61,6 +61,11 @@ pub fn bytes_before(index: Index, geometry: Geometry) -> Int {
 }
 
 pub fn locate(position: FileSize, geometry: Geometry) -> Spot {
+  // Each position has a spot of its own, which is inside a block and clear of its pointers.
+  tested claim pointer_size * pointer_count(result.index) <= result.offset < geometry.block_size
+  claim position
+    == bytes_before(result.index, geometry) + result.offset - data_offset(result.index, geometry)
+
   var index: Index = 0
   loop {
     rest = position - bytes_before(index, geometry)
@@ -75,6 +80,10 @@ pub fn locate(position: FileSize, geometry: Geometry) -> Spot {
 // Chooses the longest pointer of block `from` that doesn't go past block `to`.
 fn longest_jump(from: Index, to: Index) -> Int {
   require to < from
+
+  // The block has that pointer, it doesn't overshoot, and no longer one would do.
+  claim 0 <= result < pointer_count(from) and from - (1 << result) >= to
+  claim result + 1 == pointer_count(from) or from - (2 << result) < to
 
   min(u32(from).trailing_zeros(), u64(from - to).bit_width() - 1)
 }

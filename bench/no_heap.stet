@@ -1,0 +1,55 @@
+// Makes every call of the package with a driver that has no heap, so that it can be proved that the
+// package needs none either.
+
+import tinyfs { Volume }
+import tinyfs/flash { Fault, Flash, Geometry }
+
+const block_size = 256
+const block_count = 16
+const geometry = Geometry { block_size, block_count }
+
+type Chip { blocks: [[u8; block_size]; block_count] = [[0xff; block_size]; block_count] }
+
+Chip is Flash {
+  fn read(self, block: u32, offset: Size, edit into: [u8]) fails Fault {
+    into.copy_from(@blocks[block][offset..offset + into.size])
+  }
+
+  fn program(edit self, block: u32, offset: Size, bytes: [u8]) fails Fault {
+    @blocks[block][offset..offset + bytes.size].copy_from(bytes)
+  }
+
+  fn erase(edit self, block: u32) fails Fault { @blocks[block].fill(0xff) }
+}
+
+fn use_everything() -> Bool {
+  claim never allocates
+
+  with Flash = Chip {} {
+    _ = Volume<64, 2>.format(geometry)
+    var volume = Volume<64, 2>.mount(geometry), buffer = [u8(0); 2]
+    volume.make_directory("d")
+    volume.save("a", "abc")
+    file = volume.open("a", :update)
+    volume.seek(file, 1)
+    volume.write(file, "x")
+    volume.resize(file, volume.size(file) + volume.position(file))
+    volume.sync(file)
+    _ = volume.read(file, edit buffer)
+    volume.close(file)
+    volume.discard(file)
+    volume.rename("a", "d/b")
+    volume.remount()
+
+    var listing = volume.list("d")
+    is_listed = volume.next_entry(edit listing)?.name() == "b"
+    volume.remove("d/b")
+    is_listed and volume.stat("d/b") is none and volume.used_blocks() == 4
+  }
+}
+
+fn main() -> u8 {
+  if use_everything() { 0 } else { 1 }
+}
+
+expect use_everything()

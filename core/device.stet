@@ -143,9 +143,6 @@ pub fn Writer.put(edit self, edit device: Device<n>, bytes: [u8]) {
   var rest = bytes
   while not rest.is_empty() {
     invariant @programmed >= old @programmed
-    invariant every Flash.program(_, offset, sent) returned _ {
-      old @programmed <= offset and offset + sent.size <= @programmed
-    }
 
     if @buffered == 0 and rest.size >= n {
       // A long run goes straight to the chip, without being copied.

@@ -136,11 +136,13 @@ test "a listing isn't misled when its pair's blocks are reused" {
   var volume = with_three_pairs()
   var listing = volume.list("/")
   for _ in 0..10 { _ = volume.next_entry(edit listing) }
-  for i in 8..16 { volume.remove(i.zero_pad(4)) }
-  for _ in 0..100 {
-    volume.make_directory("0000/x")
-    volume.remove("0000/x")
+  is_moved = each(false, true)
+  for i in 8..16 {
+    name = i.zero_pad(4)
+    if is_moved { volume.rename(name, "0001/{name}") } else { volume.remove(name) }
   }
+
+  for _ in 0..200 { volume.save("0000/x", "overwrites a free block") }
 
   for i in 16..24 {
     expect volume.next_entry(edit listing)?.name() == i.zero_pad(4)

@@ -1,0 +1,76 @@
+import ../flash { Fault, Flash, Geometry }
+import ../ram_flash { RamFlash }
+import ../tinyfs { Volume }
+import ./helpers { load, pattern }
+
+// Of a long program only the start is kept, and its last kept byte stands for the rest.
+data Piece { offset: Size, size: Size, start: List<u8> }
+
+// A chip of any size, as long as each long write repeats one byte.
+type SparseChip { blocks: Map<u32, List<Piece>> = Map() }
+
+SparseChip is Flash {
+  fn read(self, block: u32, offset: Size, edit into: [u8]) fails Fault {
+    into.fill(0xff)
+    for piece in @blocks.get(block) else return {
+      for at in max(offset, piece.offset)..min(offset + into.size, piece.offset + piece.size) {
+        into[at - offset] = piece.start[min(at - piece.offset, piece.start.size - 1)]
+      }
+    }
+  }
+
+  fn program(edit self, block: u32, offset: Size, bytes: [u8]) fails Fault {
+    piece = Piece { offset, size: bytes.size, start: bytes.first_items(256).list() }
+    @blocks.get_or_insert(block, []).push(piece)
+  }
+
+  fn erase(edit self, block: u32) fails Fault { _ = @blocks.swap_remove(block) }
+}
+
+test "the largest file fits on the largest chip, with the same small buffers" {
+  geometry = Geometry { block_size: 1 << 20, block_count: 0xffff_ffff }
+  with Flash = SparseChip {} {
+    var volume = Volume<64, 1>.format(geometry), chunk = List.filled(1 << 20, u8(0))
+    var file = volume.open("large", :replace)
+    for i in 0..4096 {
+      chunk.fill(u8(i % 251))
+      volume.write(file, if i < 4095 { chunk[..] } else { chunk[1..] })
+    }
+
+    volume.close(file)
+    volume.remount()
+    expect volume.stat("large") == :file(0xffff_ffff) and volume.used_blocks() == 2 + 4097
+
+    var pair = [u8(0); 2]
+    file = volume.open("large", :update)
+    for i in 1..4096 by 45 {
+      volume.seek(file, (i << 20) - 1)
+      expect volume.read(file, edit pair) == 2 and pair == [u8((i - 1) % 251), u8(i % 251)]
+    }
+
+    volume.seek(file, 0xffff_fffe)
+    expect volume.read(file, edit pair) == 1 and pair[0] == 4095 % 251
+    expect volume.write(file, "x") fails :file_too_large
+  }
+}
+
+test "hundreds of files and directories can share a pair" {
+  geometry = Geometry { block_size: 8192, block_count: 420, program_size: 8 }
+  with Flash = RamFlash.new(geometry) {
+    var volume = Volume<16, 1>.format(geometry)
+    paths = List.filled_by(300, i => if i % 10 == 0 { "{i}/a" } else { "{i}" })
+    for round in 0..2 {
+      for i in 0..300 {
+        if i % 10 == 0 and round == 0 { volume.make_directory("{i}") }
+        volume.save(paths[i], pattern(10, i + round))
+      }
+
+      volume.remount()
+    }
+
+    for i in 0..300 { expect load(edit volume, paths[i]) == pattern(10, i + 1) }
+
+    // The root's entries take 4,390 bytes, and so two pairs.
+    expect volume.used_blocks() == 4 + 2 * 30 + 300
+  }
+}

@@ -17,3 +17,22 @@
 5. The memory that I set aside is enough, however large or deep the volume grows.
 6. A directory's compacted entries never fill more than half a block. It splits instead.
 7. Damaged flash may cost me files, but it never crashes or hangs my firmware.
+
+## Other rules
+- A new file doesn't exist until it's first synced, so a cut never leaves an empty one in its place.
+- A reader sees the file as it was when it was opened, even after it's replaced or removed.
+- A file has one writer at a time. Until that closes, removing, renaming or replacing the file fails with
+  `:busy`. The directories above it may still be renamed.
+- Paths start from the root, and extra slashes are ignored. `.` and `..` are refused. Names are compared
+  byte for byte.
+- A name has at most 255 bytes, and at most half a block less 12.
+- A block has from 256 bytes to 1 MiB, and a file is smaller than 4 GiB. Those come from the format.
+- Listings are in no special order. An entry that's added or renamed during one may be listed or not.
+- Writing past the end of a file, or resizing it upward, fills the gap with zeros.
+- A rename replaces a file with a file, or an empty directory with a directory.
+- Removing a file and cutting one short need no free block. A rename needs two if it splits a directory.
+- After any fault of the chip, all that needs the chip fails until the volume is mounted again. The call
+  that met the fault may have taken effect, but only as a whole.
+- Mounting writes only to finish a rename that was cut off.
+- A format that's cut off leaves the old volume or an empty one, if the geometry is the same. A first
+  format that's cut off leaves the chip `:not_formatted` or empty.

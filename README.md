@@ -62,7 +62,7 @@ the first took 4 KiB of stack. Stet has no target for a 32-bit processor yet, so
 desktop.
 
 These are from bench/main.stet, for a 16 MiB chip with the block, program and buffer sizes above. Each
-job takes a tenth of a second or less in memory, so on a real chip the flash sets the speed.
+job takes at most about a tenth of a second in memory, so on a real chip the flash sets the speed.
 
 | Job | KiB read | KiB programmed | Erases |
 |-|-:|-:|-:|

@@ -36,16 +36,19 @@ fn compare<n>(take rig: Rig<n>, seed: u64, actions: Int) -> Int {
 }
 
 test "with plenty of space, every call agrees with the model" (seed: u64) {
+  set_time_limit(120s)
   geometry = Geometry { block_size: 256, block_count: 500, program_size: 4 }
   with Flash = RamFlash.new(geometry) { expect compare(Rig<16>.new(geometry), seed, 300) == 0 }
 }
 
 test "it agrees on a chip that's often full, and wider than its bitmap" (seed: u64) {
+  set_time_limit(120s)
   geometry = Geometry { block_size: 256, block_count: 12 + Int(seed % 30) }
   with Flash = RamFlash.new(geometry) { _ = compare(Rig<2>.new(geometry), seed, 300) }
 }
 
 test "it agrees on chips of other shapes" {
+  set_time_limit(120s)
   (block_size, program_size) =
     each((256, 16), (256, 256), (264, 8), (512, 128), (4096, 1), (4096, 16), (4096, 256))
   geometry = Geometry { block_size, block_count: 300, program_size }

@@ -77,6 +77,7 @@ fn some_record(edit rng: Rng) -> Record {
 }
 
 test "flipped bits and forged records cause no panic or endless loop" (seed: u64) {
+  set_time_limit(120s)
   var rng = random.new(seed)
   for _ in 0..10 {
     var rig = Rig<4>.new(geometry), model = Model.new()

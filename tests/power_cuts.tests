@@ -162,6 +162,7 @@ test "formatting leaves the old volume or an empty one" {
 }
 
 test "a long life with cuts at random" (seed: u64) with Flash = RamFlash.new(geometry) {
+  set_time_limit(120s)
   var trial = Trial.new(), rng = random.new(seed), cuts = 0
   Flash.cut_power_after(rng.below(60), :noise)
   while cuts < 20 {

@@ -3,6 +3,7 @@
 import ../flash { Geometry }
 import ../tinyfs { Error, File, Volume }
 import ./helpers { load }
+import ./layout { expect_tidy_pairs }
 import ./model { Action, FileAction, Model, Tree, handle_count }
 
 pub type Outcome = done(List<u8>) | refused(Error)
@@ -62,6 +63,7 @@ fn Rig.on_file(edit self, file: File, call: FileAction) -> List<u8> {
 // Returns all that a restart would find on the chip.
 pub fn tree_on_chip(geometry: Geometry) -> Tree {
   var volume = Volume<256, 1>.mount(geometry), tree: Tree = Map(), directories: List<Text> = [""]
+  expect_tidy_pairs(geometry)
   while directories.pop() is some(directory) {
     var listing = volume.list(directory)
     while volume.next_entry(edit listing) is some(entry) {

@@ -1,0 +1,39 @@
+// Looks at how directories are laid out on the chip, which the Volume's own calls don't show.
+
+import ../core/device { Device }
+import ../core/directory
+import ../core/log { Pair }
+import ../core/store { Store }
+import ../core/tree
+import ../flash { Geometry }
+
+// Adds up a pair's entries one by one, and doesn't trust the total that the package keeps.
+fn compacted_size(edit store: Store<256>, pair: Pair) -> Int {
+  var size = 0, from = 0
+  while store.entry_from(pair, from) is some(entry) {
+    size += 12 + Int(entry.name_size)
+    from = Int(entry.id) + 1
+  }
+
+  size
+}
+
+// Returns the size of the compacted entries in each of a directory's pairs.
+pub fn pair_sizes(geometry: Geometry, path: Str) -> List<Int> {
+  var store = Store<256>.new(Device.new(geometry)), sizes = List<Int>()
+  var pair = store.load(directory.open(edit store, path))
+  loop {
+    sizes.push(compacted_size(edit store, pair))
+    pair = directory.next_pair(edit store, pair) else return sizes
+  }
+}
+
+// Expects that no pair is over half full, and that none is kept in a chain with nothing in it.
+pub fn expect_tidy_pairs(geometry: Geometry) {
+  var store = Store<256>.new(Device.new(geometry))
+  tree.each_pair(edit store, (edit walked, pair) => {
+    size = compacted_size(edit walked, pair)
+    expect 2 * size <= geometry.block_size and size == pair.entry_bytes
+    expect size > 0 or pair.header.ordinal == 0
+  })
+}

@@ -73,7 +73,8 @@ job takes at most about a tenth of a second in memory, so on a real chip the fla
 | Mount all that | 32 | 0 | 0 |
 
 - A directory takes at least two blocks, and a file that isn't empty at least one.
-- A write in the middle of a file copies the rest of it, and needs room for both versions.
+- A write in the middle of a file copies the rest of it, and needs room for both versions. Going back
+  to write again before a sync copies it again, but needs only one block more.
 - An append copies the file's last block once after the file is opened, and again after each sync that
   ends partway through a program unit. So keep a log open, and make its records whole units. They
   line up if a unit is a power of two, and at most a sixteenth of a block.

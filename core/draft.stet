@@ -25,9 +25,10 @@ pub fn Draft.new(base: SkipList) -> Draft<n> { Draft { base } }
 
 pub fn Draft.size(self) -> FileSize { max(@front_size, @base.size) }
 
-// Visits each block that the draft needs, some of them twice.
+// Visits each block that the draft needs. The base's blocks that the front has passed are never
+// read again, so they're free unless something else has them.
 pub fn Draft.each_block(self, edit device: Device<n>, visit: fn(u32)) {
-  @base.each_block(edit device, visit)
+  @base.each_block_from(edit device, @front_size, visit)
   @full.each_block(edit device, visit)
   if @writer is some(writer) { visit(writer.block) }
 }

@@ -137,24 +137,30 @@ pub fn SkipList.link_next<n>(self, edit device: Device<n>, edit writer: Writer<n
 
 // Visits the list's blocks from last to first.
 pub fn SkipList.each_block<n>(self, edit device: Device<n>, visit: fn(u32)) {
-  if @size == 0 { return }
+  @each_block_from(edit device, 0, visit)
+}
+
+// Visits only the blocks that have the bytes from `start` on, and reads no others.
+pub fn SkipList.each_block_from<n>(self, edit device: Device<n>, start: FileSize, visit: fn(u32)) {
+  if @size <= start { return }
+  first = locate(start, device.geometry).index
   var block = @head, index = @last_index(device.geometry)
   if index >= device.geometry.block_count { fail Error.corrupt }
 
   visit(block)
-  if index % 2 == 1 {
-    block = follow(edit device, block, 0)
-    index -= 1
-    visit(block)
-  }
+  while index > first {
+    if index % 2 == 0 and index - 2 >= first {
+      // An even block points to the two before it, so only half of the blocks are read.
+      var pointers = [u8(0); 2 * pointer_size]
+      device.read_uncached(block, 0, edit pointers)
+      visit(pointers.load_le32(0))
+      block = pointers.load_le32(pointer_size)
+      index -= 2
+    } else {
+      block = follow(edit device, block, 0)
+      index -= 1
+    }
 
-  // An even block points to the two before it, so only half of the blocks are read.
-  while index > 0 {
-    var pointers = [u8(0); 2 * pointer_size]
-    device.read_uncached(block, 0, edit pointers)
-    visit(pointers.load_le32(0))
-    block = pointers.load_le32(pointer_size)
-    index -= 2
     visit(block)
   }
 }

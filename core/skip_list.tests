@@ -96,6 +96,14 @@ test "each block is visited once" {
   expect visited.reversed() == List.filled_by(blocks, block_for)
 }
 
+test "a visit from a position stops at the block that has it" {
+  var device = Device<16>.new(geometry), visited = List<u32>()
+  (start, first) = each((255, 0), (256, 1), (507, 1), (508, 2), (756, 3), (1008, 4))
+  blocks = each(0..7)
+  build(edit device, blocks).each_block_from(edit device, start, block => visited.push(block))
+  expect visited.reversed() == List.filled_by(blocks, block_for)[min(first, blocks)..]
+}
+
 test "a prefix ends in the block that has its last byte" {
   var device = Device<16>.new(geometry)
   list = build(edit device, 5)

@@ -1,6 +1,6 @@
 import ../flash { Flash, Geometry }
 import ../ram_flash { RamFlash }
-import ../tinyfs { Mode, Volume }
+import ../tinyfs { File, Mode, Volume }
 import ./helpers { load, pattern, read_rest }
 
 const geometry = Geometry { block_size: 256, block_count: 80, program_size: 4 }
@@ -110,6 +110,32 @@ test "a write in the middle changes only its own bytes, and shares the blocks be
   expect volume.position(file) == 1303 and read_rest(edit volume, file) == expected[1303..]
   volume.close(file)
   expect load(edit volume, "a") == expected and Flash.usage.erases - erases == 3
+}
+
+fn write_at(edit volume: Small, file: File, positions: [Size]) {
+  for position in positions {
+    volume.seek(file, position)
+    volume.write(file, "x")
+  }
+
+  volume.close(file)
+}
+
+test "any number of writes in the middle need room for two versions and one block" {
+  // The root takes two blocks, and each version of the file ten.
+  chip = Geometry { ..geometry, block_count: each(22, 23, 27) }
+  var volume = Small.format(chip), expected = pattern(2400)
+  volume.save("a", expected)
+  file = volume.open("a", :update)
+  positions = each<List<Size>>([100, 0], [100, 2000, 900, 300, 0, 2399, 1])
+  if chip.block_count == 22 {
+    expect write_at(edit volume, file, positions) fails :no_space
+  } else {
+    write_at(edit volume, file, positions)
+    for position in positions { expected[position] = 'x' }
+  }
+
+  expect load(edit volume, "a") == expected
 }
 
 test "gaps are filled with zeros, and not with what was cut off" {

@@ -30,7 +30,8 @@
 - Listings are in no special order. An entry that's added or renamed during one may be listed or not.
 - Writing past the end of a file, or resizing it upward, fills the gap with zeros.
 - A rename replaces a file with a file, or an empty directory with a directory.
-- Removing a file and cutting one short need no free block. A rename needs two if it splits a directory.
+- Removing a file and cutting one short need no free block. A new directory needs two, and so does any
+  call that splits one, so those can be refused while a block or three are free.
 - After any fault of the chip, all that needs the chip fails until the volume is mounted again. The call
   that met the fault may have taken effect, but only as a whole.
 - Mounting writes only to finish a rename that was cut off.

@@ -79,6 +79,17 @@ pub fn Model.run_out_of_space(edit self, action: Action) {
   if action is :on_file(handle, _) { _ = @handles.swap_remove(handle) }
 }
 
+// Returns the path that the action would add to the tree, if any.
+pub fn Model.new_path(self, action: Action) -> Text? {
+  path: Text = match action {
+    :make_directory(path) | :rename(_, path) | :save(path, _) => path
+    :on_file(handle, :sync | :close) => (try @handles.get(handle)).path
+    else => return none
+  }
+
+  if @tree.has(path) { none } else { path }
+}
+
 fn Model.find(self, path: Str) -> Node? {
   if parent(path) != "" {
     node = @find(parent(path)) else fail Error.not_found

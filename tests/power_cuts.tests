@@ -8,20 +8,27 @@ import ../tinyfs { Volume }
 import ./helpers { pattern }
 import ./model { Action, Model }
 import ./rig { Rig, predict, tree_on_chip }
+import ./space { SpaceAudit }
 
 const geometry = Geometry { block_size: 256, block_count: 48, program_size: 4 }
 
-// A real volume and the model, kept in step.
-unique type Trial { rig: Rig<64>, model: Model }
+// A real volume and the model, kept in step. Without an audit, no call may be refused for space.
+unique type Trial { rig: Rig<64>, model: Model, audit: SpaceAudit? = none }
 
 fn Trial.new() -> Trial { Trial { rig: Rig.new(geometry), model: Model.new() } }
 
 // Returns false if the flash failed, and then the model hasn't taken the action.
 fn Trial.step(edit self, action: Action) -> Bool {
-  match @rig.attempt(action) {
+  outcome = if edit @audit is some(audit) {
+    audit.attempt(edit @rig, @model, action)
+  } else {
+    @rig.attempt(action)
+  }
+
+  match outcome {
     :refused(:flash_failed) => return false
-    :refused(:no_space) => @model.run_out_of_space(action)
-    outcome => expect outcome == predict(edit @model, action)
+    :refused(:no_space) if @audit is not none => @model.run_out_of_space(action)
+    else => expect outcome == predict(edit @model, action)
   }
 
   true
@@ -164,6 +171,7 @@ test "formatting leaves the old volume or an empty one" {
 test "a long life with cuts at random" (seed: u64) with Flash = RamFlash.new(geometry) {
   set_time_limit(120s)
   var trial = Trial.new(), rng = random.new(seed), cuts = 0
+  trial.audit = SpaceAudit.new()
   Flash.cut_power_after(rng.below(60), :noise)
   while cuts < 20 {
     action = trial.model.invent_action(edit rng)

@@ -8,7 +8,7 @@ import ./model { Action, FileAction, Model, Tree, handle_count }
 
 pub type Outcome = done(List<u8>) | refused(Error)
 
-pub unique type Rig<n> { pub volume: Volume<n, handle_count>, files: List<File> }
+pub unique type Rig<n> { pub volume: Volume<n, handle_count>, pub files: List<File> }
 
 pub fn Rig.new(geometry: Geometry) -> Rig<n> {
   var volume = Volume<n, handle_count>.format(geometry)

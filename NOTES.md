@@ -1,6 +1,10 @@
 # Notes
 
 ## Open questions
+- **Must a chip's torn bytes be stable?** SPEC.md doesn't say what a cut leaves. Rule 1 holds only if
+  torn bytes read the same every time, so flash.stet asks that of the chip. A mount can't tell which
+  commit was torn, or whether one that looks whole will stay so. Coping with that would take a new
+  format, with about three programs for each commit, and writes during a mount. Is it wanted?
 - **What does a split move?** SPEC.md says when a directory splits, but not how. Here the entry that
   would overfill half a block starts a new pair, and the older entries stay where they are.
 - **Can a torn write be seen?** Not always: a cut may leave programmed bytes that still read as
@@ -9,7 +13,7 @@
 
 ## Rules that must always hold
 1. After a power cut, each of my files holds what I last synced, or the whole update that I was
-   syncing, and never a mixture.
+   syncing, and never a mixture. My chip has to keep the guarantees in flash.stet.
 2. No byte of my flash is programmed twice without an erase, even across power cuts.
 3. Writing one file never damages another: a block that's in use is never handed out.
 4. I get my space back. A write is refused for lack of space only if no block is free, and I can

@@ -34,6 +34,12 @@ A driver has three calls, `read`, `program` and `erase`, and flash.stet says wha
 RamFlash is a simulated chip that can lose power in the middle of any write. demo/main.stet is a data
 logger that lives through such cuts. Build it with `stet build demo/main.stet -o tmp/demo`.
 
+**What the chip must guarantee.** A cut may damage only the bytes being programmed or erased. It may
+leave any values there, but **they have to read the same every time** until they're erased. Some raw
+flash doesn't promise that, since a half-programmed cell can read either way. If a torn commit reads as
+whole at one mount and as broken at another, or the other way round, a file can silently get another
+file's bytes. On such a chip, hold the power up until a write that has begun is finished.
+
 | Call | What it does |
 |-|-|
 | `format`, `mount` | Return a Volume. `remount` starts one afresh, as is needed after `:flash_failed`. |

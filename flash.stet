@@ -23,9 +23,12 @@ Fault is Shown {
 // No call crosses the end of a block. `program` and `erase` return only once their work would
 // survive a power cut, and a cut may damage only the bytes of the call that it interrupts. An erase
 // has to destroy what the block held, but it doesn't matter what value it leaves.
+//
+// A cut may leave any values in the bytes that it tears, but they have to read the same every time
+// until they're erased, across restarts too. A torn commit that counts at one read and not at
+// another can leave a file pointing at blocks that have since been given to another file.
 pub port Flash {
-  // Fills `into`, whose offset and size needn't be aligned. Bytes that a cut has torn may read as
-  // anything, but reading them isn't a Fault.
+  // Fills `into`, whose offset and size needn't be aligned. Reading torn bytes isn't a Fault.
   read(block: u32, offset: Size, edit into: [u8]) fails Fault
 
   // The offset and the size are multiples of `program_size`. If the chip has pages that a write

@@ -157,6 +157,33 @@ test "a directory that's renamed is in exactly one place" {
   survives_every_cut(sample, [:rename(from, to)])
 }
 
+test "a cut-off save stays as the next mount found it, while another directory reuses the blocks" {
+  (is_remounted, tear) = (each(false, true), each(Tear.all))
+  action = Action.save("/a", pattern(600, 9))
+  var writes = 0
+  loop {
+    with Flash = RamFlash.new(geometry) {
+      var trial = Trial.new()
+      expect sample.all(each => trial.step(each))
+      if is_remounted { expect trial.step(:remount) }
+      Flash.cut_power_after(writes, tear)
+      if trial.step(action) { break }
+
+      Flash.restore_power()
+      trial.rig.volume.remount()
+      trial.expect_before_or_after(action)
+
+      // These leave the torn commit on the chip, and go round all the free blocks.
+      for seed in 0..12 { expect trial.step(:save("/e/f", pattern(1000, seed))) }
+      expect tree_on_chip(geometry) == trial.model.tree
+    }
+
+    writes += 1
+  }
+
+  expect writes > 0
+}
+
 test "formatting leaves the old volume or an empty one" {
   var chip = RamFlash.new(geometry)
   var trial = with Flash = edit chip { Trial.new() }

@@ -93,18 +93,27 @@ fn Volume.write_empty_root(edit self) {
 }
 
 fn Volume.start(edit self) {
+  // No pair that the walk found has this mount's epoch, so none is appended to until it's erased.
+  claim if succeeds {
+    every note_epoch(_, pair) returned _ { pair.header.epoch < @store.epoch }
+  }
+
   _ = @store.load(root) catch :corrupt { fail @why_root_is_unreadable() }
   moves.finish(edit @store)
 
   var last_epoch = store.no_epoch, seed = u32(0)
   tree.each_pair(edit @store, (edit _, pair) => {
-    last_epoch = max(last_epoch, pair.header.epoch)
+    note_epoch(edit last_epoch, pair)
     seed ^= pair.checksum
   })
 
   // Each epoch took an erase, so no real chip lasts until they run out.
   @store.epoch = last_epoch.checked_add(1) else fail Error.corrupt
   @lookahead = Lookahead.new(@geometry().block_count, seed)
+}
+
+fn note_epoch(edit last_epoch: u32, pair: log.Pair) {
+  last_epoch = max(last_epoch, pair.header.epoch)
 }
 
 fn Volume.why_root_is_unreadable(edit self) -> Error {

@@ -11,7 +11,7 @@ pub type Device<n> {
   cached_start: Size = 0,
   cached_size: Size = 0,
   is_halted: Bool = false,
-} where n > 0
+} where n > 0 and n % geometry.program_size == 0 and cached_size <= n
 
 pub fn Device.new(geometry: Geometry) -> Device<n> {
   require n > 0 and n % geometry.program_size == 0
@@ -75,12 +75,20 @@ pub fn Device.read_uncached(edit self, block: u32, offset: Size, edit into: [u8]
 
 // Erases a block, and returns the writer that may then fill it.
 pub fn Device.erase(edit self, block: u32) -> Writer<n> {
+  claim if succeeds {
+    Flash.erase(block) returned _ and result.block == block and result.offset() == 0
+  }
+
   @prepare_to_change(block)
   Flash.erase(block) catch _ { fail @fault() }
   Writer.resume(block, 0)
 }
 
 fn Device.program(edit self, block: u32, offset: Size, bytes: [u8]) {
+  // Once a program has failed, this device never programs again, so a torn byte isn't retried.
+  claim if old @is_halted { Flash.program never called }
+  claim Flash.program never failed or @is_halted
+
   @prepare_to_change(block)
   Flash.program(block, offset, bytes) catch _ { fail @fault() }
 }
@@ -102,7 +110,7 @@ pub type Writer<n> {
   programmed: Size,
   buffer: [u8; n],
   buffered: Size = 0,
-}
+} where buffered <= n
 
 // The caller has to know that the block is still erased from this offset on.
 pub fn Writer.resume(block: u32, offset: Size) -> Writer<n> {
@@ -167,6 +175,18 @@ pub fn Writer.flush(edit self, edit device: Device<n>) {
   claim Flash.program.calls.size <= 1 and @programmed >= old @programmed
   claim if succeeds {
     every Flash.program(_, offset, sent) returned _ { offset + sent.size == @programmed }
+  }
+
+  // All that was pending reaches the chip, with less than a unit of padding.
+  claim if succeeds {
+    @buffered == 0
+      and @programmed == old @programmed + (old @buffered).round_up(device.geometry.program_size)
+  }
+
+  claim if succeeds and old @buffered > 0 {
+    any Flash.program(_, _, sent) returned _ {
+      sent.size >= old @buffered and sent[..old @buffered] == (old @buffer)[..old @buffered]
+    }
   }
 
   if @buffered == 0 { return }

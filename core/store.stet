@@ -1,6 +1,7 @@
 // Keeps the directory pairs. A change is appended to the current block of its pair if it fits, and
 // otherwise the pair is compacted into its other block, with the change folded in.
 
+import ../flash { Flash }
 import ./device { Device }
 import ./errors { Error }
 import ./log { Commit, Entry, Pair, Search }
@@ -101,6 +102,14 @@ pub fn Store.create(edit self, address: Address, ordinal: u32, records: [Record]
 pub fn Store.commit(edit self, address: Address, changes: [Record], name: [u8] = []) {
   require is_name_for(changes, name)
 
+  // It only goes on writing in a block that this mount erased, and from the end of its log.
+  claim before Commit.after(resumed) {
+    last Store.load(_, address) returned loaded
+      and resumed == loaded
+      and resumed.header.epoch == old @epoch
+      and old @epoch != no_epoch
+  }
+
   pair = @load(address)
   if not @can_append(pair, changes) { return @compact(pair, changes, name) }
 
@@ -114,6 +123,14 @@ fn is_name_for(records: [Record], name: [u8]) -> Bool {
 }
 
 fn Store.can_append(self, pair: Pair, changes: [Record]) -> Bool {
+  // Another mount's block may end in a torn commit that looks erased, so it's never appended to.
+  claim if result { pair.header.epoch == @epoch and @epoch != no_epoch }
+
+  // In this mount's own block, it appends just when the whole commit fits.
+  claim if pair.header.epoch == @epoch and @epoch != no_epoch {
+    result == (changes.sum(change => change.size()) + 4 <= @device.geometry.block_size - pair.end)
+  }
+
   end = pair.end + changes.sum(change => change.size()) + record.checksum_size
   @epoch != no_epoch and pair.header.epoch == @epoch and end <= @device.geometry.block_size
 }
@@ -154,6 +171,12 @@ pub fn Store.clear(edit self, pair: Pair) {
 }
 
 fn Store.begin_next_revision(edit self, pair: Pair) -> Commit<n> {
+  // It erases the pair's other block, and never the one that has its entries.
+  claim before Flash.erase(block) {
+    (block == pair.address.first or block == pair.address.second)
+      and (block != pair.block or pair.address.first == pair.address.second)
+  }
+
   Address { first, second } = pair.address
   header = Header { ..pair.header, revision: pair.header.revision +% 1, epoch: @epoch }
   Commit<n>.first(

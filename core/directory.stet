@@ -1,6 +1,7 @@
 // A directory is a chain of pairs, each with up to half a block of entries in no special order. It
 // splits by adding a pair for the entry that fits in none. Only its first pair can be empty.
 
+import ../flash { BlockSize }
 import ./errors { Error }
 import ./log { Pair }
 import ./record { Address, Contents, Place }
@@ -34,8 +35,15 @@ pub data Key { directory: Address, name: [u8] }
 // The place that's been chosen for a new entry. If its pair is new too, it's to follow `after`.
 pub data Room { place: Place, after: Address? }
 
+// Whether compacted entries may take this many bytes of a block. Each takes twelve and its name.
+pub spec fn is_within_half(entry_bytes: Int, block_size: Int) -> Bool {
+  2 * entry_bytes <= block_size
+}
+
 // The rule for splitting. Keeping to half a block leaves the other half for appending changes.
-pub fn has_room(entry_bytes: Int, name_size: Size, block_size: Int) -> Bool {
+pub fn has_room(entry_bytes: Int, name_size: Size, block_size: BlockSize) -> Bool {
+  claim result == is_within_half(entry_bytes + 12 + name_size, block_size)
+
   entry_bytes + record.entry_size(name_size) <= block_size / 2
 }
 
@@ -61,7 +69,12 @@ pub fn open<n>(edit store: Store<n>, path: Str) -> Address {
   enter(edit store, resolve(edit store, path) else return root)
 }
 
-fn check_name(name: Str, block_size: Int) {
+fn check_name(name: Str, block_size: BlockSize) {
+  // Any name that's accepted fits in a new pair.
+  claim if succeeds {
+    name.size <= 255 and is_within_half(12 + name.size, block_size)
+  }
+
   // There's no working directory, and taking these as plain names would surprise a caller.
   if name == "." or name == ".." { fail Error.invalid_path }
   if name.size > max_name_size or not has_room(0, name.size, block_size) {
@@ -77,10 +90,46 @@ fn enter<n>(edit store: Store<n>, key: Key) -> Address {
 
 // Reads each pair once, until it finds the name.
 pub fn lookup<n>(edit store: Store<n>, key: Key) -> Lookup {
-  var result = store.search(key.directory, key.name), vacancy: Vacancy? = none
+  spec block_size = old store.device.geometry.block_size
+
+  // A new entry goes in a pair only if that stays within half a block.
+  claim if succeeds and result is :absent(:inside(address)) {
+    any Store.search(_, _, _) returned seen {
+      seen.pair.address == address
+        and is_within_half(seen.pair.entry_bytes + 12 + key.name.size, block_size)
+    }
+  }
+
+  // The directory splits only if the entry would overfill each pair, up to the last of the chain.
+  claim if succeeds and result is :absent(:after(last)) {
+    every Store.search(_, _, _) returned seen {
+      not is_within_half(seen.pair.entry_bytes + 12 + key.name.size, block_size)
+    }
+      and any Store.search(_, _, _) returned seen {
+        seen.pair.address == last and seen.pair.next is none
+      }
+  }
+
+  var searched = store.search(key.directory, key.name), vacancy: Vacancy? = none
   loop {
-    pair = result.pair
-    if result.found is some(entry) {
+    invariant last Store.search(_, _, _) returned seen and seen == searched
+    invariant vacancy is not some(:after(_))
+    invariant if vacancy is some(:inside(address)) {
+      any Store.search(_, _, _) returned seen {
+        seen.pair.address == address
+          and is_within_half(seen.pair.entry_bytes + 12 + key.name.size, block_size)
+      }
+    }
+
+    invariant if vacancy is none {
+      every Store.search(_, _, _) returned seen {
+        seen == searched
+          or not is_within_half(seen.pair.entry_bytes + 12 + key.name.size, block_size)
+      }
+    }
+
+    pair = searched.pair
+    if searched.found is some(entry) {
       place = Place { directory: key.directory, pair: pair.address, id: entry.id }
       return :present(Found { place, contents: entry.contents, name_size: entry.name_size })
     }
@@ -91,8 +140,8 @@ pub fn lookup<n>(edit store: Store<n>, key: Key) -> Lookup {
     }
 
     next = pair.next else return :absent(vacancy else :after(pair.address))
-    result = store.search(next, key.name)
-    check_order(pair, result.pair)
+    searched = store.search(next, key.name)
+    check_order(pair, searched.pair)
   }
 }
 

@@ -22,7 +22,18 @@ pub data Pair {
   move: Move? = none,
 }
 
+// How many bytes a record adds to its pair's compacted entries.
+pub spec fn growth(change: Record) -> Int {
+  match change {
+    :add(_, _, name_size) => 12 + name_size
+    :remove(_, name_size) => -12 - name_size
+    else => 0
+  }
+}
+
 pub fn Pair.apply(edit self, change: Record) {
+  claim @entry_bytes == old @entry_bytes + growth(change)
+
   match change {
     :add(id, contents, name_size) => {
       if contents is :directory(_) { @may_have_directories = true }

@@ -16,7 +16,21 @@ pub type Lookahead<n> {
 
   // The window's first `next` blocks have already been considered.
   next: Size = 0,
+
+  // The blocks that have been marked since the window last slid, and those that were handed out.
+  marked: ProofOnly<List<u32>> = proof_only([]),
+  given: ProofOnly<List<u32>> = proof_only([]),
 } where n > 0 and start < block_count and next <= size <= min(8 * n, block_count)
+  // The bitmap agrees with the marks, and the search is past every block that was handed out.
+  claim every at in 0..@size {
+    is_set(@is_used, at) == @marked.has(u32(wrapped(@start + at, @block_count)))
+  }
+  claim every at in @next..@size { not @given.has(u32(wrapped(@start + at, @block_count))) }
+
+// A block's number, counted on from the volume's start by less than two laps.
+spec fn wrapped(block: Int, block_count: Int) -> Int {
+  if block < block_count { block } else { block - block_count }
+}
 
 // The seed chooses where to begin, so that each mount doesn't wear the same blocks.
 pub fn Lookahead.new(block_count: BlockCount, seed: u32) -> Lookahead<n> {
@@ -28,27 +42,68 @@ pub fn Lookahead.new(block_count: BlockCount, seed: u32) -> Lookahead<n> {
 // `mark_all` has to mark every block that's in use, including those handed out earlier that the
 // caller still wants. This fails for lack of space only once it has seen all blocks marked.
 pub fn Lookahead.allocate(edit self, mark_all: fn(edit Lookahead<n>) fails Error) -> u32 {
+  // Since the window slid, the block hasn't been marked, and has been handed out just this once.
+  claim if succeeds {
+    result < @block_count and not @marked.has(result) and @given.count_of(result) == 1
+  }
+
+  // If `mark_all` fails, the window is left used up, since its bitmap can't be trusted.
+  claim if fails { @next == @size }
+
+  spec first = wrapped(@start + @size, @block_count)
+  spec var seen: List<u32> = []
   var searched = 0
   loop {
-    if @take_free() is some(block) { return block }
-    if searched >= @block_count { fail Error.no_space }
+    invariant 0 <= searched < 2 * @block_count and @block_count == old @block_count
+    invariant wrapped(@start + @size, @block_count)
+      == wrapped(wrapped(first + searched, @block_count), @block_count)
+    invariant if searched > 0 { @next == 0 and @size <= searched }
+    invariant if searched > 0 {
+      every block in @marked { seen.has(block) }
+    }
 
-    // If `mark_all` fails, the window is left used up, since its bitmap can't be trusted.
+    invariant every block in 0..@block_count {
+      if wrapped(block + @block_count - first, @block_count) < searched - @size {
+        seen.has(u32(block))
+      }
+    }
+
+    decreases 2 * @block_count - searched
+
+    if @take_free() is some(block) { return block }
+    prove every block in 0..@block_count {
+      if wrapped(block + @block_count - first, @block_count) < searched { seen.has(u32(block)) }
+    } by {
+      spec at = wrapped(block + @block_count - @start, @block_count)
+      prove if searched > 0 and at < @size { is_set(@is_used, at) and @marked.has(u32(block)) }
+    }
+
+    if searched >= @block_count { fail no_space(@block_count, proof_only(seen)) }
+
     @slide()
     mark_all(edit self)
+    spec seen = seen + @marked
     @next = 0
     searched += @size
   }
 }
 
+// Space is only said to have run out if every block of the volume was marked during the search.
+fn no_space(_block_count: BlockCount, _seen: ProofOnly<List<u32>>) -> Error {
+  proved require every block in 0.._block_count { _seen.has(u32(block)) }
+
+  :no_space
+}
+
 pub fn Lookahead.mark(edit self, block: u32) {
   // It marks the block if that's in the window, and leaves the other marks alone.
-  claim if block < @block_count {
-    every at in 0..@size {
-      @is_marked(at) == ((old self).is_marked(at) or @block_at(at) == block)
-    }
+  claim @marked == old @marked + [block]
+  claim every at in 0..@size {
+    @is_marked(at) == ((old self).is_marked(at) or @block_at(at) == block)
   }
 
+  @marked = proof_only(@marked + [block])
+  if block >= @block_count { return }
   position = if block >= @start { Int(block) - @start } else { Int(block) + @block_count - @start }
   if position < @size { @is_used[position / 8] |= u8(1) << (position % 8) }
 }
@@ -57,6 +112,7 @@ fn Lookahead.slide(edit self) {
   @start = @block_at(@size)
   (@size, @next) = (min(8 * n, @block_count), min(8 * n, @block_count))
   @is_used.fill(0)
+  (@marked, @given) = (proof_only([]), proof_only([]))
 }
 
 fn Lookahead.take_free(edit self) -> u32? {
@@ -69,18 +125,35 @@ fn Lookahead.take_free(edit self) -> u32? {
   }
 
   claim every at in old @next..@next - Int(result is not none) { @is_marked(at) }
+  claim if result is some(block) { not @marked.has(block) and @given.count_of(block) == 1 }
 
   while @next < @size {
     position = @next
     @next += 1
-    if not @is_marked(position) { return @block_at(position) }
+    if not @is_marked(position) {
+      block = @block_at(position)
+      @given = proof_only(@given + [block])
+      return block
+    }
   }
 
   none
 }
 
 fn Lookahead.is_marked(self, position: Size) -> Bool {
+  require position < @size
+
   (@is_used[position / 8] & (u8(1) << (position % 8))) != 0
 }
 
-fn Lookahead.block_at(self, position: Size) -> u32 { u32((@start + position) % @block_count) }
+spec fn is_set(bitmap: [u8], position: Int) -> Bool {
+  0 <= position < 8 * bitmap.size and (bitmap[position / 8] & (u8(1) << (position % 8))) != 0
+}
+
+fn Lookahead.block_at(self, position: Size) -> u32 {
+  require position <= @size
+
+  claim result == wrapped(@start + position, @block_count)
+
+  u32((@start + position) % @block_count)
+}

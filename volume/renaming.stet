@@ -41,6 +41,27 @@ fn Volume.check_replaceable(edit self, target: Contents, source: Contents) {
 
 // If the entry can keep its place, one commit renames it. Returns whether that was so.
 fn Volume.rename_within_pair(edit self, source: Found, key: Key, target: Lookup) -> Bool {
+  spec block_size = old @store.device.geometry.block_size
+
+  // A new name never takes the pair past half a block.
+  claim before Store.commit(_, address, changes, _) {
+    if target is :absent(_) {
+      last Store.load(_, address) returned loaded
+        and directory.is_within_half(
+          loaded.entry_bytes + changes.sum(change => log.growth(change)),
+          block_size,
+        )
+    }
+  }
+
+  // If it stays in its directory, the entry leaves its pair only if the new name would overfill it.
+  claim if succeeds and target is :absent(_) and key.directory == source.place.directory {
+    any Store.load(_, address) returned loaded {
+      renamed_size = loaded.entry_bytes - source.name_size + key.name.size
+      address == source.place.pair and result == directory.is_within_half(renamed_size, block_size)
+    }
+  }
+
   Place { directory: head, pair, id } = source.place
   remove = Record.remove(id, source.name_size)
   add = Record.add(id, source.contents, u8(key.name.size))

@@ -9,6 +9,8 @@
 // So appending never changes an earlier block, versions of a file share the blocks before their
 // first difference, and any block can be reached from the last in a logarithmic number of reads.
 
+part skip_list_proofs
+
 import ../flash { Geometry }
 import ./device { Device, Writer }
 import ./errors { Error }
@@ -30,12 +32,16 @@ pub data SkipList { head: u32 = 0, size: FileSize = 0 }
 pub data Spot { index: Index, offset: Size }
 
 fn pointer_count(index: Index) -> Int {
+  claim 0 <= result <= 26
+
   if index == 0 { 0 } else { u32(index).trailing_zeros() + 1 }
 }
 
 // Room for pointers is set aside in groups of this many. A group is a program unit, so that a
 // file's bytes line up with the units, unless that would waste more than a sixteenth of a block.
 fn group_size(geometry: Geometry) -> Int {
+  claim 1 <= result <= geometry.block_size / 64
+
   unit = geometry.program_size
   if unit % pointer_size == 0 and unit <= geometry.block_size / 16 {
     unit / pointer_size
@@ -46,34 +52,73 @@ fn group_size(geometry: Geometry) -> Int {
 
 // The offset in a block at which the file's bytes begin.
 fn data_offset(index: Index, geometry: Geometry) -> Size {
+  claim result == pointer_space(index, geometry)
+
   pointer_size * pointer_count(index).round_up(group_size(geometry))
+}
+
+// What a block's pointers take of it, with their padding.
+pub spec fn pointer_space(index: Int, geometry: Geometry) -> Int {
+  opaque
+
+  claim 0 <= result <= geometry.block_size - 128 and result % pointer_size == 0
+  claim if 0 <= index <= 1 << 25 { pointer_size * pointer_count(index) <= result }
+
+  if not 0 <= index <= 1 << 25 { return 0 }
+  pointer_size * padded(pointer_count(index), group_size(geometry))
+}
+
+// How many of a file's bytes come before a block, added up one block at a time.
+pub spec fn start_of(index: Int, geometry: Geometry) -> Int {
+  claim result >= 128 * max(index, 0)
+
+  if index <= 0 { return 0 }
+  start_of(index - 1, geometry) + geometry.block_size - pointer_space(index - 1, geometry)
 }
 
 // How many of a file's bytes come before a block.
 pub fn bytes_before(index: Index, geometry: Geometry) -> Int {
+  claim result == start_of(index, geometry)
+
   if index == 0 { return 0 }
 
   // All blocks but the first have one group, one in 2^size has a second, and so on.
   size = group_size(geometry)
-  var groups = 0
-  for level in 0..u64(index - 1).bit_width() by size { groups += (index - 1) >> level }
-  index * geometry.block_size - groups * size * pointer_size
+  var slots = 0, level = 0
+  proof start_from_slots(index, geometry)
+  while level < 26 and (index - 1) >> level > 0 {
+    invariant level >= 0 and 0 <= slots <= level << 25
+    invariant slots + slots_from(index - 1, level, size) == slots_from(index - 1, 0, size)
+
+    slots += size * ((index - 1) >> level)
+    level += size
+  }
+
+  proof no_slots_left(index - 1, level, size)
+  index * geometry.block_size - slots * pointer_size
 }
 
 pub fn locate(position: FileSize, geometry: Geometry) -> Spot {
   // Each position has a spot of its own, which is inside a block and clear of its pointers.
-  tested claim pointer_size * pointer_count(result.index) <= result.offset < geometry.block_size
+  claim pointer_size * pointer_count(result.index) <= result.offset < geometry.block_size
+  claim start_of(result.index, geometry) <= position < start_of(result.index + 1, geometry)
   claim position
-    == bytes_before(result.index, geometry) + result.offset - data_offset(result.index, geometry)
+    == start_of(result.index, geometry) + result.offset - pointer_space(result.index, geometry)
 
   var index: Index = 0
   loop {
+    invariant start_of(index, geometry) <= position
+    decreases (1 << 25) - index
+
     rest = position - bytes_before(index, geometry)
     offset = data_offset(index, geometry) + rest
     if offset < geometry.block_size { return Spot { index, offset } }
 
     // This can't overshoot, and falls short only by the pointers that it passes.
-    index += max(1, rest / geometry.block_size)
+    step = max(1, rest / geometry.block_size)
+    proof starts_rise(index, index + step, geometry)
+    prove start_of(index + step, geometry) <= position
+    index += step
   }
 }
 

@@ -41,6 +41,8 @@ pub unique type Volume<n, max_open> {
 pub fn Volume.format(geometry: Geometry) -> Volume<n, max_open> fails Error uses Flash {
   require n > 0 and n % geometry.program_size == 0
 
+  claim terminates
+
   var volume = Volume<n, max_open>.unmounted(geometry)
   volume.write_empty_root()
   volume.remount()
@@ -52,6 +54,8 @@ pub fn Volume.format(geometry: Geometry) -> Volume<n, max_open> fails Error uses
 pub fn Volume.mount(geometry: Geometry) -> Volume<n, max_open> fails Error uses Flash {
   require n > 0 and n % geometry.program_size == 0
 
+  claim terminates
+
   var volume = Volume<n, max_open>.unmounted(geometry)
   volume.remount()
   volume
@@ -60,6 +64,8 @@ pub fn Volume.mount(geometry: Geometry) -> Volume<n, max_open> fails Error uses 
 // Starts again from what's on the chip, as after a restart, and so closes all files without
 // syncing them. Call it to recover from `:flash_failed`.
 pub fn Volume.remount(edit self) fails Error uses Flash {
+  claim terminates
+
   @store = Store.new(Device.new(@geometry()))
   for edit open in @files { open = OpenFile.unused() }
   @removals += 1
@@ -73,12 +79,16 @@ pub fn Volume.geometry(self) -> Geometry { @store.device.geometry }
 
 // Counts the blocks that directories and synced files use, by walking the whole tree.
 pub fn Volume.used_blocks(edit self) -> Int fails Error uses Flash {
+  claim terminates
+
   var count = 0
   tree.each_block(edit @store, _ => { count += 1 })
   count
 }
 
 fn Volume.unmounted(geometry: Geometry) -> Volume<n, max_open> {
+  require n > 0 and n % geometry.program_size == 0
+
   Volume {
     store: Store.new(Device.new(geometry)),
     lookahead: Lookahead.new(geometry.block_count, 0),

@@ -1,6 +1,8 @@
 // The only module that calls the chip. It caches reads, and gathers writes into whole program
 // units. Throughout the package, `n` is the size of a buffer in bytes.
 
+must only panic explicitly
+
 import ../flash { Flash, Geometry }
 import ./errors { Error }
 
@@ -34,12 +36,14 @@ pub fn Device.check_block(self, block: u32) {
 
 // Passes some bytes to `visit` straight from the cache, a piece at a time, each with the number of
 // bytes that came before it.
-pub fn Device.scan(edit self, block: u32, offset: Size, size: Size, visit: fn(Size, [u8])) {
+pub inline fn Device.scan(edit self, block: u32, offset: Size, size: Size, visit: fn(Size, [u8])) {
   require offset + size <= @geometry.block_size
 
   @check_running()
   var done = 0
   while done < size {
+    decreases size - done
+
     at = offset + done
     if block != @cached_block or not @cached_start <= at < @cached_start + @cached_size {
       @fill_cache(block, at)
@@ -53,6 +57,10 @@ pub fn Device.scan(edit self, block: u32, offset: Size, size: Size, visit: fn(Si
 }
 
 fn Device.fill_cache(edit self, block: u32, offset: Size) {
+  require offset < @geometry.block_size
+
+  claim if succeeds { @cached_start == offset and @cached_size > 0 }
+
   @check_block(block)
   size = min(n, @geometry.block_size - offset)
   Flash.read(block, offset, edit @cache[..size]) catch _ { fail @fault() }
@@ -60,6 +68,8 @@ fn Device.fill_cache(edit self, block: u32, offset: Size) {
 }
 
 pub fn Device.read(edit self, block: u32, offset: Size, edit into: [u8]) {
+  require offset + into.size <= @geometry.block_size
+
   if into.size >= n { return @read_uncached(block, offset, edit into) }
   @scan(block, offset, into.size, (at, piece) => into[at..at + piece.size].copy_from(piece))
 }
@@ -118,11 +128,11 @@ pub fn Writer.resume(block: u32, offset: Size) -> Writer<n> {
 }
 
 // Where the next byte will go.
-pub fn Writer.offset(self) -> Size { @programmed + @buffered }
+pub fn Writer.offset(self) -> Int { @programmed + @buffered }
 
 // Reads back what was put, whether or not it has reached the chip yet.
 pub fn Writer.read(self, edit device: Device<n>, offset: Size, edit into: [u8]) {
-  require offset + into.size <= @offset()
+  require offset + into.size <= @offset() <= device.geometry.block_size
 
   on_chip = (@programmed - offset).clamp(0, into.size)
   if on_chip > 0 { device.read(@block, offset, edit into[..on_chip]) }
@@ -151,6 +161,8 @@ pub fn Writer.put(edit self, edit device: Device<n>, bytes: [u8]) {
   var rest = bytes
   while not rest.is_empty() {
     invariant @programmed >= old @programmed
+    invariant @programmed + @buffered + rest.size == old @programmed + old @buffered + bytes.size
+    decreases (rest.size, @buffered)
 
     if @buffered == 0 and rest.size >= n {
       // A long run goes straight to the chip, without being copied.
@@ -170,6 +182,8 @@ pub fn Writer.put(edit self, edit device: Device<n>, bytes: [u8]) {
 
 // Programs all that's pending, padded to a whole program unit. The offset moves past the padding.
 pub fn Writer.flush(edit self, edit device: Device<n>) {
+  require @offset() <= device.geometry.block_size
+
   // It programs its own block once at most, just after what it has programmed before.
   claim before Flash.program(block, offset, _) { block == old @block and offset == old @programmed }
   claim Flash.program.calls.size <= 1 and @programmed >= old @programmed

@@ -1,6 +1,8 @@
 // A directory is a chain of pairs, each with up to half a block of entries in no special order. It
 // splits by adding a pair for the entry that fits in none. Only its first pair can be empty.
 
+must only panic explicitly
+
 import ../flash { BlockSize }
 import ./errors { Error }
 import ./log { Pair }
@@ -14,6 +16,8 @@ const max_name_size = 255
 pub data Name { buffer: [u8; max_name_size] = [0; max_name_size], size: u8 = 0 }
 
 pub fn Name.of(bytes: [u8]) -> Name {
+  require bytes.size <= max_name_size
+
   var name = Name { size: u8(bytes.size) }
   name.buffer[..bytes.size].copy_from(bytes)
   name
@@ -30,7 +34,7 @@ pub type Vacancy = inside(Address) | after(Address)
 pub type Lookup = present(Found) | absent(Vacancy)
 
 // A name in a directory, whether or not it has an entry.
-pub data Key { directory: Address, name: [u8] }
+pub data Key { directory: Address, name: [u8] } where name.size <= max_name_size
 
 // The place that's been chosen for a new entry. If its pair is new too, it's to follow `after`.
 pub data Room { place: Place, after: Address? }
@@ -44,7 +48,7 @@ pub spec fn is_within_half(entry_bytes: Int, block_size: Int) -> Bool {
 pub fn has_room(entry_bytes: Int, name_size: Size, block_size: BlockSize) -> Bool {
   claim result == is_within_half(entry_bytes + 12 + name_size, block_size)
 
-  entry_bytes + record.entry_size(name_size) <= block_size / 2
+  entry_bytes <= block_size / 2 - record.entry_size(name_size)
 }
 
 // Finds the directory that holds a path's last name. Returns none if the path is the root, and
@@ -128,6 +132,8 @@ pub fn lookup<n>(edit store: Store<n>, key: Key) -> Lookup {
       }
     }
 
+    decreases u32.max_value() - searched.pair.header.ordinal
+
     pair = searched.pair
     if searched.found is some(entry) {
       place = Place { directory: key.directory, pair: pair.address, id: entry.id }
@@ -152,6 +158,8 @@ fn check_order(pair: Pair, next: Pair) {
 
 // Adds an entry. One commit makes it appear, even if the directory splits.
 pub fn insert<n>(edit store: Store<n>, room: Room, contents: Contents, name: [u8]) {
+  require name.size <= max_name_size
+
   Place { pair, id, .. } = room.place
   add = [record.Record.add(id, contents, u8(name.size))]
   last = room.after else return store.commit(pair, add, name)
@@ -180,6 +188,8 @@ pub fn is_empty<n>(edit store: Store<n>, directory: Address) -> Bool {
 }
 
 pub fn next_pair<n>(edit store: Store<n>, pair: Pair) -> Pair? {
+  claim if succeeds and result is some(later) { later.header.ordinal > pair.header.ordinal }
+
   next = store.load(try pair.next)
   check_order(pair, next)
   next
@@ -188,6 +198,11 @@ pub fn next_pair<n>(edit store: Store<n>, pair: Pair) -> Pair? {
 // Returns the first of a directory's pairs that passes a test.
 pub fn find_pair<n>(edit store: Store<n>, directory: Address, matches: fn(Pair) -> Bool) -> Pair? {
   var pair = store.load(directory)
-  while not matches(pair) { pair = try next_pair(edit store, pair) }
+  while not matches(pair) {
+    decreases u32.max_value() - pair.header.ordinal
+
+    pair = try next_pair(edit store, pair)
+  }
+
   pair
 }

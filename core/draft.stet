@@ -38,6 +38,8 @@ pub fn Draft.read(edit self, edit device: Device<n>, position: FileSize, edit in
 
   var done = 0
   while done < into.size {
+    decreases into.size - done
+
     at = position + done
     if not @extent.start <= at < @extent.end { @extent = @find_extent(edit device, at) }
     piece_end = min(into.size, done + @extent.end - at)
@@ -53,6 +55,10 @@ pub fn Draft.read(edit self, edit device: Device<n>, position: FileSize, edit in
 }
 
 fn Draft.find_extent(self, edit device: Device<n>, start: FileSize) -> Extent {
+  require start < @size()
+
+  claim if succeeds { result.start == start and start < result.end }
+
   block_size = device.geometry.block_size
   spot = skip_list.locate(start, device.geometry)
   (block, limit) = if start < @full.size {
@@ -81,8 +87,15 @@ pub fn Draft.share_blocks_before(edit self, edit device: Device<n>, position: Fi
 
 pub fn Draft.needs_block(self) -> Bool { @writer is none }
 
+// How many more bytes the front's block can take.
+pub spec fn Draft.room(self, block_size: Int) -> Int {
+  if @writer is some(writer) { block_size - writer.offset() } else { 0 }
+}
+
 pub fn Draft.add_block(edit self, edit device: Device<n>, free_block: u32) {
   require @needs_block()
+
+  claim if succeeds { @room(device.geometry.block_size) > 0 }
 
   var writer = device.erase(free_block)
   @full.link_next(edit device, edit writer)
@@ -91,6 +104,12 @@ pub fn Draft.add_block(edit self, edit device: Device<n>, free_block: u32) {
 
 // Adds as many of the bytes to the front as fit in its block, and returns how many that was.
 pub fn Draft.put(edit self, edit device: Device<n>, bytes: [u8]) -> Size {
+  claim if succeeds {
+    result == min(bytes.size, (old self).room(device.geometry.block_size))
+      and @front_size == old @front_size + result
+      and (result == bytes.size or @needs_block())
+  }
+
   edit writer = @writer else panic("the front is given a block before any bytes")
   room = device.geometry.block_size - writer.offset()
   size = min(bytes.size, room)

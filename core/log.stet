@@ -1,10 +1,14 @@
 // Reads and writes the log of commits in one block of a pair. A commit counts only if its checksum
 // is there, so it takes effect all at once or not at all.
 
+must only panic explicitly
+
 import crc
 import ./device { Device, Writer }
 import ./errors { Error }
 import ./record { Address, Contents, FoundHeader, Header, Move, Place, Record }
+
+type IdLimit = Int where 0 <= it <= 1 << 16
 
 // What a pair's log adds up to, apart from the entries themselves.
 pub data Pair {
@@ -14,8 +18,8 @@ pub data Pair {
   end: Size = 0,  // Where the next commit would go.
   checksum: u32 = 0,
   entry_count: Int = 0,
-  entry_bytes: Int = 0,  // The size that the entries would have if they were compacted.
-  id_limit: Int = 0,     // All the entries' ids are less than this.
+  entry_bytes: Int = 0,   // The size that the entries would have if they were compacted.
+  id_limit: IdLimit = 0,  // All the entries' ids are less than this.
   may_have_directories: Bool = false,
   next: Address? = none,
   parent: Place? = none,
@@ -38,18 +42,22 @@ pub fn Pair.apply(edit self, change: Record) {
     :add(id, contents, name_size) => {
       if contents is :directory(_) { @may_have_directories = true }
       @entry_count += 1
-      @entry_bytes += record.entry_size(name_size)
+      @add_entry_bytes(record.entry_size(name_size))
       @id_limit = max(@id_limit, Int(id) + 1)
     }
     :update(_, contents) => if contents is :directory(_) { @may_have_directories = true }
     :remove(_, name_size) => {
       @entry_count -= 1
-      @entry_bytes -= record.entry_size(name_size)
+      @add_entry_bytes(-record.entry_size(name_size))
     }
     :next(next) => @next = next
     :parent(place) => @parent = place
     :move(move) => @move = move
   }
+}
+
+fn Pair.add_entry_bytes(edit self, bytes: Int) {
+  @entry_bytes = @entry_bytes.checked_add(bytes) else panic("no block has that many records")
 }
 
 // A file or a directory. Its name stays on the flash, at an offset in its pair's current block.
@@ -93,6 +101,8 @@ fn verify<n>(edit device: Device<n>, empty: Pair, name: [u8]) -> Search? {
   var committed: Search? = none, pair = empty, found: Entry? = none
   var bytes = [u8(0); record.max_record_size]
   loop {
+    decreases max(block_size - pair.end, 0)
+
     (change, size) = read_record(edit device, pair.block, pair.end, edit bytes) else break
     name_at = pair.end + size
     pair.checksum = crc.crc32(pair.checksum, bytes[..size])
@@ -106,7 +116,7 @@ fn verify<n>(edit device: Device<n>, empty: Pair, name: [u8]) -> Search? {
     })
 
     if is_wanted and change is :add(_, _, _) or found is some(entry) and id_of(change) == entry.id {
-      found = changed_entry(found, change, name_at)
+      found = changed_entry(found, change, u32(name_at))
     }
 
     if record.ends_commit(bytes[0]) {
@@ -122,20 +132,30 @@ fn verify<n>(edit device: Device<n>, empty: Pair, name: [u8]) -> Search? {
 }
 
 // Fills `entries` with those whose ids count up from `first_id`, in one pass over the log.
-pub fn read_entries<n>(edit device: Device<n>, pair: Pair, first_id: Int, edit entries: [Entry?]) {
+pub fn read_entries<n>(edit device: Device<n>, pair: Pair, first_id: Size, edit entries: [Entry?]) {
   entries.fill(none)
   var offset: Size = record.header_size, bytes = [u8(0); record.max_record_size]
   while offset < pair.end {
+    decreases pair.end - offset
+
     (change, size) =
       read_record(edit device, pair.block, offset, edit bytes) else fail Error.corrupt
 
     if id_of(change) is some(id) and edit entries.get(Int(id) - first_id) is some(entry) {
-      entry = changed_entry(entry, change, offset + size)
+      entry = changed_entry(entry, change, u32(offset + size))
     }
 
     offset += size + change.name_size()
     if record.ends_commit(bytes[0]) { offset = after_checksum(device, offset) }
   }
+}
+
+// Reads part of an entry's name, from `at` bytes into it.
+pub fn read_name<n>(edit device: Device<n>, pair: Pair, entry: Entry, at: Size, edit into: [u8]) {
+  require at + into.size <= entry.name_size
+
+  if Int(entry.name_at) + entry.name_size > device.geometry.block_size { fail Error.corrupt }
+  device.read(pair.block, Int(entry.name_at) + at, edit into)
 }
 
 // Returns the entry that a record is about, if any.
@@ -146,9 +166,9 @@ pub fn id_of(change: Record) -> u16? {
   }
 }
 
-fn changed_entry(before: Entry?, change: Record, name_at: Size) -> Entry? {
+fn changed_entry(before: Entry?, change: Record, name_at: u32) -> Entry? {
   match change {
-    :add(id, contents, name_size) => Entry { id, contents, name_at: u32(name_at), name_size }
+    :add(id, contents, name_size) => Entry { id, contents, name_at, name_size }
     :update(_, contents) => Entry { ..(try before), contents }
     :remove(_, _) => none
     :next(_) | :parent(_) | :move(_) => before
@@ -163,6 +183,12 @@ fn read_record<n>(
   offset: Size,
   edit bytes: [u8; record.max_record_size],
 ) -> (Record, Size)? {
+  claim if succeeds and result is some((found, found_size)) {
+    record.prefix_size <= found_size <= record.max_record_size
+      and offset + found_size + found.name_size() + record.checksum_size
+        <= device.geometry.block_size
+  }
+
   room = device.geometry.block_size - record.checksum_size - offset
   if room < record.prefix_size { return none }
   device.read(block, offset, edit bytes[..record.prefix_size])
@@ -175,11 +201,20 @@ fn read_record<n>(
 
 // Where the next commit begins, if this one's records end at `offset`.
 pub fn after_checksum<n>(device: Device<n>, offset: Size) -> Size {
+  require offset <= device.geometry.block_size
+
+  claim result > offset
+
   (offset + record.checksum_size).round_up(device.geometry.program_size)
 }
 
 // A commit that's being written, and the state that its pair will have once it's finished.
-pub unique type Commit<n> { pair: Pair, writer: Writer<n>, name_bytes_due: Size = 0 }
+pub unique type Commit<n> { pair: Pair, writer: Writer<n>, pub readonly name_bytes_due: Size = 0 }
+
+// Whether the block has room for the rest of the name that's being put, and for a checksum.
+pub fn Commit.can_finish(self, block_size: Int) -> Bool {
+  @writer.offset() + @name_bytes_due + record.checksum_size <= block_size
+}
 
 // Erases one block of a pair, and begins its log.
 pub fn Commit.first(
@@ -202,6 +237,10 @@ pub fn Commit.after(pair: Pair) -> Commit<n> {
 
 // If the record adds an entry, its name has to follow by `put_name`.
 pub fn Commit.put(edit self, edit device: Device<n>, change: Record, is_last: Bool) {
+  claim if succeeds {
+    @can_finish(device.geometry.block_size) and @name_bytes_due == change.name_size()
+  }
+
   // Callers go by the sizes that the log gives, and only a damaged log gives wrong ones.
   if @writer.offset() + change.size() + record.checksum_size > device.geometry.block_size {
     fail Error.corrupt
@@ -214,18 +253,28 @@ pub fn Commit.put(edit self, edit device: Device<n>, change: Record, is_last: Bo
 }
 
 pub fn Commit.put_name(edit self, edit device: Device<n>, piece: [u8]) {
-  require piece.size <= @name_bytes_due
+  require piece.size <= @name_bytes_due and @can_finish(device.geometry.block_size)
+
+  claim if succeeds {
+    @can_finish(device.geometry.block_size) and @name_bytes_due == old @name_bytes_due - piece.size
+  }
 
   @name_bytes_due -= piece.size
   @put_bytes(edit device, piece)
 }
 
 fn Commit.put_bytes(edit self, edit device: Device<n>, bytes: [u8]) {
+  require @writer.offset() + bytes.size <= device.geometry.block_size
+
+  claim if succeeds { @writer.offset() == old @writer.offset() + bytes.size }
+
   @pair.checksum = crc.crc32(@pair.checksum, bytes)
   @writer.put(edit device, bytes)
 }
 
 pub fn Commit.finish(edit self, edit device: Device<n>) -> Pair {
+  require @can_finish(device.geometry.block_size)
+
   @writer.put(edit device, @pair.checksum.le_bytes())
   @writer.flush(edit device)
   Pair { ..@pair, end: @writer.offset() }

@@ -11,6 +11,8 @@
 //            2 bytes   the entry's id, or 0
 //            the rest  its kind's fields, and then the name if it adds an entry
 
+must only panic explicitly
+
 import crc
 import ../flash { Geometry }
 import ./skip_list { SkipList }
@@ -93,12 +95,14 @@ pub fn Record.name_size(self) -> u8 {
 pub fn Record.size(self) -> Size { prefix_size + @kind().fields_size + @name_size() }
 
 // How many bytes an entry takes in a compacted block.
-pub fn entry_size(name_size: Size) -> Size { prefix_size + Kind.add_file.fields_size + name_size }
+pub fn entry_size(name_size: Size) -> Int { prefix_size + Kind.add_file.fields_size + name_size }
 
 // A record's bytes, apart from its name, are the first `size` of these.
-pub data Encoded { bytes: [u8; max_record_size], size: Size }
+pub data Encoded { bytes: [u8; max_record_size], size: Size } where size <= max_record_size
 
 pub fn Record.encode(self, is_last: Bool) -> Encoded {
+  claim result.size + @name_size() == @size()
+
   kind = @kind()
   var bytes = [u8(0); max_record_size]
   bytes[0] = if is_last { kind.code | last_in_commit } else { kind.code }
@@ -146,7 +150,7 @@ pub fn decode(bytes: [u8; max_record_size]) -> Record? {
   }
 }
 
-fn store_contents(edit bytes: [u8], contents: Contents) {
+fn store_contents(edit bytes: [u8; max_record_size], contents: Contents) {
   match contents {
     :file(list) => {
       bytes.store_le32(4, list.head)
@@ -156,22 +160,30 @@ fn store_contents(edit bytes: [u8], contents: Contents) {
   }
 }
 
-fn store_address(edit bytes: [u8], at: Size, address: Address) {
+fn store_address(edit bytes: [u8; max_record_size], at: Size, address: Address) {
+  require at <= max_record_size - 8
+
   bytes.store_le32(at, address.first)
   bytes.store_le32(at + 4, address.second)
 }
 
-fn load_address(bytes: [u8], at: Size) -> Address {
+fn load_address(bytes: [u8; max_record_size], at: Size) -> Address {
+  require at <= max_record_size - 8
+
   Address { first: bytes.load_le32(at), second: bytes.load_le32(at + 4) }
 }
 
-fn store_place(edit bytes: [u8], at: Size, place: Place) {
+fn store_place(edit bytes: [u8; max_record_size], at: Size, place: Place) {
+  require at <= max_record_size - 18
+
   store_address(edit bytes, at, place.directory)
   store_address(edit bytes, at + 8, place.pair)
   bytes.store_le16(at + 16, place.id)
 }
 
-fn load_place(bytes: [u8], at: Size) -> Place {
+fn load_place(bytes: [u8; max_record_size], at: Size) -> Place {
+  require at <= max_record_size - 18
+
   Place {
     directory: load_address(bytes, at),
     pair: load_address(bytes, at + 8),

@@ -11,6 +11,8 @@
 
 part skip_list_proofs
 
+must only panic explicitly
+
 import ../flash { Geometry }
 import ./device { Device, Writer }
 import ./errors { Error }
@@ -135,6 +137,8 @@ fn longest_jump(from: Index, to: Index) -> Int {
 
 // Returns the block that's 2^level before this one in its file.
 fn follow<n>(edit device: Device<n>, block: u32, level: Int) -> u32 {
+  require 0 <= level < 26
+
   var bytes = [u8(0); pointer_size]
   device.read_uncached(block, level * pointer_size, edit bytes)
   bytes.load_le32(0)
@@ -148,6 +152,8 @@ fn SkipList.last_index(self, geometry: Geometry) -> Index {
 
 // Returns the number on the chip of one of the list's blocks.
 pub fn SkipList.find_block<n>(self, edit device: Device<n>, index: Index) -> u32 {
+  require @size > 0
+
   var block = @head, at = @last_index(device.geometry)
   while at > index {
     level = longest_jump(at, index)
@@ -169,15 +175,25 @@ pub fn SkipList.prefix<n>(self, edit device: Device<n>, size: FileSize) -> SkipL
 
 // Writes the pointers of the block that's to follow this list, whose own blocks have to be full.
 pub fn SkipList.link_next<n>(self, edit device: Device<n>, edit writer: Writer<n>) {
-  first_byte = locate(@size, device.geometry)
+  require writer.offset() == 0
+
+  claim if succeeds { writer.offset() <= device.geometry.block_size - 128 }
+
+  index = locate(@size, device.geometry).index
   var target = @head
-  for level in 0..pointer_count(first_byte.index) {
+  for level in 0..pointer_count(index) {
+    invariant writer.offset() == level * pointer_size
+
     // Two jumps of one level make a jump of the next.
     if level > 0 { target = follow(edit device, target, level - 1) }
     writer.put(edit device, target.le_bytes())
   }
 
-  while writer.offset() < first_byte.offset { writer.put(edit device, [0xff; pointer_size]) }
+  for slot in pointer_count(index)..data_offset(index, device.geometry) / pointer_size {
+    invariant writer.offset() == slot * pointer_size
+
+    writer.put(edit device, [0xff; pointer_size])
+  }
 }
 
 // Visits the list's blocks from last to first.

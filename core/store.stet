@@ -1,6 +1,8 @@
 // Keeps the directory pairs. A change is appended to the current block of its pair if it fits, and
 // otherwise the pair is compacted into its other block, with the change folded in.
 
+must only panic explicitly
+
 import ../flash { Flash }
 import ./device { Device }
 import ./errors { Error }
@@ -68,9 +70,11 @@ pub fn Store.entry(edit self, pair: Pair, id: u16) -> Entry? {
 }
 
 // Returns the entry with the lowest id that's at least `from`.
-pub fn Store.entry_from(edit self, pair: Pair, from: Int) -> Entry? {
+pub fn Store.entry_from(edit self, pair: Pair, from: Size) -> Entry? {
+  claim if succeeds and result is some(found) { from <= found.id < pair.id_limit }
+
   for id in from..pair.id_limit {
-    if @entry(pair, u16(id)) is some(entry) { return entry }
+    if @entry(pair, u16(id)) is some(entry) { return Entry { ..entry, id: u16(id) } }
   }
 
   none
@@ -88,7 +92,7 @@ pub fn Store.free_id(edit self, pair: Pair) -> u16 {
 
 // Starts a pair in two free blocks. If one of the records adds an entry, `name` is its name.
 pub fn Store.create(edit self, address: Address, ordinal: u32, records: [Record], name: [u8]) {
-  require is_name_for(records, name)
+  require not records.is_empty() and is_name_for(records, name)
 
   // Whatever the second block held before mustn't pass for a later revision.
   _ = @device.erase(address.second)
@@ -100,7 +104,7 @@ pub fn Store.create(edit self, address: Address, ordinal: u32, records: [Record]
 
 // Applies the changes to a pair, all or none. If one adds an entry, `name` is its name.
 pub fn Store.commit(edit self, address: Address, changes: [Record], name: [u8] = []) {
-  require is_name_for(changes, name)
+  require not changes.is_empty() and is_name_for(changes, name)
 
   // It only goes on writing in a block that this mount erased, and from the end of its log.
   claim before Commit.after(resumed) {
@@ -137,8 +141,12 @@ fn Store.can_append(self, pair: Pair, changes: [Record]) -> Bool {
 
 // The entries take at most half a block, so this always fits, and never needs a free block.
 fn Store.compact(edit self, pair: Pair, changes: [Record], name: [u8]) {
+  require is_name_for(changes, name)
+
   var commit = @begin_next_revision(pair), from = 0
   while @entry_from(pair, from) is some(entry) {
+    decreases max(pair.id_limit - from, 0)
+
     from = Int(entry.id) + 1
     if changes.any(change => change is :remove(id, _) and id == entry.id) { continue }
 
@@ -188,26 +196,44 @@ fn Store.begin_next_revision(edit self, pair: Pair) -> Commit<n> {
 }
 
 fn Store.copy_name(edit self, edit commit: Commit<n>, pair: Pair, entry: Entry) {
+  require commit.name_bytes_due == entry.name_size
+    and commit.can_finish(@device.geometry.block_size)
+
   var buffer = [u8(0); 32]
   for at in 0..Int(entry.name_size) by 32 {
+    invariant commit.name_bytes_due == entry.name_size - at
+    invariant commit.can_finish(@device.geometry.block_size)
+
     size = min(buffer.size, Int(entry.name_size) - at)
-    @device.read(pair.block, Int(entry.name_at) + at, edit buffer[..size])
+    log.read_name(edit @device, pair, entry, at, edit buffer[..size])
     commit.put_name(edit @device, buffer[..size])
   }
 }
 
 fn Store.put_all(edit self, edit commit: Commit<n>, records: [Record], name: [u8]) {
-  require not records.is_empty()
+  require not records.is_empty() and is_name_for(records, name)
 
-  for i, each in records { @put(edit commit, each, name, i == records.size - 1) }
+  claim if succeeds { commit.can_finish(@device.geometry.block_size) }
+
+  for i, each in records {
+    invariant i == 0 or commit.can_finish(@device.geometry.block_size)
+
+    @put(edit commit, each, name, i == records.size - 1)
+  }
 }
 
 fn Store.put(edit self, edit commit: Commit<n>, change: Record, name: [u8], is_last: Bool) {
+  require change is not :add(_, _, _) or change.name_size() == name.size
+
+  claim if succeeds { commit.can_finish(@device.geometry.block_size) }
+
   commit.put(edit @device, change, is_last)
   if change is :add(_, _, _) { commit.put_name(edit @device, name) }
 }
 
 fn Store.finish(edit self, edit commit: Commit<n>) {
+  require commit.can_finish(@device.geometry.block_size)
+
   pair = commit.finish(edit @device)
   @remember(pair)
   if @window.pair == pair.address { @window.pair = none }

@@ -1,6 +1,8 @@
 // Walks the whole volume. Each directory records the place of its own entry, so the walk can climb
 // back out of it, and needs no stack however deep the tree is.
 
+must only panic explicitly
+
 import ./errors { Error }
 import ./log { Pair }
 import ./record { Address, Place }
@@ -46,10 +48,12 @@ fn next_position<n>(edit store: Store<n>, from: Position) -> Position? {
   fail Error.corrupt
 }
 
-fn subdirectory_from<n>(edit store: Store<n>, pair: Pair, from_id: Int) -> (u16, Address)? {
+fn subdirectory_from<n>(edit store: Store<n>, pair: Pair, from_id: Size) -> (u16, Address)? {
   if not pair.may_have_directories { return none }
   var from = from_id
   while store.entry_from(pair, from) is some(entry) {
+    decreases max(pair.id_limit - from, 0)
+
     if entry.contents is :directory(child) { return (entry.id, child) }
     from = Int(entry.id) + 1
   }
@@ -65,6 +69,8 @@ pub fn each_block<n>(edit store: Store<n>, visit: fn(u32)) {
 
     var from = 0
     while walked.entry_from(pair, from) is some(entry) {
+      decreases max(pair.id_limit - from, 0)
+
       if entry.contents is :file(list) { list.each_block(edit walked.device, visit) }
       from = Int(entry.id) + 1
     }

@@ -16,6 +16,8 @@ fn kind_of(contents: Contents) -> Kind {
 
 // Says what's at a path, if anything is.
 pub fn Volume.stat(edit self, path: Str) -> Kind? fails Error uses Flash {
+  claim terminates
+
   key = (directory.resolve(edit @store, path) catch :not_found { return none })
     else return :directory
 
@@ -25,6 +27,8 @@ pub fn Volume.stat(edit self, path: Str) -> Kind? fails Error uses Flash {
 
 // Its parent has to exist already.
 pub fn Volume.make_directory(edit self, path: Str) fails Error uses Flash {
+  claim terminates
+
   key = directory.resolve(edit @store, path) else fail :already_exists
   :absent(vacancy) = directory.lookup(edit @store, key) else fail :already_exists
   @check_not_being_written(key)
@@ -38,6 +42,8 @@ pub fn Volume.make_directory(edit self, path: Str) fails Error uses Flash {
 
 // Removes a file or an empty directory. This works even if the volume is full.
 pub fn Volume.remove(edit self, path: Str) fails Error uses Flash {
+  claim terminates
+
   key = directory.resolve(edit @store, path) else fail :invalid_path
   :present(found) = directory.lookup(edit @store, key) else fail :not_found
   @check_not_being_written(key)

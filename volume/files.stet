@@ -38,6 +38,8 @@ fn OpenFile.unused() -> OpenFile<n> { OpenFile { draft: Draft.new(SkipList {}) }
 
 // Fails with `:busy` if the mode writes, and the file is already open for writing.
 pub fn Volume.open(edit self, path: Str, mode: Mode) -> File fails Error uses Flash {
+  claim terminates
+
   key = directory.resolve(edit @store, path) else fail :is_a_directory
   var place: Place? = none, synced = SkipList {}
   match directory.lookup(edit @store, key) {
@@ -68,6 +70,8 @@ pub fn Volume.open(edit self, path: Str, mode: Mode) -> File fails Error uses Fl
 // Reads from the file's position, and returns the number of bytes, which is less than was asked
 // for only at the end of the file.
 pub fn Volume.read(edit self, file: File, edit into: [u8]) -> Size fails Error uses Flash {
+  claim terminates
+
   edit open = @files[@slot_of(file)]
   size = min(into.size, open.draft.size() - open.position)
   if size <= 0 { return 0 }
@@ -81,6 +85,8 @@ pub fn Volume.read(edit self, file: File, edit into: [u8]) -> Size fails Error u
 
 // Writes at the file's position. Any gap after the end of the file is filled with zeros.
 pub fn Volume.write(edit self, file: File, bytes: [u8]) fails Error uses Flash {
+  claim terminates
+
   @write_slot(@slot_of(file), bytes) catch e { fail @abandon(file, e) }
 }
 
@@ -94,16 +100,22 @@ pub fn Volume.position(self, file: File) -> Size fails Error { @files[@slot_of(f
 // Cuts the file short or extends it with zeros, and leaves its position alone. Cutting it short
 // works even if the volume is full.
 pub fn Volume.resize(edit self, file: File, size: Size) fails Error uses Flash {
+  claim terminates
+
   @resize_slot(@slot_of(file), size) catch e { fail @abandon(file, e) }
 }
 
 // Makes all that was written to the file survive a power cut.
 pub fn Volume.sync(edit self, file: File) fails Error uses Flash {
+  claim terminates
+
   @sync_slot(@slot_of(file)) catch e { fail @abandon(file, e) }
 }
 
 // Syncs the file and closes it.
 pub fn Volume.close(edit self, file: File) fails Error uses Flash {
+  claim terminates
+
   @sync(file)
   @discard(file)
 }
@@ -115,6 +127,8 @@ pub fn Volume.discard(edit self, file: File) {
 
 // Creates or replaces a file, all at once.
 pub fn Volume.save(edit self, path: Str, contents: [u8]) fails Error uses Flash {
+  claim terminates
+
   file = @open(path, :replace)
   @write(file, contents)
   @close(file)
@@ -126,6 +140,8 @@ pub fn Volume.size(self, file: File) -> Size fails Error { @files[@slot_of(file)
 pub fn Volume.is_open(self, file: File) -> Bool { @files.get(file.slot)?.serial == file.serial }
 
 fn Volume.slot_of(self, file: File) -> Size {
+  claim if succeeds { result < max_open }
+
   if not @is_open(file) { fail Error.closed }
   file.slot
 }
@@ -144,6 +160,8 @@ fn Volume.check_not_being_written(self, key: Key) {
 }
 
 fn Volume.write_slot(edit self, slot: Size, bytes: [u8]) {
+  require slot < max_open
+
   edit open = @files[slot]
   if open.mode == :read { fail Error.read_only }
   if bytes.is_empty() { return }
@@ -157,6 +175,8 @@ fn Volume.write_slot(edit self, slot: Size, bytes: [u8]) {
 }
 
 fn Volume.resize_slot(edit self, slot: Size, size: Size) {
+  require slot < max_open
+
   edit open = @files[slot]
   if open.mode == :read { fail Error.read_only }
   if size > skip_list.max_file_size { fail Error.file_too_large }
@@ -170,6 +190,8 @@ fn Volume.resize_slot(edit self, slot: Size, size: Size) {
 }
 
 fn Volume.sync_slot(edit self, slot: Size) {
+  require slot < max_open
+
   if not @files[slot].is_changed { return }
   @settle(slot)
 
@@ -195,6 +217,8 @@ fn Volume.add_entry(edit self, head: Address, name: Name, contents: Contents) ->
 
 // Makes the draft's front end at this position, without changing the bytes that the file has.
 fn Volume.move_front_to(edit self, slot: Size, position: FileSize) {
+  require slot < max_open
+
   if position < @files[slot].draft.front_size {
     @settle(slot)
     @files[slot].draft.drop_front()
@@ -209,6 +233,8 @@ fn Volume.move_front_to(edit self, slot: Size, position: FileSize) {
 
 // Makes the draft's base hold the whole file.
 fn Volume.settle(edit self, slot: Size) {
+  require slot < max_open
+
   if @files[slot].draft.front_size == 0 { return }
   @carry_forward(slot, @files[slot].draft.base.size)
   @files[slot].draft.promote_front(edit @store.device)
@@ -216,7 +242,11 @@ fn Volume.settle(edit self, slot: Size) {
 
 // Extends the front up to `end` with the base's bytes, and then with zeros.
 fn Volume.carry_forward(edit self, slot: Size, end: FileSize) {
+  require slot < max_open
+
   while @files[slot].draft.front_size < end {
+    decreases end - @files[slot].draft.front_size
+
     edit draft = @files[slot].draft
     var buffer = [u8(0); n]
     size = min(n, end - draft.front_size)
@@ -227,8 +257,18 @@ fn Volume.carry_forward(edit self, slot: Size, end: FileSize) {
 }
 
 fn Volume.extend_front(edit self, slot: Size, bytes: [u8]) {
+  require slot < max_open
+
+  claim if succeeds {
+    @files[slot].draft.front_size == old @files[slot].draft.front_size + bytes.size
+  }
+
   var done = 0
   while done < bytes.size {
+    invariant @files[slot].draft.front_size == old @files[slot].draft.front_size + done
+    invariant done <= bytes.size
+    decreases (bytes.size - done, Int(not @files[slot].draft.needs_block()))
+
     if @files[slot].draft.needs_block() {
       block = @allocate([])
       @files[slot].draft.add_block(edit @store.device, block)

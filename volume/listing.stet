@@ -8,7 +8,7 @@ pub type Listing {
 
   // The next entry is the first that's not before this id of the pair with this ordinal.
   ordinal: u32 = 0,
-  id: Int = 0,
+  id: Size = 0,
 
   // Where that pair is. It can be trusted until the volume's count of removals changes.
   pair: Address,
@@ -27,13 +27,19 @@ pub fn Entry.name(self) -> Str {
 pub fn Volume.list(edit self, path: Str) -> Listing fails Error uses Flash {
   from path
 
+  claim terminates
+
   Listing { path, pair: directory.open(edit @store, path), removals: @removals }
 }
 
 // Returns none at the end. It fails with `:not_found` if the directory has been removed or renamed.
 pub fn Volume.next_entry(edit self, edit listing: Listing) -> Entry? fails Error uses Flash {
+  claim terminates
+
   var pair = try @current_pair(listing)
   loop {
+    decreases u32.max_value() - pair.header.ordinal
+
     if pair.header.ordinal != listing.ordinal { listing.id = 0 }
     (listing.pair, listing.ordinal) = (pair.address, pair.header.ordinal)
     listing.removals = @removals
@@ -54,7 +60,7 @@ fn Volume.current_pair(edit self, listing: Listing) -> log.Pair? {
 
 fn Volume.read_entry(edit self, pair: log.Pair, entry: log.Entry) -> Entry {
   var name = Name { size: entry.name_size }
-  @store.device.read(pair.block, entry.name_at, edit name.buffer[..entry.name_size])
+  log.read_name(edit @store.device, pair, entry, 0, edit name.buffer[..entry.name_size])
   if name.bytes().utf8() is none { fail Error.corrupt }
   Entry { kind: kind_of(entry.contents), stored_name: name }
 }

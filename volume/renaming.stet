@@ -3,6 +3,8 @@ part of tinyfs
 // Renames or moves a file or a directory, all at once. A file replaces any file at `to`, and a
 // directory replaces any empty directory.
 pub fn Volume.rename(edit self, from: Str, to: Str) fails Error uses Flash {
+  claim terminates
+
   old_key = directory.resolve(edit @store, from) else fail :invalid_path
   :present(source) = directory.lookup(edit @store, old_key) else fail :not_found
 

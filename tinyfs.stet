@@ -4,6 +4,9 @@
 
 pub module
 
+// Whatever the chip returns, no index, sum or contract fails here or in core/.
+must only panic explicitly
+
 part volume/directories, volume/files, volume/listing, volume/renaming
 
 import ./core/device { Device }
@@ -36,6 +39,7 @@ pub unique type Volume<n, max_open> {
   // Counts the changes that may have taken a pair away from under a listing.
   removals: Int = 0,
 }
+  claim every open in @files { open.draft.fits(@store.device.geometry.block_size) }
 
 // Makes an empty volume in place of whatever the chip held, and mounts it.
 pub fn Volume.format(geometry: Geometry) -> Volume<n, max_open> fails Error uses Flash {
@@ -64,6 +68,8 @@ pub fn Volume.mount(geometry: Geometry) -> Volume<n, max_open> fails Error uses 
 // Starts again from what's on the chip, as after a restart, and so closes all files without
 // syncing them. Call it to recover from `:flash_failed`.
 pub fn Volume.remount(edit self) fails Error uses Flash {
+  require n > 0
+
   claim terminates
 
   @store = Store.new(Device.new(@geometry()))

@@ -1,8 +1,6 @@
 // The only module that calls the chip. It caches reads, and gathers writes into whole program
 // units. Throughout the package, `n` is the size of a buffer in bytes.
 
-must only panic explicitly
-
 import ../flash { Flash, Geometry }
 import ./errors { Error }
 

@@ -1,8 +1,6 @@
 // A directory is a chain of pairs, each with up to half a block of entries in no special order. It
 // splits by adding a pair for the entry that fits in none. Only its first pair can be empty.
 
-must only panic explicitly
-
 import ../flash { BlockSize }
 import ./errors { Error }
 import ./log { Pair }

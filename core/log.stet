@@ -1,12 +1,13 @@
 // Reads and writes the log of commits in one block of a pair. A commit counts only if its checksum
 // is there, so it takes effect all at once or not at all.
 
-must only panic explicitly
-
 import crc
 import ./device { Device, Writer }
 import ./errors { Error }
 import ./record { Address, Contents, FoundHeader, Header, Move, Place, Record }
+
+// A record changes the total by less than 300, and a block has fewer than 2^18 records.
+type ByteTotal = Int where -(1 << 40) <= it <= 1 << 40
 
 type IdLimit = Int where 0 <= it <= 1 << 16
 
@@ -18,8 +19,8 @@ pub data Pair {
   end: Size = 0,  // Where the next commit would go.
   checksum: u32 = 0,
   entry_count: Int = 0,
-  entry_bytes: Int = 0,   // The size that the entries would have if they were compacted.
-  id_limit: IdLimit = 0,  // All the entries' ids are less than this.
+  entry_bytes: ByteTotal = 0,  // The size that the entries would have if they were compacted.
+  id_limit: IdLimit = 0,       // All the entries' ids are less than this.
   may_have_directories: Bool = false,
   next: Address? = none,
   parent: Place? = none,
@@ -56,8 +57,8 @@ pub fn Pair.apply(edit self, change: Record) {
   }
 }
 
-fn Pair.add_entry_bytes(edit self, bytes: Int) {
-  @entry_bytes = @entry_bytes.checked_add(bytes) else panic("no block has that many records")
+fn Pair.add_entry_bytes(edit self, bytes: ByteTotal) {
+  @entry_bytes = ByteTotal.of(@entry_bytes + bytes) else panic("no block has that many records")
 }
 
 // A file or a directory. Its name stays on the flash, at an offset in its pair's current block.

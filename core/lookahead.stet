@@ -3,8 +3,6 @@
 //
 // A block that's freed is only noticed when the window next comes round, which spreads the wear.
 
-must only panic explicitly
-
 import ../flash { BlockCount }
 import ./errors { Error }
 

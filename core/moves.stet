@@ -9,8 +9,6 @@
 //
 // No block is allocated while the note is there, since the tree can't be walked then.
 
-must only panic explicitly
-
 import ./directory { Found }
 import ./record { Move, Place }
 import ./store { Store }

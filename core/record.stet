@@ -11,8 +11,6 @@
 //            2 bytes   the entry's id, or 0
 //            the rest  its kind's fields, and then the name if it adds an entry
 
-must only panic explicitly
-
 import crc
 import ../flash { Geometry }
 import ./skip_list { SkipList }

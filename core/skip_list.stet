@@ -11,8 +11,6 @@
 
 part skip_list_proofs
 
-must only panic explicitly
-
 import ../flash { Geometry }
 import ./device { Device, Writer }
 import ./errors { Error }

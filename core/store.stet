@@ -1,8 +1,6 @@
 // Keeps the directory pairs. A change is appended to the current block of its pair if it fits, and
 // otherwise the pair is compacted into its other block, with the change folded in.
 
-must only panic explicitly
-
 import ../flash { Flash }
 import ./device { Device }
 import ./errors { Error }

@@ -1,8 +1,6 @@
 // Walks the whole volume. Each directory records the place of its own entry, so the walk can climb
 // back out of it, and needs no stack however deep the tree is.
 
-must only panic explicitly
-
 import ./errors { Error }
 import ./log { Pair }
 import ./record { Address, Place }

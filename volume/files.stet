@@ -258,6 +258,7 @@ fn Volume.carry_forward(edit self, slot: Size, end: FileSize) {
 
 fn Volume.extend_front(edit self, slot: Size, bytes: [u8]) {
   require slot < max_open
+  require @files[slot].draft.front_size + bytes.size <= skip_list.max_file_size
 
   claim if succeeds {
     @files[slot].draft.front_size == old @files[slot].draft.front_size + bytes.size

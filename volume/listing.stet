@@ -16,10 +16,9 @@ pub type Listing {
 }
 
 pub type Entry { pub readonly kind: Kind, stored_name: Name }
+  claim @stored_name.bytes().utf8() is not none
 
-pub fn Entry.name(self) -> Str {
-  @stored_name.bytes().utf8() else panic("a name is checked when it's read")
-}
+pub fn Entry.name(self) -> Str { @stored_name.bytes().utf8() else never }
 
 // Begins a listing, in no special order, for `next_entry` to go through. The volume may be changed
 // along the way. Entries that are added or renamed meanwhile may or may not be listed, but all the

@@ -148,6 +148,11 @@ fn Volume.why_root_is_unreadable(edit self) -> Error {
 
 // `held` has the blocks that this operation was given earlier, and that nothing refers to yet.
 fn Volume.allocate(edit self, held: [u32]) -> u32 {
+  // Whenever the window slides, the tree is walked before a block is handed out.
+  claim if succeeds {
+    after Lookahead.slide returned _ { tree.each_block returned _ }
+  }
+
   @lookahead.allocate((edit window) => {
     for block in held { window.mark(block) }
     tree.each_block(edit @store, block => window.mark(block))

@@ -1,8 +1,11 @@
 // Makes every call of the package with a driver that has no heap, so that it can be proved that the
-// package needs none either.
+// package needs none either. The same calls show which code can reach the chip.
 
 import tinyfs { Volume }
 import tinyfs/flash { Fault, Flash, Geometry }
+import ../core/device { Device, Writer }
+import ../core/log { Commit }
+import ../core/store { Store }
 
 const block_size = 256
 const block_count = 16
@@ -24,6 +27,11 @@ Chip is Flash {
 
 fn use_everything() -> Bool {
   claim never allocates
+
+  // Only a writer programs the chip, and a writer only starts after an erase or in an append.
+  claim never uses Chip.program except [Writer.put, Writer.flush]
+  claim never uses Writer.resume except [Device.erase, Commit.after]
+  claim never uses Commit.after except [Store.commit]
 
   with Flash = Chip {} {
     _ = Volume<64, 2>.format(geometry)

@@ -156,8 +156,19 @@ pub fn Writer.put(edit self, edit device: Device<n>, bytes: [u8]) {
     }
   }
 
+  // What it programs are the bytes that it was given, in order, and the rest wait in the buffer.
+  spec pending = (old @buffer)[..old @buffered] + bytes
+  claim before Flash.program(_, offset, sent) {
+    appears_at(pending, sent, offset - old @programmed)
+  }
+
+  claim if succeeds {
+    @buffer[..@buffered] == pending[@programmed - old @programmed..]
+  }
+
   var rest = bytes
   while not rest.is_empty() {
+    invariant @buffer[..@buffered] + rest == pending[@programmed - old @programmed..]
     invariant @programmed >= old @programmed
     invariant @programmed + @buffered + rest.size == old @programmed + old @buffered + bytes.size
     decreases (rest.size, @buffered)
@@ -193,6 +204,11 @@ pub fn Writer.flush(edit self, edit device: Device<n>) {
   claim if succeeds {
     @buffered == 0
       and @programmed == old @programmed + (old @buffered).round_up(device.geometry.program_size)
+  }
+
+  claim before Flash.program(_, _, sent) {
+    sent.size == (old @buffered).round_up(old device.geometry.program_size)
+      and sent[..old @buffered] == (old @buffer)[..old @buffered]
   }
 
   claim if succeeds and old @buffered > 0 {

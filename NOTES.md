@@ -38,6 +38,8 @@
   call that splits one, so those can be refused while a block or three are free.
 - After any fault of the chip, all that needs the chip fails until the volume is mounted again. The call
   that met the fault may have taken effect, but only as a whole.
+- Rules 1 to 3 are about a chip that keeps what was written. Damage can give a block two owners, or
+  make a log look shorter than it is, and then a byte may be programmed twice.
 - Mounting writes only to finish a rename that was cut off.
 - A format that's cut off leaves the old volume or an empty one, if the geometry is the same. A first
   format that's cut off leaves the chip `:not_formatted` or empty.

@@ -91,23 +91,51 @@ blocks, but a directory stays in its own. If a directory's log decays, that look
 it may go back to an earlier state without an error.
 
 ## What's proved
-- A program that makes every kind of call, with a driver that has no heap, never allocates
+The proofs hold for any geometry, and whatever the chip returns. They're checked for a few buffer
+sizes, which include those of the demo and the benchmarks. None of them follows a byte onto the chip
+and back, so all that depends on reading what was written is only tested.
+
+- **No hang.** Every call that uses the chip ends, if the driver's calls do. That sets no limit on how
+  long it takes.
+- **No crash.** No index, sum or contract in the Volume's code can fail, given a buffer size that
+  `format` and `mount` accept. That assumes that a few 64-bit counts, and the running total of a pair's
+  entries, don't overflow. Those are checked at run time. RamFlash isn't covered, and panics on purpose.
+- **No heap.** A program that makes every kind of call, with a driver that has no heap, never allocates
   (bench/no_heap.stet).
-- Each call of a block's writer programs only that block, and only after what it has programmed before.
-  That a writer is only ever started on erased bytes is tested.
-- A directory record reads back as it was encoded. Its name and its commit's checksum are tested.
-- Marking a block in the bitmap changes no other mark, and the search returns the window's next
-  unmarked block. That the walk marks every block in use is tested.
-- Each step of a seek takes the longest pointer that its block has and that doesn't overshoot.
+- **Programming once.** Only a block's writer programs the chip. It programs the bytes that it was
+  given, in order, and after all that it has programmed before. A flush leaves none pending. A writer
+  starts only on a block that was just erased, or at the end of a log whose header has this mount's
+  number. That number is above those of the pairs that the mount looked at. That it looks at them all,
+  and that a log's recorded end is its real end, are tested.
+- **Compaction** erases the pair's other block, and not the one that has its entries.
+- **Free blocks.** The allocator never returns a block that was marked or handed out since its window
+  last slid, and the tree is walked after each slide. It says that there's no space only once every
+  block has been marked in that search. That the walk marks just the blocks in use is tested.
+- **Half a block.** A lookup offers a pair for a new entry only if that keeps it within half a block,
+  and calls for a split only if no pair that it read has room. A rename to a new name in the same
+  directory stays in its pair just when it fits. These go by a pair's running total. That the total
+  matches the chip, that the entry goes where the lookup said, and a rename onto an existing name, are
+  tested.
+- **A file's bytes.** Each position has its own spot, which is inside a block and clear of its pointers.
+  Each step of a seek takes the longest pointer that its block has and that doesn't overshoot. Where
+  the pointers lead is tested.
+- **A directory record** reads back as it was encoded. Its name and its commit's checksum are tested.
+
+`stet add` still counts some guards and loops, since it doesn't use the claims that rule them out.
 
 ## What's tested
 - **Power cuts.** Saves, appends, edits, renames, removals and splits are cut at every write, with five
   kinds of tear, and again at every write of the recovery. The whole tree has to be as it was before
-  the call or after it. Long random runs have cuts too.
+  the call or after it, and a cut-off save has to stay so while the free blocks are reused. Long random
+  runs have cuts too. In all of these, torn bytes read the same every time.
 - **No byte is programmed twice.** RamFlash panics if one is, even after a cut that left no trace.
 - **Results.** Random calls with several open files are compared with a plain model, on chips of many
   shapes. Afterward one file has to be able to fill every block, which shows that none was lost.
-- **Limits.** A directory splits exactly at half a block, a tree can be as deep as the chip has room
-  for, and a file of 4 GiB less a byte works on the largest chip.
-- **Damage.** Flipped bits and forged records cause no panic or endless loop. Most indexes and sums
-  are checked at run time, and not proved.
+- **Space.** When one of those calls is refused for space, the test counts the blocks that it takes to
+  read every file back, and those that the call erased. Too few may be left for the call.
+- **Half a block.** Each way of adding an entry is tried where it just fits, and at one byte more. The
+  random and power-cut tests add up each pair's entries on the chip.
+- **Limits.** A tree can be as deep as the chip has room for, and a file of 4 GiB less a byte works on
+  the largest chip.
+- **Damage.** Flipped bits, forged records and reads that differ from time to time cause no panic or
+  endless loop, on seven geometries.

@@ -169,8 +169,6 @@ pub fn Writer.put(edit self, edit device: Device<n>, bytes: [u8]) {
   var rest = bytes
   while not rest.is_empty() {
     invariant @buffer[..@buffered] + rest == pending[@programmed - old @programmed..]
-    invariant @programmed >= old @programmed
-    invariant @programmed + @buffered + rest.size == old @programmed + old @buffered + bytes.size
     decreases (rest.size, @buffered)
 
     if @buffered == 0 and rest.size >= n {

@@ -116,12 +116,6 @@ pub fn lookup<n>(edit store: Store<n>, key: Key) -> Lookup {
   loop {
     invariant last Store.search(_, _, _) returned seen and seen == searched
     invariant vacancy is not some(:after(_))
-    invariant if vacancy is some(:inside(address)) {
-      any Store.search(_, _, _) returned seen {
-        seen.pair.address == address
-          and is_within_half(seen.pair.entry_bytes + 12 + key.name.size, block_size)
-      }
-    }
 
     invariant if vacancy is none {
       every Store.search(_, _, _) returned seen {

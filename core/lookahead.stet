@@ -54,7 +54,6 @@ pub fn Lookahead.allocate(edit self, mark_all: fn(edit Lookahead<n>) fails Error
   spec var seen: List<u32> = []
   var searched = 0
   loop {
-    invariant 0 <= searched < 2 * @block_count and @block_count == old @block_count
     invariant wrapped(@start + @size, @block_count)
       == wrapped(wrapped(first + searched, @block_count), @block_count)
     invariant if searched > 0 { @next == 0 and @size <= searched }

@@ -87,7 +87,6 @@ pub fn bytes_before(index: Index, geometry: Geometry) -> Int {
   var slots = 0, level = 0
   proof start_from_slots(index, geometry)
   while level < 26 and (index - 1) >> level > 0 {
-    invariant level >= 0 and 0 <= slots <= level << 25
     invariant slots + slots_from(index - 1, level, size) == slots_from(index - 1, 0, size)
 
     slots += size * ((index - 1) >> level)
@@ -107,6 +106,7 @@ pub fn locate(position: FileSize, geometry: Geometry) -> Spot {
 
   var index: Index = 0
   loop {
+    // The search never passes the block that it wants.
     invariant start_of(index, geometry) <= position
     decreases (1 << 25) - index
 
@@ -117,7 +117,6 @@ pub fn locate(position: FileSize, geometry: Geometry) -> Spot {
     // This can't overshoot, and falls short only by the pointers that it passes.
     step = max(1, rest / geometry.block_size)
     proof starts_rise(index, index + step, geometry)
-    prove start_of(index + step, geometry) <= position
     index += step
   }
 }

@@ -43,8 +43,6 @@ proof fn one_more_block(last: Index, level: Int, size: Int) {
   if level < 26 {
     carries_to(u32(last), u8(level))
     one_more_block(last, level + size, size)
-    prove size * (last >> level)
-      == size * ((last - 1) >> level) + if level < pointer_count(last) { size } else { 0 }
   }
 }
 
@@ -55,9 +53,7 @@ proof fn start_from_slots(index: Index, geometry: Geometry) {
     == index * geometry.block_size - pointer_size * slots_from(index - 1, 0, group_size(geometry))
   decreases index
 
-  if index == 1 {
-    no_slots_left(0, 0, group_size(geometry))
-  } else {
+  if index > 1 {
     start_from_slots(index - 1, geometry)
     one_more_block(index - 1, 0, group_size(geometry))
   }

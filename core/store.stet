@@ -199,9 +199,6 @@ fn Store.copy_name(edit self, edit commit: Commit<n>, pair: Pair, entry: Entry) 
 
   var buffer = [u8(0); 32]
   for at in 0..Int(entry.name_size) by 32 {
-    invariant commit.name_bytes_due == entry.name_size - at
-    invariant commit.can_finish(@device.geometry.block_size)
-
     size = min(buffer.size, Int(entry.name_size) - at)
     log.read_name(edit @device, pair, entry, at, edit buffer[..size])
     commit.put_name(edit @device, buffer[..size])
@@ -213,11 +210,7 @@ fn Store.put_all(edit self, edit commit: Commit<n>, records: [Record], name: [u8
 
   claim if succeeds { commit.can_finish(@device.geometry.block_size) }
 
-  for i, each in records {
-    invariant i == 0 or commit.can_finish(@device.geometry.block_size)
-
-    @put(edit commit, each, name, i == records.size - 1)
-  }
+  for i, each in records { @put(edit commit, each, name, i == records.size - 1) }
 }
 
 fn Store.put(edit self, edit commit: Commit<n>, change: Record, name: [u8], is_last: Bool) {

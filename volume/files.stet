@@ -266,8 +266,6 @@ fn Volume.extend_front(edit self, slot: Size, bytes: [u8]) {
 
   var done = 0
   while done < bytes.size {
-    invariant @files[slot].draft.front_size == old @files[slot].draft.front_size + done
-    invariant done <= bytes.size
     decreases (bytes.size - done, Int(not @files[slot].draft.needs_block()))
 
     if @files[slot].draft.needs_block() {

@@ -41,5 +41,8 @@
 - Rules 1 to 3 are about a chip that keeps what was written. Damage can give a block two owners, or
   make a log look shorter than it is, and then a byte may be programmed twice.
 - Mounting writes only to finish a rename that was cut off.
-- A format that's cut off leaves the old volume or an empty one, if the geometry is the same. A first
-  format that's cut off leaves the chip `:not_formatted` or empty.
+- A format that's cut off leaves the old volume or an empty one. If it changes the geometry, it may also
+  leave a chip that's `:wrong_geometry` for both, until it's formatted again. A first format that's cut
+  off leaves the chip `:not_formatted` or empty.
+- Once a format has begun to change the size of a block, the old size mustn't be mounted again. That's
+  refused after a whole format, but a cut then or later can let it find a stale root.

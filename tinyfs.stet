@@ -16,7 +16,7 @@ import ./core/errors
 import ./core/log
 import ./core/lookahead { Lookahead }
 import ./core/moves
-import ./core/record { Address, Contents, Header, Place, Record }
+import ./core/record { Address, Contents, Place, Record }
 import ./core/skip_list { FileSize, SkipList }
 import ./core/store { Store }
 import ./core/tree { root }
@@ -53,8 +53,9 @@ pub fn Volume.format(geometry: Geometry) -> Volume<n, max_open> fails Error uses
   volume
 }
 
-// Fails with `:not_formatted` if it finds no sign of a volume, and `:corrupt` if it finds a damaged
-// one. It writes to the chip only to finish a rename that was cut off.
+// Fails with `:not_formatted` if it finds no sign of a volume, `:corrupt` if it finds a damaged
+// one, and `:wrong_geometry` if a format with another geometry was begun or finished. It writes to
+// the chip only to finish a rename that was cut off.
 pub fn Volume.mount(geometry: Geometry) -> Volume<n, max_open> fails Error uses Flash {
   require n > 0 and n % geometry.program_size == 0
 
@@ -102,10 +103,21 @@ fn Volume.unmounted(geometry: Geometry) -> Volume<n, max_open> {
   }
 }
 
-// If the chip already has a volume, a power cut leaves either all of that or the empty one.
+// An old root's log isn't erased until the empty root has taken over, since half of a log would
+// mount as an earlier state of its volume.
 fn Volume.write_empty_root(edit self) {
   old_root = @store.load(root) catch :corrupt { return @store.create(root, 0, [:next(none)], []) }
   @store.clear(old_root)
+  if @has_other_geometry() { @store.clear(@store.load(root)) }
+}
+
+// One such block is enough, since the other may be left over from before the last format.
+fn Volume.has_other_geometry(edit self) -> Bool {
+  for block in [root.first, root.second] {
+    if log.read_header(edit @store.device, block).0 is :other_geometry(_) { return true }
+  }
+
+  false
 }
 
 fn Volume.start(edit self) {
@@ -114,6 +126,7 @@ fn Volume.start(edit self) {
     every note_epoch(_, pair) returned _ { pair.header.epoch < @store.epoch }
   }
 
+  if @has_other_geometry() { fail Error.wrong_geometry }
   _ = @store.load(root) catch :corrupt { fail @why_root_is_unreadable() }
   moves.finish(edit @store)
 
@@ -134,12 +147,9 @@ fn note_epoch(edit last_epoch: u32, pair: log.Pair) {
 
 fn Volume.why_root_is_unreadable(edit self) -> Error {
   for block in [root.first, root.second] {
-    match log.read_header(edit @store.device, block).0 {
-      :other_geometry => return :wrong_geometry
-
-      // The root's revision 0 is always empty, and is all that an interrupted format can leave.
-      :valid(Header { revision, .. }) => if revision != 0 { return :corrupt }
-      :invalid => {}
+    // The root's revision 0 is always empty, and is all that an interrupted format can leave.
+    if log.read_header(edit @store.device, block).0 is :valid(header) and header.revision != 0 {
+      return :corrupt
     }
   }
 

@@ -90,9 +90,11 @@ pub fn search<n>(edit device: Device<n>, address: Address, name: [u8]) -> Search
 // Revisions wrap around.
 fn is_later(a: Header, b: Header) -> Bool { i32.wrap(a.revision -% b.revision) > 0 }
 
-// Returns the state before a block's first commit, if the block has a header.
+// Returns the state before a block's first commit, if the block has a header. That may be of
+// another geometry, since a format has to know which block of the old root counts.
 fn empty_log<n>(edit device: Device<n>, address: Address, block: u32) -> Pair? {
-  (:valid(header), checksum) = read_header(edit device, block) else return none
+  (:valid(header) | :other_geometry(header), checksum) =
+    read_header(edit device, block) else return none
   Pair { address, block, header, end: record.header_size, checksum }
 }
 

@@ -210,24 +210,26 @@ pub fn Header.encode(self, geometry: Geometry) -> [u8; header_size] {
 // The checksum that the block's first record continues.
 pub fn header_checksum(bytes: [u8; header_size]) -> u32 { bytes.load_le32(28) }
 
-pub type FoundHeader = valid(Header) | other_geometry | invalid
+pub type FoundHeader = valid(Header) | other_geometry(Header) | invalid
 
 pub fn decode_header(bytes: [u8; header_size], geometry: Geometry) -> FoundHeader {
   if not bytes.starts_with(magic) or header_checksum(bytes) != crc.crc32(0, bytes[..28]) {
     return :invalid
   }
 
-  if bytes.load_le32(4) != geometry.block_size
-      or bytes.load_le32(8) != geometry.block_count
-      or bytes.load_le32(12) != geometry.program_size {
-    return :other_geometry
-  }
-
-  :valid(Header {
+  header = Header {
     revision: bytes.load_le32(16),
     epoch: bytes.load_le32(20),
     ordinal: bytes.load_le32(24),
-  })
+  }
+
+  if bytes.load_le32(4) != geometry.block_size
+      or bytes.load_le32(8) != geometry.block_count
+      or bytes.load_le32(12) != geometry.program_size {
+    return :other_geometry(header)
+  }
+
+  :valid(header)
 }
 
 pub proof fn record_reads_back(record: Record, is_last: Bool) {

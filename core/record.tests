@@ -22,9 +22,11 @@ test "erased bytes aren't a record or a header" {
 test "a header reads back, but only with its own geometry" (header: Header) {
   bytes = header.encode(geometry)
   expect decode_header(bytes, geometry) == :valid(header)
-  expect decode_header(bytes, Geometry { ..geometry, block_size: 2048 }) == :other_geometry
-  expect decode_header(bytes, Geometry { ..geometry, block_count: 511 }) == :other_geometry
-  expect decode_header(bytes, Geometry { ..geometry, program_size: 1 }) == :other_geometry
+
+  other = FoundHeader.other_geometry(header)
+  expect decode_header(bytes, Geometry { ..geometry, block_size: 2048 }) == other
+  expect decode_header(bytes, Geometry { ..geometry, block_count: 511 }) == other
+  expect decode_header(bytes, Geometry { ..geometry, program_size: 1 }) == other
 }
 
 test "a header with a damaged byte is invalid" {

@@ -169,9 +169,9 @@ fn Store.compact(edit self, pair: Pair, changes: [Record], name: [u8]) {
   @finish(edit commit)
 }
 
-// Empties a pair of its entries and links, in one step.
+// Makes a pair the first of an empty directory, whatever it was before, in one step.
 pub fn Store.clear(edit self, pair: Pair) {
-  var commit = @begin_next_revision(pair)
+  var commit = @begin_next_revision(Pair { ..pair, header: Header { ..pair.header, ordinal: 0 } })
   commit.put(edit @device, :next(none), true)
   @finish(edit commit)
 }

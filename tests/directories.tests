@@ -150,3 +150,14 @@ test "a listing isn't misled when its pair's blocks are reused" {
 
   expect volume.next_entry(edit listing) is none
 }
+
+test "a listing doesn't carry on in another directory that has taken its path" {
+  var volume = Small.format(geometry)
+  for path in ["logs", "logs/a", "logs/b"] { volume.make_directory(path) }
+  var listing = volume.list("logs")
+  _ = volume.next_entry(edit listing)
+
+  volume.rename("logs", "old-logs")
+  volume.make_directory("logs")
+  expect volume.next_entry(edit listing) fails :not_found
+}

@@ -1,0 +1,85 @@
+// Lists a directory while random calls change the tree.
+
+import random { Rng }
+import ../flash { Flash, Geometry }
+import ../ram_flash { RamFlash }
+import ./model { Action, Model }
+import ./rig { Rig, predict }
+
+const geometry = Geometry { block_size: 256, block_count: 100, program_size: 4 }
+const listed = "/d"
+
+// Three of these fill a pair.
+const names: List<Text> = List.filled_by(8, i => i.zero_pad(30))
+
+// Few paths are used, so that one thing often takes the place of another.
+fn some_path(edit rng: Rng) -> Text {
+  top = [listed, "/e", "/f"][rng.below(3)]
+  if rng.chance(0.4) { top } else { "{top}/{names[rng.below(names.size)]}" }
+}
+
+fn some_action(edit rng: Rng) -> Action {
+  (path, other) = (some_path(edit rng), some_path(edit rng))
+  match rng.below(12) {
+    0..=2 => :make_directory(path)
+    3..=4 => :save(path, [])
+    5..=6 => :remove(path)
+    7..=10 => :rename(path, other)
+    else => :remount
+  }
+}
+
+// Returns where something is after an action that succeeded, or none if it's gone.
+fn follow(path: Str, action: Action) -> Text? {
+  match action {
+    :rename(from, to) if "{path}/".starts_with("{from}/") => "{to}{path[from.size..]}"
+    :remove(gone) | :rename(_, gone) if gone == path => none
+    else => path
+  }
+}
+
+fn list_during_changes(edit rng: Rng) {
+  var rig = Rig<64>.new(geometry), model = Model.new()
+  paths = names.first_items(rng.below(names.size + 1)).map(name => "{listed}/{name}")
+  for action in [Action.make_directory(listed)] + paths.map(path => Action.save(path, [])) {
+    expect rig.attempt(action) == predict(edit model, action)
+  }
+
+  var listing = rig.volume.list(listed), now_at: Text? = listed
+  var untouched = paths, seen = List<Text>()
+  loop {
+    for _ in 0..rng.below(12) {
+      action = some_action(edit rng)
+
+      // A directory that got the removed one's blocks could pass for it, as `next_entry` says.
+      if now_at is none and action is :make_directory(_) { continue }
+
+      outcome = rig.attempt(action)
+      expect outcome == predict(edit model, action)
+      if outcome is :done(_) {
+        if now_at is some(at) { now_at = follow(at, action) }
+        untouched.retain(path => follow(path, action) == path)
+      }
+    }
+
+    if now_at != listed {
+      expect rig.volume.next_entry(edit listing) fails :not_found
+      return
+    }
+
+    entry = rig.volume.next_entry(edit listing) else break
+    found = "{listed}/{entry.name()}"
+    expect model.tree.has(found)
+    seen.push(found)
+  }
+
+  expect untouched.all(path => seen.count(other => other == path) == 1)
+}
+
+test "a listing has each untouched entry once, or fails if its directory has gone" (seed: u64) {
+  set_time_limit(120s)
+  var rng = random.new(seed)
+  for _ in 0..10 {
+    with Flash = RamFlash.new(geometry) { list_during_changes(edit rng) }
+  }
+}

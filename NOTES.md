@@ -32,6 +32,7 @@
 - A name has at most 255 bytes, and at most half a block less 12.
 - A block has from 256 bytes to 1 MiB, and a file is smaller than 4 GiB. Those come from the format.
 - Listings are in no special order. An entry that's added or renamed during one may be listed or not.
+  A listing fails with `:not_found` if its directory has been moved, even if another has taken its path.
 - Writing past the end of a file, or resizing it upward, fills the gap with zeros.
 - A rename replaces a file with a file, or an empty directory with a directory.
 - Removing a file and cutting one short need no free block. A new directory needs two, and so does any

@@ -1,3 +1,4 @@
+import ../flash { Fault, Flash }
 import ../tinyfs { File, Volume }
 
 // Bytes that differ from block to block, and from seed to seed.
@@ -19,4 +20,29 @@ pub fn load<n, m>(edit volume: Volume<n, m>, path: Str) -> List<u8> {
   contents = read_rest(edit volume, file)
   volume.close(file)
   contents
+}
+
+// What an erased block reads as. Behind a driver that encrypts, it's different at each address.
+pub type Blank = all(u8) | scrambled
+
+fn Blank.mask(self, block: u32, offset: Int) -> u8 {
+  match self {
+    :all(byte) => ~byte
+    :scrambled => u8.wrap(((Int(block) * 7919 + offset) * 2_654_435_761) >> 13)
+  }
+}
+
+// Makes a chip that erases to 0xff look like one that doesn't.
+pub Blank is Flash {
+  forward erase
+
+  fn read(self, block: u32, offset: Size, edit into: [u8]) fails Fault {
+    Flash.read(block, offset, edit into)
+    for i in 0..into.size { into[i] ^= @mask(block, offset + i) }
+  }
+
+  fn program(self, block: u32, offset: Size, bytes: [u8]) fails Fault {
+    masked = List.filled_by(bytes.size, i => bytes[i] ^ @mask(block, offset + i))
+    Flash.program(block, offset, masked)
+  }
 }

@@ -39,8 +39,9 @@
   call that splits one, so those can be refused while a block or three are free.
 - After any fault of the chip, all that needs the chip fails until the volume is mounted again. The call
   that met the fault may have taken effect, but only as a whole.
-- Rules 1 to 3 are about a chip that keeps what was written. Damage can give a block two owners, or
-  make a log look shorter than it is, and then a byte may be programmed twice.
+- Rules 1 to 3 are about a chip that keeps what was written. A log that's damaged or misread loses its
+  commits from there on, and the next change compacts what's left. A byte may still be programmed twice
+  if damage gives a block two owners, or on a chip whose erased bytes don't all read alike.
 - Mounting writes only to finish a rename that was cut off.
 - A format that's cut off leaves the old volume or an empty one. If it changes the geometry, it may also
   leave a chip that's `:wrong_geometry` for both, until it's formatted again. A first format that's cut

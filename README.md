@@ -74,8 +74,8 @@ job takes at most about a tenth of a second in memory, so on a real chip the fla
 |-|-:|-:|-:|
 | Write an 8 MiB file | 16 | 8,226 | 2,058 |
 | Read 16 bytes of it at 10,000 places | 2,691 | 0 | 0 |
-| Append and sync 10,000 records of 32 bytes | 165 | 472 | 118 |
-| Create 1,000 small files in one directory | 32,210 | 141 | 1,019 |
+| Append and sync 10,000 records of 32 bytes | 320 | 472 | 118 |
+| Create 1,000 small files in one directory | 32,233 | 141 | 1,019 |
 | Mount all that | 32 | 0 | 0 |
 
 - A directory takes at least two blocks, and a file that isn't empty at least one.

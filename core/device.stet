@@ -4,6 +4,9 @@
 import ../flash { Flash, Geometry }
 import ./errors { Error }
 
+// How many bytes are read at a time to see whether they're erased.
+const sample_size = 32
+
 pub type Device<n> {
   pub readonly geometry: Geometry,
   cache: [u8; n],
@@ -11,6 +14,9 @@ pub type Device<n> {
   cached_start: Size = 0,
   cached_size: Size = 0,
   is_halted: Bool = false,
+
+  // What an erase leaves in each byte, once that's been seen. On some chips there's no one value.
+  erased_byte: u8? = none,
 } where n > 0 and n % geometry.program_size == 0 and cached_size <= n
 
 pub fn Device.new(geometry: Geometry) -> Device<n> {
@@ -89,7 +95,28 @@ pub fn Device.erase(edit self, block: u32) -> Writer<n> {
 
   @prepare_to_change(block)
   Flash.erase(block) catch _ { fail @fault() }
+  if @erased_byte is none {
+    var sample = [u8(0); sample_size]
+    @read_uncached(block, 0, edit sample)
+    if sample.all(byte => byte == sample[0]) { @erased_byte = sample[0] }
+  }
+
   Writer.resume(block, 0)
+}
+
+// Whether any of these bytes is plainly not erased. Bytes that look erased may be programmed too.
+pub fn Device.looks_programmed(edit self, block: u32, offset: Size, size: Size) -> Bool {
+  require offset + size <= @geometry.block_size
+
+  erased = @erased_byte else return false
+  var sample = [u8(0); sample_size]
+  for done in 0..size by sample_size {
+    count = min(sample_size, size - done)
+    @read_uncached(block, offset + done, edit sample[..count])
+    if sample[..count].any(byte => byte != erased) { return true }
+  }
+
+  false
 }
 
 fn Device.program(edit self, block: u32, offset: Size, bytes: [u8]) {

@@ -28,13 +28,22 @@ test "pieces of any size read back, with padding after each flush" (pieces: List
 test "neighboring reads share one call of the chip, until their block changes" {
   var device = Device<16>.new(geometry), byte = [u8(0); 1]
   var writer = device.erase(1)
+  reads = Flash.usage.reads
   for offset in 0..16 { device.read(1, offset, edit byte) }
-  expect Flash.usage.reads == 1
+  expect Flash.usage.reads - reads == 1
 
   writer.put(edit device, [7])
   writer.flush(edit device)
   device.read(1, 0, edit byte)
   expect byte == [7]
+}
+
+test "one programmed byte is seen, wherever it is in a range" {
+  var device = Device<16>.new(geometry)
+  _ = device.erase(1)
+  at = each(0..256)
+  Flash.damage(256 + at, 1)
+  expect device.looks_programmed(1, 10, 100) == (10 <= at < 110)
 }
 
 test "a block that isn't on the chip is reported as damage" {

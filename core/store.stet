@@ -14,7 +14,12 @@ const recent_size = 4
 const window_size = 32
 
 // Some of one pair's entries. The rest stay on the flash, so memory doesn't grow with block size.
-type Window { pair: Address? = none, first_id: Int = 0, entries: [Entry?; window_size] }
+type Window {
+  pair: Address? = none,
+  checksum: u32 = 0,  // Damage can take a pair back to an earlier state, which has other entries.
+  first_id: Int = 0,
+  entries: [Entry?; window_size],
+}
 
 pub type Store<n> {
   pub device: Device<n>,
@@ -58,10 +63,11 @@ fn Store.remember(edit self, pair: Pair) {
 // Going through a pair's ids in order takes one pass over its log for each window of them.
 pub fn Store.entry(edit self, pair: Pair, id: u16) -> Entry? {
   first_id = Int(id) - Int(id) % window_size
-  if @window.pair != pair.address or @window.first_id != first_id {
+  wanted = (some(pair.address), pair.checksum, first_id)
+  if (@window.pair, @window.checksum, @window.first_id) != wanted {
     @window.pair = none
     log.read_entries(edit @device, pair, first_id, edit @window.entries)
-    (@window.pair, @window.first_id) = (pair.address, first_id)
+    (@window.pair, @window.checksum, @window.first_id) = wanted
   }
 
   @window.entries[Int(id) - first_id]
@@ -115,6 +121,11 @@ pub fn Store.commit(edit self, address: Address, changes: [Record], name: [u8] =
   pair = @load(address)
   if not @can_append(pair, changes) { return @compact(pair, changes, name) }
 
+  // A log that's damaged or was misread seems to end early, where there are commits already.
+  if @device.looks_programmed(pair.block, pair.end, commit_size(changes)) {
+    return @compact(pair, changes, name)
+  }
+
   var commit = Commit<n>.after(pair)
   @put_all(edit commit, changes, name)
   @finish(edit commit)
@@ -122,6 +133,10 @@ pub fn Store.commit(edit self, address: Address, changes: [Record], name: [u8] =
 
 fn is_name_for(records: [Record], name: [u8]) -> Bool {
   records.all(each => each is not :add(_, _, _) or each.name_size() == name.size)
+}
+
+fn commit_size(changes: [Record]) -> Int {
+  changes.sum(change => change.size()) + record.checksum_size
 }
 
 fn Store.can_append(self, pair: Pair, changes: [Record]) -> Bool {
@@ -133,7 +148,7 @@ fn Store.can_append(self, pair: Pair, changes: [Record]) -> Bool {
     result == (changes.sum(change => change.size()) + 4 <= @device.geometry.block_size - pair.end)
   }
 
-  end = pair.end + changes.sum(change => change.size()) + record.checksum_size
+  end = pair.end + commit_size(changes)
   @epoch != no_epoch and pair.header.epoch == @epoch and end <= @device.geometry.block_size
 }
 

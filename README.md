@@ -103,14 +103,17 @@ and back, so all that depends on reading what was written is only tested.
 - **No heap.** A program that makes every kind of call, with a driver that has no heap, never allocates
   (bench/no_heap.stet).
 - **Programming once.** Only a block's writer programs the chip. It programs the bytes that it was
-  given, in order, and after all that it has programmed before. A flush leaves none pending. A writer
-  starts only on a block that was just erased, or at the end of a log whose header has this mount's
-  number. That number is above those of the pairs that the mount looked at. That it looks at them all,
-  and that a log's recorded end is its real end, are tested.
+  given, in order, with none skipped, and after all that it has programmed before. A flush leaves none
+  pending. A writer starts only on a block that was just erased, or at the end of a log whose header has
+  this mount's number. That number is above those of the pairs that the mount looked at. That it looks at
+  them all, and that a log's recorded end is its real end, are tested.
+- **Syncing.** A sync flushes a file's bytes before it commits, and succeeds for a file that's marked as
+  changed only once a commit has been flushed too. The marking, and what the commit says, are tested.
 - **Compaction** erases the pair's other block, and not the one that has its entries.
 - **Free blocks.** The allocator never returns a block that was marked or handed out since its window
   last slid, and the tree is walked after each slide. It says that there's no space only once every
-  block has been marked in that search. That the walk marks just the blocks in use is tested.
+  block has been marked in that search. Adding bytes to a file erases only the block that the allocator
+  has just returned. That the walk marks just the blocks in use is tested.
 - **Half a block.** A lookup offers a pair for a new entry only if that keeps it within half a block,
   and calls for a split only if no pair that it read has room. A rename to a new name in the same
   directory stays in its pair just when it fits. These go by a pair's running total. That the total

@@ -155,6 +155,9 @@ pub fn Writer.resume(block: u32, offset: Size) -> Writer<n> {
 // Where the next byte will go.
 pub fn Writer.offset(self) -> Int { @programmed + @buffered }
 
+// Whether all that was put has reached the chip.
+pub spec fn Writer.is_flushed(self) -> Bool { @buffered == 0 }
+
 // Reads back what was put, whether or not it has reached the chip yet.
 pub fn Writer.read(self, edit device: Device<n>, offset: Size, edit into: [u8]) {
   require offset + into.size <= @offset() <= device.geometry.block_size
@@ -191,6 +194,13 @@ pub fn Writer.put(edit self, edit device: Device<n>, bytes: [u8]) {
 
   claim if succeeds {
     @buffer[..@buffered] == pending[@programmed - old @programmed..]
+  }
+
+  // It skips none of them.
+  claim if succeeds {
+    every at in old @programmed..@programmed {
+      any Flash.program(_, offset, sent) returned _ { offset <= at < offset + sent.size }
+    }
   }
 
   var rest = bytes

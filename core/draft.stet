@@ -38,6 +38,12 @@ pub spec fn Draft.fits(self, block_size: Int) -> Bool {
   @extent.end_offset() <= block_size and @room(block_size) >= 0
 }
 
+// Whether the base is as long as the whole file, and none of its bytes still wait in a buffer.
+pub spec fn Draft.is_settled(self) -> Bool {
+  if @front_size > 0 and @writer is some(writer) and not writer.is_flushed() { return false }
+  @base.size == @size()
+}
+
 pub fn Draft.new(base: SkipList) -> Draft<n> { Draft { base } }
 
 pub fn Draft.size(self) -> FileSize { max(@front_size, @base.size) }
@@ -162,6 +168,7 @@ pub fn Draft.promote_front(edit self, edit device: Device<n>) {
   proved require @fits(device.geometry.block_size)
 
   claim @fits(device.geometry.block_size)
+  claim if succeeds { @is_settled() }
 
   var is_padded = false
   if edit @writer is some(writer) {

@@ -278,6 +278,8 @@ fn Commit.put_bytes(edit self, edit device: Device<n>, bytes: [u8]) {
 pub fn Commit.finish(edit self, edit device: Device<n>) -> Pair {
   require @can_finish(device.geometry.block_size)
 
+  claim if succeeds { @writer.is_flushed() }
+
   @writer.put(edit device, @pair.checksum.le_bytes())
   @writer.flush(edit device)
   Pair { ..@pair, end: @writer.offset() }

@@ -118,6 +118,14 @@ pub fn Store.commit(edit self, address: Address, changes: [Record], name: [u8] =
       and old @epoch != no_epoch
   }
 
+  // A compaction erases the pair's other block, and never the one that has its entries.
+  claim before Flash.erase(block) {
+    last Store.load(_, address) returned loaded and is_spare(block, loaded)
+  }
+
+  // It succeeds only once its commit has been finished.
+  claim if succeeds { Commit.finish returned _ }
+
   pair = @load(address)
   if not @can_append(pair, changes) { return @compact(pair, changes, name) }
 
@@ -129,6 +137,12 @@ pub fn Store.commit(edit self, address: Address, changes: [Record], name: [u8] =
   var commit = Commit<n>.after(pair)
   @put_all(edit commit, changes, name)
   @finish(edit commit)
+}
+
+// Whether it's the block of a pair that doesn't have the log. Only damage makes the two the same.
+spec fn is_spare(block: u32, pair: Pair) -> Bool {
+  (block == pair.address.first or block == pair.address.second)
+    and (block != pair.block or pair.address.first == pair.address.second)
 }
 
 fn is_name_for(records: [Record], name: [u8]) -> Bool {
@@ -193,10 +207,7 @@ pub fn Store.clear(edit self, pair: Pair) {
 
 fn Store.begin_next_revision(edit self, pair: Pair) -> Commit<n> {
   // It erases the pair's other block, and never the one that has its entries.
-  claim before Flash.erase(block) {
-    (block == pair.address.first or block == pair.address.second)
-      and (block != pair.block or pair.address.first == pair.address.second)
-  }
+  claim before Flash.erase(block) { is_spare(block, pair) }
 
   Address { first, second } = pair.address
   header = Header { ..pair.header, revision: pair.header.revision +% 1, epoch: @epoch }

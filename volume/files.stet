@@ -192,6 +192,10 @@ fn Volume.resize_slot(edit self, slot: Size, size: Size) {
 fn Volume.sync_slot(edit self, slot: Size) {
   require slot < max_open
 
+  // No commit points at bytes that a cut would lose, and a change isn't called synced without one.
+  claim before Store.commit { last Volume.settle(_, slot) returned _ }
+  claim if succeeds and old @files[slot].is_changed { Store.commit returned _ }
+
   if not @files[slot].is_changed { return }
   @settle(slot)
 
@@ -235,6 +239,8 @@ fn Volume.move_front_to(edit self, slot: Size, position: FileSize) {
 fn Volume.settle(edit self, slot: Size) {
   require slot < max_open
 
+  claim if succeeds { @files[slot].draft.is_settled() }
+
   if @files[slot].draft.front_size == 0 { return }
   @carry_forward(slot, @files[slot].draft.base.size)
   @files[slot].draft.promote_front(edit @store.device)
@@ -263,6 +269,9 @@ fn Volume.extend_front(edit self, slot: Size, bytes: [u8]) {
   claim if succeeds {
     @files[slot].draft.front_size == old @files[slot].draft.front_size + bytes.size
   }
+
+  // It erases no block but the one that the allocator has just given it.
+  claim before Flash.erase(block) { last Volume.allocate returned given and block == given }
 
   var done = 0
   while done < bytes.size {

@@ -5,7 +5,7 @@ import random
 import ../flash { Fault, Flash, Geometry }
 import ../ram_flash { RamFlash, Tear }
 import ../tinyfs { Volume }
-import ./helpers { pattern }
+import ./helpers { Blank, pattern }
 import ./model { Action, Model }
 import ./rig { Rig, predict, tree_on_chip }
 import ./space { SpaceAudit }
@@ -15,7 +15,9 @@ const geometry = Geometry { block_size: 256, block_count: 48, program_size: 4 }
 // A real volume and the model, kept in step. Without an audit, no call may be refused for space.
 unique type Trial { rig: Rig<64>, model: Model, audit: SpaceAudit? = none }
 
-fn Trial.new() -> Trial { Trial { rig: Rig.new(geometry), model: Model.new() } }
+fn Trial.new(shape: Geometry = geometry) -> Trial {
+  Trial { rig: Rig.new(shape), model: Model.new() }
+}
 
 // Returns false if the flash failed, and then the model hasn't taken the action.
 fn Trial.step(edit self, action: Action) -> Bool {
@@ -38,7 +40,7 @@ fn Trial.step(edit self, action: Action) -> Bool {
 fn Trial.expect_before_or_after(edit self, action: Action) {
   before = @model.tree
   _ = predict(edit @model, action)
-  found = tree_on_chip(geometry)
+  found = tree_on_chip(@rig.volume.geometry())
   expect found == before or found == @model.tree
   _ = predict(edit @model, :remount)
   @model.tree = found
@@ -218,6 +220,31 @@ test "a long life with cuts at random" (seed: u64) with Flash = RamFlash.new(geo
 
   Flash.restore_power()
   trial.rig.expect_all_space_back()
+}
+
+test "cuts at random on chips of other shapes, whatever an erase leaves" (seed: u64) {
+  set_time_limit(120s)
+  var rng = random.new(seed)
+  program_size = 1 << rng.below(7)
+  block_size = (256 + rng.below(800)).round_up(program_size)
+  shape = Geometry { block_size, block_count: 3 + rng.below(60), program_size }
+  blank: Blank = if rng.chance(0.3) { :scrambled } else { :all(u8(rng.below(256))) }
+  with Flash = RamFlash.new(shape) {
+    var trial = with Flash = blank { Trial.new(shape) }
+    trial.audit = SpaceAudit.new()
+    for _ in 0..150 {
+      action = trial.model.invent_action(edit rng)
+      if rng.chance(0.3) { Flash.cut_power_after(rng.below(12), Tear.all[rng.below(5)]) }
+      is_done = with Flash = blank { trial.step(action) }
+      Flash.restore_power()
+      if is_done { continue }
+
+      with Flash = blank {
+        trial.rig.volume.remount()
+        trial.expect_before_or_after(action)
+      }
+    }
+  }
 }
 
 // Passes calls on to the chip, but fails one read.

@@ -5,6 +5,17 @@
   torn bytes read the same every time, so flash.stet asks that of the chip. A mount can't tell which
   commit was torn, or whether one that looks whole will stay so. Coping with that would take a new
   format, with about three programs for each commit, and writes during a mount. Is it wanted?
+- **Should a damaged directory be reported?** SPEC.md says nothing of damage. One flipped bit can
+  silently take a directory back to an earlier state, in which a file may have another's bytes. If it
+  flips after the log was checked, a compaction can copy it under a good checksum. And if it's in a
+  pair's only commit, the whole volume is `:corrupt`. Telling decay from a cut would take a new format,
+  and mounting what's left would take a call that drops a directory. Is either wanted?
+- **Should a File know its Volume?** One that's used with another Volume, even a later `mount` of the
+  same chip, can reach a different file. A Listing can go astray likewise. `remount` is safe. Telling
+  Volumes apart would take an id from the firmware, as an argument of `mount` and `format`.
+- **Will a chip be mounted with two sizes of block?** After a whole format, the old size is refused. But
+  a cut in that format, or in a later compaction of the root, can let the old size find a stale root.
+  Preventing that would take knowing how the driver lays out both sizes.
 - **What does a split move?** SPEC.md says when a directory splits, but not how. Here the entry that
   would overfill half a block starts a new pair, and the older entries stay where they are.
 - **Can a torn write be seen?** Not always: a cut may leave programmed bytes that still read as
@@ -16,8 +27,8 @@
    syncing, and never a mixture. My chip has to keep the guarantees in flash.stet.
 2. No byte of my flash is programmed twice without an erase, even across power cuts.
 3. Writing one file never damages another: a block that's in use is never handed out.
-4. I get my space back. A write is refused for lack of space only if no block is free, and I can
-   always remove a file from a full volume.
+4. I get my space back. A write is refused for lack of space only if too few blocks are free for it,
+   and I can always remove a file from a full volume.
 5. The memory that I set aside is enough, however large or deep the volume grows.
 6. A directory's compacted entries never fill more than half a block. It splits instead.
 7. Damaged flash may cost me files, but it never crashes or hangs my firmware.
@@ -27,6 +38,7 @@
 - A reader sees the file as it was when it was opened, even after it's replaced or removed.
 - A file has one writer at a time. Until that closes, removing, renaming or replacing the file fails with
   `:busy`. The directories above it may still be renamed.
+- `save` counts as an open file while it runs, so it can fail with `:too_many_files`.
 - Paths start from the root, and extra slashes are ignored. `.` and `..` are refused. Names are compared
   byte for byte.
 - A name has at most 255 bytes, and at most half a block less 12.
@@ -46,5 +58,4 @@
 - A format that's cut off leaves the old volume or an empty one. If it changes the geometry, it may also
   leave a chip that's `:wrong_geometry` for both, until it's formatted again. A first format that's cut
   off leaves the chip `:not_formatted` or empty.
-- Once a format has begun to change the size of a block, the old size mustn't be mounted again. That's
-  refused after a whole format, but a cut then or later can let it find a stale root.
+- A volume whose root has lost both of its headers is `:not_formatted`, like a blank chip.

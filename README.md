@@ -53,6 +53,9 @@ file's bytes. On such a chip, hold the power up until a write that has begun is 
 If a call on an open file fails, the file is closed and its unsynced changes are forgotten, so half an
 update is never saved. core/errors.stet lists the failures.
 
+Use a File or a Listing only with the Volume that it came from. To recover from a fault, call `remount`,
+which closes the old Files. With a new Volume from `mount`, an old File could reach a different file.
+
 ## How it works
 - **A directory** is a chain of block pairs. Changes are appended to one block of a pair, each with a
   checksum, and compacted into the other when it fills. The directory splits into another pair when
@@ -106,7 +109,7 @@ and back, so all that depends on reading what was written is only tested.
   given, in order, with none skipped, and after all that it has programmed before. A flush leaves none
   pending. A writer starts only on a block that was just erased, or at the end of a log whose header has
   this mount's number. That number is above those of the pairs that the mount looked at. That it looks at
-  them all, and that a log's recorded end is its real end, are tested.
+  them all, that a log's recorded end is its real end, and that no writer is copied, are tested.
 - **Syncing.** A sync flushes a file's bytes before it commits, and succeeds for a file that's marked as
   changed only once a commit has been flushed too. The marking, and what the commit says, are tested.
 - **Compaction** erases the pair's other block, and not the one that has its entries.
@@ -130,8 +133,13 @@ and back, so all that depends on reading what was written is only tested.
 - **Power cuts.** Saves, appends, edits, renames, removals and splits are cut at every write, with five
   kinds of tear, and again at every write of the recovery. The whole tree has to be as it was before
   the call or after it, and a cut-off save has to stay so while the free blocks are reused. Long random
-  runs have cuts too. In all of these, torn bytes read the same every time.
-- **No byte is programmed twice.** RamFlash panics if one is, even after a cut that left no trace.
+  runs have cuts too, on chips of many shapes and erased values. In all of these, torn bytes read the
+  same every time.
+- **Formats.** After runs of cut-off formats that change the count of blocks or the program size, what
+  mounts has to be the whole old volume or empty. After a whole format, only its geometry mounts.
+- **No byte is programmed twice.** RamFlash panics if one is, even after a cut that left no trace, or
+  after a bit of the root's log has flipped or been misread.
+- **Listings** are compared with the model while random calls change the tree.
 - **Results.** Random calls with several open files are compared with a plain model, on chips of many
   shapes. Afterward one file has to be able to fill every block, which shows that none was lost.
 - **Space.** When one of those calls is refused for space, the test counts the blocks that it takes to

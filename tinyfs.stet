@@ -53,9 +53,9 @@ pub fn Volume.format(geometry: Geometry) -> Volume<n, max_open> fails Error uses
   volume
 }
 
-// Fails with `:not_formatted` if it finds no sign of a volume, `:corrupt` if it finds a damaged
-// one, and `:wrong_geometry` if a format with another geometry was begun or finished. It writes to
-// the chip only to finish a rename that was cut off.
+// Fails with `:not_formatted` if it finds no header of a root that was used, `:corrupt` if it finds
+// a damaged volume, and `:wrong_geometry` if a format with another geometry was begun or finished.
+// It writes to the chip only to finish a rename that was cut off.
 pub fn Volume.mount(geometry: Geometry) -> Volume<n, max_open> fails Error uses Flash {
   require n > 0 and n % geometry.program_size == 0
 

@@ -89,7 +89,7 @@ test "after any run of cut-off formats, what mounts is the old volume or empty" 
   for _ in 0..6 {
     wanted = shapes[rng.below(shapes.size)]
     Flash.cut_power_after(rng.below(10), Tear.all[rng.below(5)])
-    { _ = Small.format(wanted) } catch :flash_failed {}
+    _ = Small.format(wanted) catch :flash_failed {}
     is_finished = Flash.has_power()
     Flash.restore_power()
 

@@ -2,7 +2,8 @@
 
 part of tinyfs
 
-// A position in a directory. It holds nothing of the volume's, so it needn't be closed.
+// A position in a directory, for use with the Volume that began it. It holds nothing of the
+// volume's, so it needn't be closed.
 pub type Listing {
   path: Str,
   head: Address,  // The directory's first pair, which tells it from another that takes its path.

@@ -130,15 +130,26 @@ fn Volume.start(edit self) {
   _ = @store.load(root) catch :corrupt { fail @why_root_is_unreadable() }
   moves.finish(edit @store)
 
+  (last_epoch, seed) = @survey()
+
+  // Each epoch took an erase, so no real chip lasts until they run out.
+  @store.epoch = last_epoch.checked_add(1) else fail Error.corrupt
+  @lookahead = Lookahead.new(@geometry().block_count, seed)
+}
+
+// Returns the latest epoch of any pair, and a number that's different after each commit.
+fn Volume.survey(edit self) -> (u32, u32) {
+  claim if succeeds {
+    every note_epoch(_, pair) returned _ { pair.header.epoch <= result.0 }
+  }
+
   var last_epoch = store.no_epoch, seed = u32(0)
   tree.each_pair(edit @store, (edit _, pair) => {
     note_epoch(edit last_epoch, pair)
     seed ^= pair.checksum
   })
 
-  // Each epoch took an erase, so no real chip lasts until they run out.
-  @store.epoch = last_epoch.checked_add(1) else fail Error.corrupt
-  @lookahead = Lookahead.new(@geometry().block_count, seed)
+  (last_epoch, seed)
 }
 
 fn note_epoch(edit last_epoch: u32, pair: log.Pair) {

@@ -1,26 +1,7 @@
 # Notes
 
 ## Open questions
-- **Must a chip's torn bytes be stable?** SPEC.md doesn't say what a cut leaves. Rule 1 holds only if
-  torn bytes read the same every time, so flash.stet asks that of the chip. A mount can't tell which
-  commit was torn, or whether one that looks whole will stay so. Coping with that would take a new
-  format, with about three programs for each commit, and writes during a mount. Is it wanted?
-- **Should a damaged directory be reported?** SPEC.md says nothing of damage. One flipped bit can
-  silently take a directory back to an earlier state, in which a file may have another's bytes. If it
-  flips after the log was checked, a compaction can copy it under a good checksum. And if it's in a
-  pair's only commit, the whole volume is `:corrupt`. Telling decay from a cut would take a new format,
-  and mounting what's left would take a call that drops a directory. Is either wanted?
-- **Should a File know its Volume?** One that's used with another Volume, even a later `mount` of the
-  same chip, can reach a different file. A Listing can go astray likewise. `remount` is safe. Telling
-  Volumes apart would take an id from the firmware, as an argument of `mount` and `format`.
-- **Will a chip be mounted with two sizes of block?** After a whole format, the old size is refused. But
-  a cut in that format, or in a later compaction of the root, can let the old size find a stale root.
-  Preventing that would take knowing how the driver lays out both sizes.
-- **What does a split move?** SPEC.md says when a directory splits, but not how. Here the entry that
-  would overfill half a block starts a new pair, and the older entries stay where they are.
-- **Can a torn write be seen?** Not always: a cut may leave programmed bytes that still read as
-  erased. SPEC.md forbids programming them again, so the first change to each pair after a mount
-  compacts it, even if its block isn't full. That costs one erase for each pair that a mount changes.
+None.
 
 ## Rules that must always hold
 1. After a power cut, each of my files holds what I last synced, or the whole update that I was
@@ -32,6 +13,11 @@
 5. The memory that I set aside is enough, however large or deep the volume grows.
 6. A directory's compacted entries never fill more than half a block. It splits instead.
 7. Damaged flash may cost me files, but it never crashes or hangs my firmware.
+8. While there's room, a directory that I keep changing moves on when it reaches my wear limit, however
+   often I restart.
+9. A power cut at any point of a move, or of the recovery from it, leaves the whole tree as it was before
+   my call or after it, with no block lost or shared, and no byte programmed twice.
+10. Moving uses no heap, and the same memory however large, wide or deep the volume is.
 
 ## Other rules
 - A new file doesn't exist until it's first synced, so a cut never leaves an empty one in its place.
@@ -44,7 +30,7 @@
 - A name has at most 255 bytes, and at most half a block less 12.
 - A block has from 256 bytes to 1 MiB, and a file is smaller than 4 GiB. Those come from the format.
 - Listings are in no special order. An entry that's added or renamed during one may be listed or not.
-  A listing fails with `:not_found` if its directory has been moved, even if another has taken its path.
+  A listing fails with `:not_found` if its directory has been renamed, even if another has taken its path.
 - Writing past the end of a file, or resizing it upward, fills the gap with zeros.
 - A rename replaces a file with a file, or an empty directory with a directory.
 - Removing a file and cutting one short need no free block. A new directory needs two, and so does any
@@ -54,8 +40,26 @@
 - Rules 1 to 3 are about a chip that keeps what was written. A log that's damaged or misread loses its
   commits from there on, and the next change compacts what's left. A byte may still be programmed twice
   if damage gives a block two owners, or on a chip whose erased bytes don't all read alike.
-- Mounting writes only to finish a rename that was cut off.
+- Torn bytes have to read the same every time until they're erased.
+- Decay needn't be told from a cut. One flipped bit can silently take a directory back to an earlier state
+  or to blocks that it has left, be copied under a good checksum, or make the whole volume `:corrupt`.
+- An open file or a listing is used only with the Volume that it came from. `remount` keeps the Volume.
+- A chip keeps one block size. If it doesn't, a cut can let the old size find a stale root.
+- A split moves no older entries. The entry that would overfill half a block starts the new pair.
+- The first change to a pair after a mount compacts it, since torn bytes may still read as erased.
+- Mounting writes only to finish a rename or a pair's move that was cut off. It never starts a move.
 - A format that's cut off leaves the old volume or an empty one. If it changes the geometry, it may also
   leave a chip that's `:wrong_geometry` for both, until it's formatted again. A first format that's cut
   off leaves the chip `:not_formatted` or empty.
-- A volume whose root has lost both of its headers is `:not_formatted`, like a blank chip.
+- A volume that has lost the headers of both blocks 0 and 1 is `:not_formatted`, like a blank chip.
+- The wear limit is 4 or more, or none. It's 100 after a mount or a format, survives a remount, and isn't
+  stored on the chip. With none, nothing moves.
+- A pair is due once either of its blocks has been erased that many times since the pair took it, counting
+  the erase that took it. A format starts the root's count again. An older volume's erases count too.
+- Given room, a due pair moves at the end of the next call that writes to it. A write that only records
+  another pair's move counts as wear, but doesn't set off a move.
+- There's room if eight blocks are free once the call has taken all that it needs, and before it frees
+  any. Blocks that only an open file has aren't free. Without room nothing moves, and the call goes ahead.
+- Once the root has moved, blocks 0 and 1 stay in use until the next format. No other move costs space.
+- A move changes no path, contents or error, and open files and listings carry on through it.
+- A version from before the wear limit can use a volume until something on it has moved.

@@ -1,0 +1,50 @@
+// Chips that were written by the last version without a wear limit. Each is made again here, and
+// has to have the hash that it had under that version.
+
+import codec
+import sha256 { Sha256 }
+import ../flash { Flash, Geometry }
+import ../ram_flash { RamFlash }
+import ../tinyfs { Volume }
+
+const geometry = Geometry { block_size: 4096, block_count: 256, program_size: 16 }
+const small_geometry = Geometry { block_size: 256, block_count: 32, program_size: 16 }
+
+type Storage = Volume<256, 2>
+
+fn old_chip(shape: Geometry, wakes: Size) -> RamFlash {
+  var chip = RamFlash.new(shape)
+  with Flash = edit chip {
+    var volume = Storage.format(shape)
+    for path in ["/a", "/a/b", "/a/b/x", "/a/b/y"] { volume.make_directory(path) }
+    volume.save("/a/b/x/f", "x")
+    volume.save("/a/b/y/f", "y")
+    for wake in 1..=wakes {
+      volume.remount()
+      volume.save("/boots", u32(wake).le_bytes())
+    }
+  }
+
+  chip
+}
+
+const rename_writes = 9
+
+fn old_chip_with_cut_rename(writes: Size) -> RamFlash {
+  var chip = old_chip(small_geometry, 250)
+  chip.cut_power_after(writes, :first_half)
+  with Flash = edit chip {
+    var volume = Storage.mount(small_geometry)
+    expect volume.rename("/a/b/x", "/a/z") fails :flash_failed
+  }
+
+  chip.restore_power()
+  chip
+}
+
+test "while nothing moves, a chip gets the very bytes that the old version gave it" {
+  var hash = Sha256.new()
+  hash.add(old_chip(geometry, 1000).bytes)
+  for writes in 0..rename_writes { hash.add(old_chip_with_cut_rename(writes).bytes) }
+  expect codec.hex(hash.digest()[..16]) == "ec773d52e3325dce962ac0a926023660"
+}

@@ -25,6 +25,9 @@ pub const prefix_size = 4
 // The largest record, not counting a name.
 pub const max_record_size = 40
 
+// A pair's revisions start from a multiple of this, which is far more than any flash lasts.
+const revision_span: u32 = 1 << 30
+
 // The two blocks of a pair. A directory is known by the address of its first pair.
 pub data Address { first: u32, second: u32 }
 
@@ -193,6 +196,13 @@ fn load_place(bytes: [u8; max_record_size], at: Size) -> Place {
 // - `epoch` names the mount that erased the block, which is the only one that may append to it.
 // - `ordinal` is 0 in a directory's first pair, and rises along its chain.
 pub data Header { revision: u32, epoch: u32, ordinal: u32 }
+
+// How many times the more worn of a pair's blocks has been erased since the pair took it. Taking
+// them erased both, and each compaction erases the other one in turn.
+pub fn Header.erases(self) -> Int { 1 + (Int(@revision % revision_span) + 1) / 2 }
+
+// A revision that's later than this one, and from which erases are counted afresh.
+pub fn Header.fresh_revision(self) -> u32 { (@revision | (revision_span - 1)) +% 1 }
 
 pub fn Header.encode(self, geometry: Geometry) -> [u8; header_size] {
   var bytes = [u8(0); header_size]

@@ -170,7 +170,7 @@ fn Store.can_append(self, pair: Pair, changes: [Record]) -> Bool {
 fn Store.compact(edit self, pair: Pair, changes: [Record], name: [u8]) {
   require is_name_for(changes, name)
 
-  var commit = @begin_next_revision(pair), from = 0
+  var commit = @begin_revision(pair, pair.header.revision +% 1, pair.header.ordinal), from = 0
   while @entry_from(pair, from) is some(entry) {
     decreases max(pair.id_limit - from, 0)
 
@@ -200,17 +200,17 @@ fn Store.compact(edit self, pair: Pair, changes: [Record], name: [u8]) {
 
 // Makes a pair the first of an empty directory, whatever it was before, in one step.
 pub fn Store.clear(edit self, pair: Pair) {
-  var commit = @begin_next_revision(Pair { ..pair, header: Header { ..pair.header, ordinal: 0 } })
+  var commit = @begin_revision(pair, pair.header.fresh_revision(), 0)
   commit.put(edit @device, :next(none), true)
   @finish(edit commit)
 }
 
-fn Store.begin_next_revision(edit self, pair: Pair) -> Commit<n> {
+fn Store.begin_revision(edit self, pair: Pair, revision: u32, ordinal: u32) -> Commit<n> {
   // It erases the pair's other block, and never the one that has its entries.
   claim before Flash.erase(block) { is_spare(block, pair) }
 
   Address { first, second } = pair.address
-  header = Header { ..pair.header, revision: pair.header.revision +% 1, epoch: @epoch }
+  header = Header { revision, epoch: @epoch, ordinal }
   Commit<n>.first(
     edit @device,
     pair.address,

@@ -90,3 +90,25 @@ test "a new pair ignores what its blocks held before" {
   store.create(address, 0, [:add(0, file(5), 1)], "b")
   expect contents_of("a") is none and contents_of("b") == file(5)
 }
+
+test "a pair's header counts the erases of its more worn block, across mounts" {
+  var store = with_one_file()
+  for size in 1..=600 {
+    if size % 200 < 5 { store = mount(u32(size + 1)) }
+    store.commit(address, [:update(0, file(size))])
+    expect mount(no_epoch).load(address).header.erases() == Flash.erase_counts.max()
+  }
+}
+
+test "clearing a pair starts its count again, even once its revisions have wrapped" {
+  _ = with_one_file()
+  var store = mount(no_epoch)
+  for _ in 0..9 {
+    store.clear(store.load(address))
+    expect contents_of("a") is none and mount(no_epoch).load(address).header.erases() == 1
+
+    store.commit(address, [:add(0, file(0), 1)], "a")
+    for size in 1..=4 { store.commit(address, [:update(0, file(size))]) }
+    expect contents_of("a") == file(4) and store.load(address).header.erases() == 4
+  }
+}

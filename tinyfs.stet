@@ -17,6 +17,7 @@ import ./core/log
 import ./core/lookahead { Lookahead }
 import ./core/moves
 import ./core/record { Address, Contents, Place, Record }
+import ./core/relocation
 import ./core/skip_list { FileSize, SkipList }
 import ./core/store { Store }
 import ./core/tree { root }
@@ -55,7 +56,7 @@ pub fn Volume.format(geometry: Geometry) -> Volume<n, max_open> fails Error uses
 
 // Fails with `:not_formatted` if it finds no header of a root that was used, `:corrupt` if it finds
 // a damaged volume, and `:wrong_geometry` if a format with another geometry was begun or finished.
-// It writes to the chip only to finish a rename that was cut off.
+// It writes to the chip only to finish a rename or a pair's move that was cut off.
 pub fn Volume.mount(geometry: Geometry) -> Volume<n, max_open> fails Error uses Flash {
   require n > 0 and n % geometry.program_size == 0
 
@@ -137,14 +138,15 @@ fn Volume.start(edit self) {
   @lookahead = Lookahead.new(@geometry().block_count, seed)
 }
 
-// Returns the latest epoch of any pair, and a number that's different after each commit.
+// Returns the latest epoch of any pair, and a number that's different after each commit. On the
+// way, it finishes any relocation that was cut off.
 fn Volume.survey(edit self) -> (u32, u32) {
   claim if succeeds {
     every note_epoch(_, pair) returned _ { pair.header.epoch <= result.0 }
   }
 
   var last_epoch = store.no_epoch, seed = u32(0)
-  tree.each_pair(edit @store, (edit _, pair) => {
+  tree.walk(edit @store, relocation.mend_parent, (edit _, pair) => {
     note_epoch(edit last_epoch, pair)
     seed ^= pair.checksum
   })

@@ -25,6 +25,7 @@ pub data Pair {
   next: Address? = none,
   parent: Place? = none,
   move: Move? = none,
+  former: Address? = none,
 }
 
 // How many bytes a record adds to its pair's compacted entries.
@@ -54,6 +55,7 @@ pub fn Pair.apply(edit self, change: Record) {
     :next(next) => @next = next
     :parent(place) => @parent = place
     :move(move) => @move = move
+    :former(address) => @former = address
   }
 }
 
@@ -165,7 +167,7 @@ pub fn read_name<n>(edit device: Device<n>, pair: Pair, entry: Entry, at: Size, 
 pub fn id_of(change: Record) -> u16? {
   match change {
     :add(id, _, _) | :update(id, _) | :remove(id, _) => id
-    :next(_) | :parent(_) | :move(_) => none
+    :next(_) | :parent(_) | :move(_) | :former(_) => none
   }
 }
 
@@ -174,7 +176,7 @@ fn changed_entry(before: Entry?, change: Record, name_at: u32) -> Entry? {
     :add(id, contents, name_size) => Entry { id, contents, name_at, name_size }
     :update(_, contents) => Entry { ..(try before), contents }
     :remove(_, _) => none
-    :next(_) | :parent(_) | :move(_) => before
+    :next(_) | :parent(_) | :move(_) | :former(_) => before
   }
 }
 

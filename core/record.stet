@@ -31,7 +31,7 @@ const revision_span: u32 = 1 << 30
 // The two blocks of a pair. A directory is known by the address of its first pair.
 pub data Address { first: u32, second: u32 }
 
-// Where an entry is. It stays there until it's removed or renamed.
+// Where an entry is. It stays there until it's removed or renamed, or a pair is relocated.
 pub data Place { directory: Address, pair: Address, id: u16 }
 
 // A rename from one pair to another.
@@ -43,9 +43,10 @@ pub type Record =
   | add(u16, Contents, u8)  // The last value is the size of the name.
   | update(u16, Contents)
   | remove(u16, u8)
-  | next(Address?)  // The directory's next pair.
-  | parent(Place)   // In a directory's first pair, the entry that refers to it.
-  | move(Move?)     // In the root's first pair, a rename that's under way.
+  | next(Address?)   // The directory's next pair.
+  | parent(Place)    // In a directory's first pair, the entry that refers to it.
+  | move(Move?)      // In the root's first pair, a rename that's under way.
+  | former(Address)  // In a pair that has been relocated, where it was last.
 
 // No code is 0 or 0x7f, so a log ends at erased bytes on most chips without a checksum being tried.
 table Kind         | code: u8 | fields_size: Size {
@@ -59,6 +60,7 @@ table Kind         | code: u8 | fields_size: Size {
   parent           | 8        | 18
   move             | 9        | 36
   no_move          | 10       | 0
+  former           | 11       | 8
 }
 
 fn kind_of(first_byte: u8) -> Kind? {
@@ -80,6 +82,7 @@ fn Record.kind(self) -> Kind {
     :next(next) => if next is none { :no_next } else { :next }
     :parent(_) => :parent
     :move(move) => if move is none { :no_move } else { :move }
+    :former(_) => :former
   }
 }
 
@@ -127,6 +130,7 @@ pub fn Record.encode(self, is_last: Bool) -> Encoded {
       store_place(edit bytes, 4, source)
       store_place(edit bytes, 22, target)
     }
+    :former(address) => store_address(edit bytes, 4, address)
   }
 
   Encoded { bytes, size: prefix_size + kind.fields_size }
@@ -148,6 +152,7 @@ pub fn decode(bytes: [u8; max_record_size]) -> Record? {
     :parent => :parent(load_place(bytes, 4))
     :move => :move(Move { source: load_place(bytes, 4), target: load_place(bytes, 22) })
     :no_move => :move(none)
+    :former => :former(address)
   }
 }
 

@@ -98,12 +98,22 @@ pub fn Store.free_id(edit self, pair: Pair) -> u16 {
 pub fn Store.create(edit self, address: Address, ordinal: u32, records: [Record], name: [u8]) {
   require not records.is_empty() and is_name_for(records, name)
 
+  var commit = @begin_pair(address, ordinal)
+  @put_all(edit commit, records, name)
+  @finish(edit commit)
+}
+
+// Starts a pair in two free blocks with all that another has, and leaves that one as it is.
+pub fn Store.duplicate(edit self, pair: Pair, address: Address) {
+  var commit = @begin_pair(address, pair.header.ordinal)
+  @write_compacted(edit commit, pair, [:former(pair.address)], [])
+}
+
+fn Store.begin_pair(edit self, address: Address, ordinal: u32) -> Commit<n> {
   // Whatever the second block held before mustn't pass for a later revision.
   _ = @device.erase(address.second)
   header = Header { revision: 0, epoch: @epoch, ordinal }
-  var commit = Commit<n>.first(edit @device, address, address.first, header)
-  @put_all(edit commit, records, name)
-  @finish(edit commit)
+  Commit<n>.first(edit @device, address, address.first, header)
 }
 
 // Applies the changes to a pair, all or none. If one adds an entry, `name` is its name.
@@ -170,7 +180,21 @@ fn Store.can_append(self, pair: Pair, changes: [Record]) -> Bool {
 fn Store.compact(edit self, pair: Pair, changes: [Record], name: [u8]) {
   require is_name_for(changes, name)
 
-  var commit = @begin_revision(pair, pair.header.revision +% 1, pair.header.ordinal), from = 0
+  var commit = @begin_revision(pair, pair.header.revision +% 1, pair.header.ordinal)
+  @write_compacted(edit commit, pair, changes, name)
+}
+
+// Fills a block's first commit with all that a pair has once the changes are applied.
+fn Store.write_compacted(
+  edit self,
+  edit commit: Commit<n>,
+  pair: Pair,
+  changes: [Record],
+  name: [u8],
+) {
+  require is_name_for(changes, name)
+
+  var from = 0
   while @entry_from(pair, from) is some(entry) {
     decreases max(pair.id_limit - from, 0)
 
@@ -194,6 +218,7 @@ fn Store.compact(edit self, pair: Pair, changes: [Record], name: [u8]) {
 
   if changed.parent is some(place) { commit.put(edit @device, :parent(place), false) }
   if changed.move is some(move) { commit.put(edit @device, :move(move), false) }
+  if changed.former is some(address) { commit.put(edit @device, :former(address), false) }
   commit.put(edit @device, :next(changed.next), true)
   @finish(edit commit)
 }

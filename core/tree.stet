@@ -10,12 +10,22 @@ pub const root = Address { first: 0, second: 1 }
 
 // Visits each pair of each directory once.
 pub fn each_pair<n>(edit store: Store<n>, visit: fn(edit Store<n>, Pair) fails Error) {
+  walk(edit store, (edit _, _, _) => fail Error.corrupt, visit)
+}
+
+// The same, but if a directory doesn't record the place of its entry, `mend` is given the two, and
+// has to put that right or fail.
+pub fn walk<n>(
+  edit store: Store<n>,
+  mend: fn(edit Store<n>, Address, Place) fails Error,
+  visit: fn(edit Store<n>, Pair) fails Error,
+) {
   var position = Position { directory: root, pair: root }
 
   // A walk that finds more pairs than there's room for is going round in circles.
   for _ in 0..store.device.geometry.block_count / 2 {
     visit(edit store, store.load(position.pair))
-    position = next_position(edit store, position) else return
+    position = next_position(edit store, position, mend) else return
   }
 
   fail Error.corrupt
@@ -25,13 +35,17 @@ data Position { directory: Address, pair: Address }
 
 // Goes down into the pair's first subdirectory, or else along to its directory's next pair. With
 // neither, it goes back up to just after the directory's own entry, and tries the same from there.
-fn next_position<n>(edit store: Store<n>, from: Position) -> Position? {
+fn next_position<n>(
+  edit store: Store<n>,
+  from: Position,
+  mend: fn(edit Store<n>, Address, Place) fails Error,
+) -> Position? {
   var at = from, from_id = 0
   for _ in 0..store.device.geometry.block_count / 2 {
     pair = store.load(at.pair)
     if subdirectory_from(edit store, pair, from_id) is some((id, child)) {
       place = Place { directory: at.directory, pair: at.pair, id }
-      if store.load(child).parent != place { fail Error.corrupt }
+      if store.load(child).parent != place { mend(edit store, child, place) }
       return Position { directory: child, pair: child }
     }
 

@@ -91,12 +91,13 @@ fn some_record(edit rng: Rng, shape: Geometry) -> Record {
   size = if rng.chance(0.1) { 0xffff_ffff } else { rng.below(6 * shape.block_size) }
   file = Contents.file(SkipList { head: some_block(edit rng, shape), size })
   contents = if rng.chance(0.6) { file } else { :directory(some_pair(edit rng, shape)) }
-  match rng.below(7) {
+  match rng.below(8) {
     0 => :add(id, contents, name_size)
     1 | 2 => :update(id, contents)
     3 => :remove(id, name_size)
     4 => :next(some_pair(edit rng, shape))
     5 => :parent(some_place(edit rng, shape))
+    6 => :former(some_pair(edit rng, shape))
     else => :move(Move { source: some_place(edit rng, shape), target: some_place(edit rng, shape) })
   }
 }

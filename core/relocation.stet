@@ -1,0 +1,50 @@
+// Moves a pair to other blocks, so that a busy directory doesn't wear its own out:
+//
+//   1. The pair is copied to free blocks. The copy records its former address.
+//   2. The one record that leads to the pair is pointed at the copy. From here on, the pair counts as
+//      having moved, and its old blocks are free.
+//   3. Each subdirectory whose place names the former address is told its new place.
+//
+// Nothing notes that this is under way, since such a note would wear a pair of its own. A mount
+// walks the whole tree anyway, and takes step 3 for any subdirectory that still needs it.
+
+import ./errors { Error }
+import ./log { Pair }
+import ./record { Address, Place }
+import ./store { Store }
+import ./tree
+
+// If this fails, the tree may not be fit to walk until it's mounted again.
+pub fn relocate<n>(edit store: Store<n>, pair: Pair, to: Address) {
+  store.duplicate(pair, to)
+  redirect(edit store, pair, to)
+  tree.walk(edit store, mend_parent, (edit _, _) => {})
+}
+
+fn redirect<n>(edit store: Store<n>, pair: Pair, to: Address) {
+  if pair.parent is some(place) {
+    return store.commit(place.pair, [:update(place.id, :directory(to))])
+  }
+
+  // A later pair of a chain doesn't record which directory it's in.
+  var previous: Address? = none
+  tree.each_pair(edit store, (edit _, each) => {
+    if each.next == pair.address { previous = each.address }
+  })
+
+  store.commit(previous else fail Error.corrupt, [:next(to)])
+}
+
+// Takes step 3 for a directory whose entry is at `place`. Any other wrong place means damage.
+pub fn mend_parent<n>(edit store: Store<n>, child: Address, place: Place) {
+  recorded = store.load(child).parent else fail Error.corrupt
+  is_left_behind = recorded.id == place.id
+    and is_or_was_at(store.load(place.pair), recorded.pair)
+    and is_or_was_at(store.load(place.directory), recorded.directory)
+  if not is_left_behind { fail Error.corrupt }
+  store.commit(child, [:parent(place)])
+}
+
+fn is_or_was_at(pair: Pair, address: Address) -> Bool {
+  pair.address == address or pair.former == address
+}

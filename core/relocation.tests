@@ -1,0 +1,75 @@
+import ../flash { Flash, Geometry }
+import ../ram_flash { RamFlash, Tear }
+import ../tests/rig { tree_on_chip }
+import ../tinyfs { Volume }
+import ./device { Device }
+import ./directory
+
+const geometry = Geometry { block_size: 256, block_count: 32, program_size: 4 }
+
+type Small = Volume<64, 1>
+
+with Flash = RamFlash.new(geometry)
+
+// An entry with this name fills a pair by itself.
+const long = "x".repeat(116)
+
+// Both the root and "/d" have two pairs, each with a subdirectory.
+fn sample() -> Store<64> {
+  var volume = Small.format(geometry)
+  for path in ["/d", "/d/a", "/d/b", "/d/{long}", "/{long}"] { volume.make_directory(path) }
+  for path in ["/d/f", "/d/a/f"] { volume.save(path, path) }
+  Store.new(Device.new(geometry))
+}
+
+fn all_pairs(edit store: Store<64>) -> List<Pair> {
+  var pairs = List<Pair>()
+  tree.each_pair(edit store, (edit _, pair) => pairs.push(pair))
+  pairs
+}
+
+fn free_pair(edit store: Store<64>) -> Address {
+  var free = List.filled_by(geometry.block_count, block => u32(block))
+  tree.each_block(edit store, used => free.retain(block => block != used))
+  Address { first: free[0], second: free[1] }
+}
+
+test "a relocated pair leaves the tree as it was, and has no more need of its old blocks" {
+  var store = sample()
+  (before, used) = (tree_on_chip(geometry), Small.mount(geometry).used_blocks())
+  pair = all_pairs(edit store)[each(1..8)]
+  to = free_pair(edit store)
+  relocate(edit store, pair, to)
+
+  for block in [pair.address.first, pair.address.second] { _ = store.device.erase(block) }
+  expect all_pairs(edit store).any(found => found.address == to)
+  expect tree_on_chip(geometry) == before and Small.mount(geometry).used_blocks() == used
+}
+
+test "a mount finishes a relocation that was cut off, or finds that it hadn't happened" {
+  (index, tear) = (each(1..8), each(Tear.all))
+  var writes = 0, is_finished = false
+  while not is_finished {
+    var store = sample()
+    before = tree_on_chip(geometry)
+    (pair, to) = (all_pairs(edit store)[index], free_pair(edit store))
+    Flash.cut_power_after(writes, tear)
+    relocate(edit store, pair, to) catch :flash_failed {}
+    is_finished = Flash.has_power()
+    Flash.restore_power()
+    expect tree_on_chip(geometry) == before
+    writes += 1
+  }
+}
+
+test "a directory with two entries isn't taken for one that a relocation left behind" {
+  var store = sample()
+  (child, head) = (directory.open(edit store, "/d/a"), directory.open(edit store, "/{long}"))
+  (pair, to) = (store.load(head), free_pair(edit store))
+  relocate(edit store, pair, to)
+  store.commit(to, [:add(0, :directory(child), 1)], "a")
+
+  programs = Flash.usage.programs
+  expect Small.mount(geometry) fails :corrupt
+  expect Flash.usage.programs == programs
+}

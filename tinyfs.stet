@@ -19,8 +19,8 @@ import ./core/moves
 import ./core/record { Address, Contents, Place, Record }
 import ./core/relocation
 import ./core/skip_list { FileSize, SkipList }
-import ./core/store { Store }
-import ./core/tree { root }
+import ./core/store { Store, anchor }
+import ./core/tree
 import ./flash { Flash, Geometry }
 
 pub type Error = errors.Error
@@ -107,14 +107,17 @@ fn Volume.unmounted(geometry: Geometry) -> Volume<n, max_open> {
 // An old root's log isn't erased until the empty root has taken over, since half of a log would
 // mount as an earlier state of its volume.
 fn Volume.write_empty_root(edit self) {
-  old_root = @store.load(root) catch :corrupt { return @store.create(root, 0, [:next(none)], []) }
+  old_root = @store.load(anchor) catch :corrupt {
+    return @store.create(anchor, 0, [:next(none)], [])
+  }
+
   @store.clear(old_root)
-  if @has_other_geometry() { @store.clear(@store.load(root)) }
+  if @has_other_geometry() { @store.clear(@store.load(anchor)) }
 }
 
 // One such block is enough, since the other may be left over from before the last format.
 fn Volume.has_other_geometry(edit self) -> Bool {
-  for block in [root.first, root.second] {
+  for block in [anchor.first, anchor.second] {
     if log.read_header(edit @store.device, block).0 is :other_geometry(_) { return true }
   }
 
@@ -128,7 +131,8 @@ fn Volume.start(edit self) {
   }
 
   if @has_other_geometry() { fail Error.wrong_geometry }
-  _ = @store.load(root) catch :corrupt { fail @why_root_is_unreadable() }
+  first = @store.load(anchor) catch :corrupt { fail @why_root_is_unreadable() }
+  @store.root = first.root else anchor
   moves.finish(edit @store)
 
   (last_epoch, seed) = @survey()
@@ -159,7 +163,7 @@ fn note_epoch(edit last_epoch: u32, pair: log.Pair) {
 }
 
 fn Volume.why_root_is_unreadable(edit self) -> Error {
-  for block in [root.first, root.second] {
+  for block in [anchor.first, anchor.second] {
     // The root's revision 0 is always empty, and is all that an interrupted format can leave.
     if log.read_header(edit @store.device, block).0 is :valid(header) and header.revision != 0 {
       return :corrupt

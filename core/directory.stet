@@ -6,7 +6,6 @@ import ./errors { Error }
 import ./log { Pair }
 import ./record { Address, Contents, Place }
 import ./store { Store }
-import ./tree { root }
 
 const max_name_size = 255
 
@@ -58,7 +57,7 @@ pub fn resolve<n>(edit store: Store<n>, path: Str, outside: Address? = none) -> 
   for name in path.split('/') {
     if name.is_empty() { continue }
     check_name(name, store.device.geometry.block_size)
-    directory = if key is some(parent) { enter(edit store, parent) } else { root }
+    directory = if key is some(parent) { enter(edit store, parent) } else { store.root }
     if directory == outside { fail Error.invalid_path }
     key = Key { directory, name }
   }
@@ -68,7 +67,7 @@ pub fn resolve<n>(edit store: Store<n>, path: Str, outside: Address? = none) -> 
 
 // Finds the directory at a path.
 pub fn open<n>(edit store: Store<n>, path: Str) -> Address {
-  enter(edit store, resolve(edit store, path) else return root)
+  enter(edit store, resolve(edit store, path) else return store.root)
 }
 
 fn check_name(name: Str, block_size: BlockSize) {

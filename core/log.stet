@@ -26,6 +26,7 @@ pub data Pair {
   parent: Place? = none,
   move: Move? = none,
   former: Address? = none,
+  root: Address? = none,
 }
 
 // How many bytes a record adds to its pair's compacted entries.
@@ -56,6 +57,7 @@ pub fn Pair.apply(edit self, change: Record) {
     :parent(place) => @parent = place
     :move(move) => @move = move
     :former(address) => @former = address
+    :root(address) => @root = address
   }
 }
 
@@ -167,7 +169,7 @@ pub fn read_name<n>(edit device: Device<n>, pair: Pair, entry: Entry, at: Size, 
 pub fn id_of(change: Record) -> u16? {
   match change {
     :add(id, _, _) | :update(id, _) | :remove(id, _) => id
-    :next(_) | :parent(_) | :move(_) | :former(_) => none
+    :next(_) | :parent(_) | :move(_) | :former(_) | :root(_) => none
   }
 }
 
@@ -176,7 +178,7 @@ fn changed_entry(before: Entry?, change: Record, name_at: u32) -> Entry? {
     :add(id, contents, name_size) => Entry { id, contents, name_at, name_size }
     :update(_, contents) => Entry { ..(try before), contents }
     :remove(_, _) => none
-    :next(_) | :parent(_) | :move(_) | :former(_) => before
+    :next(_) | :parent(_) | :move(_) | :former(_) | :root(_) => before
   }
 }
 

@@ -12,17 +12,16 @@
 import ./directory { Found }
 import ./record { Move, Place }
 import ./store { Store }
-import ./tree { root }
 
 // Takes step 1. The caller takes step 2, and then calls `finish`.
 pub fn begin<n>(edit store: Store<n>, source: Place, target: Place) {
-  store.commit(root, [:move(Move { source, target })])
+  store.commit(store.root, [:move(Move { source, target })])
 }
 
 // Completes the move that's under way, if there is one, or calls it off if step 2 wasn't taken.
 // It's safe to cut this off and call it again.
 pub fn finish<n>(edit store: Store<n>) {
-  move = store.load(root).move else return
+  move = store.load(store.root).move else return
 
   // Two entries only have the same contents otherwise if both are empty files, and then step 2 has
   // nothing to do.
@@ -32,7 +31,7 @@ pub fn finish<n>(edit store: Store<n>) {
     directory.delete(edit store, source)
   }
 
-  store.commit(root, [:move(none)])
+  store.commit(store.root, [:move(none)])
 }
 
 // The target's pair may not have joined its directory yet, and the source's may have left.

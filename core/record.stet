@@ -47,6 +47,7 @@ pub type Record =
   | parent(Place)    // In a directory's first pair, the entry that refers to it.
   | move(Move?)      // In the root's first pair, a rename that's under way.
   | former(Address)  // In a pair that has been relocated, where it was last.
+  | root(Address)    // In the anchor, where the root has gone.
 
 // No code is 0 or 0x7f, so a log ends at erased bytes on most chips without a checksum being tried.
 table Kind         | code: u8 | fields_size: Size {
@@ -61,6 +62,7 @@ table Kind         | code: u8 | fields_size: Size {
   move             | 9        | 36
   no_move          | 10       | 0
   former           | 11       | 8
+  root             | 12       | 8
 }
 
 fn kind_of(first_byte: u8) -> Kind? {
@@ -83,6 +85,7 @@ fn Record.kind(self) -> Kind {
     :parent(_) => :parent
     :move(move) => if move is none { :no_move } else { :move }
     :former(_) => :former
+    :root(_) => :root
   }
 }
 
@@ -130,7 +133,7 @@ pub fn Record.encode(self, is_last: Bool) -> Encoded {
       store_place(edit bytes, 4, source)
       store_place(edit bytes, 22, target)
     }
-    :former(address) => store_address(edit bytes, 4, address)
+    :former(address) | :root(address) => store_address(edit bytes, 4, address)
   }
 
   Encoded { bytes, size: prefix_size + kind.fields_size }
@@ -153,6 +156,7 @@ pub fn decode(bytes: [u8; max_record_size]) -> Record? {
     :move => :move(Move { source: load_place(bytes, 4), target: load_place(bytes, 22) })
     :no_move => :move(none)
     :former => :former(address)
+    :root => :root(address)
   }
 }
 

@@ -11,7 +11,7 @@
 import ./errors { Error }
 import ./log { Pair }
 import ./record { Address, Place }
-import ./store { Store }
+import ./store { Store, anchor }
 import ./tree
 
 // If this fails, the tree may not be fit to walk until it's mounted again.
@@ -22,6 +22,7 @@ pub fn relocate<n>(edit store: Store<n>, pair: Pair, to: Address) {
 }
 
 fn redirect<n>(edit store: Store<n>, pair: Pair, to: Address) {
+  if pair.address == store.root { return redirect_root(edit store, pair, to) }
   if pair.parent is some(place) {
     return store.commit(place.pair, [:update(place.id, :directory(to))])
   }
@@ -33,6 +34,12 @@ fn redirect<n>(edit store: Store<n>, pair: Pair, to: Address) {
   })
 
   store.commit(previous else fail Error.corrupt, [:next(to)])
+}
+
+// Once the root has left it, the anchor is written only here and by a format.
+fn redirect_root<n>(edit store: Store<n>, root: Pair, to: Address) {
+  if root.address == anchor { store.clear(root, to) } else { store.commit(anchor, [:root(to)]) }
+  store.root = to
 }
 
 // Takes step 3 for a directory whose entry is at `place`. Any other wrong place means damage.

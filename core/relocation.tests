@@ -46,8 +46,21 @@ test "a relocated pair leaves the tree as it was, and has no more need of its ol
   expect tree_on_chip(geometry) == before and Small.mount(geometry).used_blocks() == used
 }
 
+test "the root takes two more blocks the first time that it's relocated, and no more later" {
+  var store = sample()
+  (before, used) = (tree_on_chip(geometry), Small.mount(geometry).used_blocks())
+  for _ in 0..4 {
+    (root, to) = (store.load(store.root), free_pair(edit store))
+    relocate(edit store, root, to)
+    expect store.root == to and store.load(anchor).entry_count == 0
+    expect tree_on_chip(geometry) == before and Small.mount(geometry).used_blocks() == used + 2
+  }
+
+  expect Small.format(geometry).used_blocks() == 2 and tree_on_chip(geometry).is_empty()
+}
+
 test "a mount finishes a relocation that was cut off, or finds that it hadn't happened" {
-  (index, tear) = (each(1..8), each(Tear.all))
+  (index, tear) = (each(0..8), each(Tear.all))
   var writes = 0, is_finished = false
   while not is_finished {
     var store = sample()

@@ -10,6 +10,10 @@ import ./record { Address, Header, Record }
 // A block with this epoch is never appended to.
 pub const no_epoch: u32 = 0
 
+// A mount starts from this pair. It's the root's first pair until that's relocated, and from then
+// on it only says where the root is.
+pub const anchor = Address { first: 0, second: 1 }
+
 const recent_size = 4
 const window_size = 32
 
@@ -23,6 +27,7 @@ type Window {
 
 pub type Store<n> {
   pub device: Device<n>,
+  pub root: Address = anchor,
 
   // No block that an earlier mount erased has this epoch. Such a block may end in a torn commit
   // that still looks erased, so it isn't safe to append to.
@@ -219,13 +224,16 @@ fn Store.write_compacted(
   if changed.parent is some(place) { commit.put(edit @device, :parent(place), false) }
   if changed.move is some(move) { commit.put(edit @device, :move(move), false) }
   if changed.former is some(address) { commit.put(edit @device, :former(address), false) }
+  if changed.root is some(address) { commit.put(edit @device, :root(address), false) }
   commit.put(edit @device, :next(changed.next), true)
   @finish(edit commit)
 }
 
-// Makes a pair the first of an empty directory, whatever it was before, in one step.
-pub fn Store.clear(edit self, pair: Pair) {
+// Makes a pair the first of an empty directory, whatever it was before, in one step. The anchor can
+// be told where the root is in the same step.
+pub fn Store.clear(edit self, pair: Pair, root: Address? = none) {
   var commit = @begin_revision(pair, pair.header.fresh_revision(), 0)
+  if root is some(address) { commit.put(edit @device, :root(address), false) }
   commit.put(edit @device, :next(none), true)
   @finish(edit commit)
 }

@@ -4,11 +4,9 @@
 import ./errors { Error }
 import ./log { Pair }
 import ./record { Address, Place }
-import ./store { Store }
+import ./store { Store, anchor }
 
-pub const root = Address { first: 0, second: 1 }
-
-// Visits each pair of each directory once.
+// Visits the anchor and each pair of each directory, once each.
 pub fn each_pair<n>(edit store: Store<n>, visit: fn(edit Store<n>, Pair) fails Error) {
   walk(edit store, (edit _, _, _) => fail Error.corrupt, visit)
 }
@@ -20,7 +18,8 @@ pub fn walk<n>(
   mend: fn(edit Store<n>, Address, Place) fails Error,
   visit: fn(edit Store<n>, Pair) fails Error,
 ) {
-  var position = Position { directory: root, pair: root }
+  if store.root != anchor { visit(edit store, store.load(anchor)) }
+  var position = Position { directory: store.root, pair: store.root }
 
   // A walk that finds more pairs than there's room for is going round in circles.
   for _ in 0..store.device.geometry.block_count / 2 {
@@ -50,7 +49,7 @@ fn next_position<n>(
     }
 
     if pair.next is some(next) { return Position { ..at, pair: next } }
-    if at.directory == root { return none }
+    if at.directory == store.root { return none }
 
     parent = store.load(at.directory).parent else fail Error.corrupt
     at = Position { directory: parent.directory, pair: parent.pair }

@@ -4,8 +4,8 @@ import random { Rng }
 import ../core/device { Device }
 import ../core/record { Address, Contents, Move, Place, Record }
 import ../core/skip_list { SkipList }
-import ../core/store { Store }
-import ../core/tree { root }
+import ../core/store { Store, anchor }
+import ../core/tree
 import ../flash { Fault, Flash, Geometry }
 import ../tinyfs { Volume }
 import ./model { Model }
@@ -74,7 +74,7 @@ fn forge(address: Address, change: Record, shape: Geometry = geometry) {
 fn some_block(edit rng: Rng, shape: Geometry) -> u32 { u32(rng.below(shape.block_count + 2)) }
 
 fn some_pair(edit rng: Rng, shape: Geometry) -> Address {
-  var store = Store<256>.new(Device.new(shape)), pairs = [root].list()
+  var store = Store<256>.new(Device.new(shape)), pairs = [anchor].list()
   tree.each_pair(edit store, (edit _, pair) => pairs.push(pair.address)) catch _ {}
   stray = Address { first: some_block(edit rng, shape), second: some_block(edit rng, shape) }
   if rng.chance(0.2) { stray } else { pairs[rng.below(pairs.size)] }
@@ -91,13 +91,14 @@ fn some_record(edit rng: Rng, shape: Geometry) -> Record {
   size = if rng.chance(0.1) { 0xffff_ffff } else { rng.below(6 * shape.block_size) }
   file = Contents.file(SkipList { head: some_block(edit rng, shape), size })
   contents = if rng.chance(0.6) { file } else { :directory(some_pair(edit rng, shape)) }
-  match rng.below(8) {
+  match rng.below(9) {
     0 => :add(id, contents, name_size)
     1 | 2 => :update(id, contents)
     3 => :remove(id, name_size)
     4 => :next(some_pair(edit rng, shape))
     5 => :parent(some_place(edit rng, shape))
     6 => :former(some_pair(edit rng, shape))
+    7 => :root(some_pair(edit rng, shape))
     else => :move(Move { source: some_place(edit rng, shape), target: some_place(edit rng, shape) })
   }
 }
@@ -156,20 +157,20 @@ test "nor do they on chips of other shapes, or when reads differ from time to ti
 
 test "a chain or a tree that goes in a circle is reported" {
   _ = Volume<4, 1>.format(geometry)
-  forge(root, :parent(Place { directory: root, pair: root, id: each(u16(0), 1) }))
-  forge(root, each(Record.next(root), :add(0, :directory(root), 1)))
+  forge(anchor, :parent(Place { directory: anchor, pair: anchor, id: each(u16(0), 1) }))
+  forge(anchor, each(Record.next(anchor), :add(0, :directory(anchor), 1)))
   expect Volume<4, 1>.mount(geometry) fails :corrupt
 }
 
 test "a circle that appears while the volume is mounted is reported" {
   var volume = Volume<4, 1>.format(geometry)
-  forge(root, :next(root))
+  forge(anchor, :next(anchor))
   expect volume.stat("a") fails :corrupt
 }
 
 test "a file that points off the chip is reported, and can be removed" {
   var volume = Volume<4, 1>.format(geometry), buffer = [u8(0); 4]
-  forge(root, :add(0, :file(SkipList { head: 24, size: 1000 }), 1))
+  forge(anchor, :add(0, :file(SkipList { head: 24, size: 1000 }), 1))
   volume.remount()
   file = volume.open("a", :read)
   expect volume.read(file, edit buffer) fails :corrupt
@@ -184,6 +185,6 @@ test "a file that points off the chip is reported, and can be removed" {
 test "a pair whose sizes don't add up is reported" {
   var volume = Volume<4, 1>.format(geometry)
   volume.save("b", [])
-  forge(root, each(Record.remove(0, 2), :add(1, :file(SkipList {}), 104)))
+  forge(anchor, each(Record.remove(0, 2), :add(1, :file(SkipList {}), 104)))
   expect Volume<4, 1>.mount(geometry) fails :corrupt
 }

@@ -3,9 +3,15 @@
 import ../core/device { Device }
 import ../core/directory
 import ../core/log { Pair }
-import ../core/store { Store }
+import ../core/store { Store, anchor }
 import ../core/tree
 import ../flash { Geometry }
+
+pub fn store_on_chip(geometry: Geometry) -> Store<256> {
+  var store = Store<256>.new(Device.new(geometry))
+  store.root = store.load(anchor).root else anchor
+  store
+}
 
 // Adds up a pair's entries one by one, and doesn't trust the total that the package keeps.
 fn compacted_size(edit store: Store<256>, pair: Pair) -> Int {
@@ -20,7 +26,7 @@ fn compacted_size(edit store: Store<256>, pair: Pair) -> Int {
 
 // Returns the size of the compacted entries in each of a directory's pairs.
 pub fn pair_sizes(geometry: Geometry, path: Str) -> List<Int> {
-  var store = Store<256>.new(Device.new(geometry)), sizes = List<Int>()
+  var store = store_on_chip(geometry), sizes = List<Int>()
   var pair = store.load(directory.open(edit store, path))
   loop {
     sizes.push(compacted_size(edit store, pair))
@@ -30,7 +36,7 @@ pub fn pair_sizes(geometry: Geometry, path: Str) -> List<Int> {
 
 // Expects that no pair is over half full, and that none is kept in a chain with nothing in it.
 pub fn expect_tidy_pairs(geometry: Geometry) {
-  var store = Store<256>.new(Device.new(geometry))
+  var store = store_on_chip(geometry)
   tree.each_pair(edit store, (edit walked, pair) => {
     size = compacted_size(edit walked, pair)
     expect 2 * size <= geometry.block_size and size == pair.entry_bytes

@@ -29,7 +29,7 @@ type OpenFile<n> {
   is_changed: Bool = false,
 
   // A new file has no entry until it's synced, so its name is kept here.
-  directory: Address = root,
+  directory: Address = anchor,
   name: Name = Name {},
   place: Place? = none,
 }

@@ -16,7 +16,7 @@ import ./core/errors
 import ./core/log
 import ./core/lookahead { Lookahead }
 import ./core/moves
-import ./core/record { Address, Contents, Place, Record }
+import ./core/record { Address, Contents, Identity, Place, Record }
 import ./core/relocation
 import ./core/skip_list { FileSize, SkipList }
 import ./core/store { Store, anchor }
@@ -39,6 +39,9 @@ pub unique type Volume<n, max_open> {
 
   // Counts the changes that may have taken a pair away from under a listing.
   removals: Int = 0,
+
+  // A new directory gets this generation, which is later than that of any pair that has moved.
+  generation: u32 = 0,
 }
   claim every open in @files { open.draft.fits(@store.device.geometry.block_size) }
 
@@ -149,12 +152,14 @@ fn Volume.survey(edit self) -> (u32, u32) {
     every note_epoch(_, pair) returned _ { pair.header.epoch <= result.0 }
   }
 
-  var last_epoch = store.no_epoch, seed = u32(0)
+  var last_epoch = store.no_epoch, seed = u32(0), generation = @generation
   tree.walk(edit @store, relocation.mend_parent, (edit _, pair) => {
     note_epoch(edit last_epoch, pair)
     seed ^= pair.checksum
+    generation = relocation.generation_after(generation, pair)
   })
 
+  @generation = generation
   (last_epoch, seed)
 }
 

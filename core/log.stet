@@ -4,7 +4,7 @@
 import crc
 import ./device { Device, Writer }
 import ./errors { Error }
-import ./record { Address, Contents, FoundHeader, Header, Move, Place, Record }
+import ./record { Address, Contents, FoundHeader, Header, Identity, Move, Place, Record }
 
 // A record changes the total by less than 300, and a block has fewer than 2^18 records.
 type ByteTotal = Int where -(1 << 40) <= it <= 1 << 40
@@ -27,6 +27,11 @@ pub data Pair {
   move: Move? = none,
   former: Address? = none,
   root: Address? = none,
+  recorded_identity: Identity? = none,
+}
+
+pub fn Pair.identity(self) -> Identity {
+  @recorded_identity else Identity { origin: @address, generation: 0 }
 }
 
 // How many bytes a record adds to its pair's compacted entries.
@@ -58,6 +63,7 @@ pub fn Pair.apply(edit self, change: Record) {
     :move(move) => @move = move
     :former(address) => @former = address
     :root(address) => @root = address
+    :identity(identity) => @recorded_identity = identity
   }
 }
 
@@ -169,7 +175,7 @@ pub fn read_name<n>(edit device: Device<n>, pair: Pair, entry: Entry, at: Size, 
 pub fn id_of(change: Record) -> u16? {
   match change {
     :add(id, _, _) | :update(id, _) | :remove(id, _) => id
-    :next(_) | :parent(_) | :move(_) | :former(_) | :root(_) => none
+    :next(_) | :parent(_) | :move(_) | :former(_) | :root(_) | :identity(_) => none
   }
 }
 
@@ -178,7 +184,7 @@ fn changed_entry(before: Entry?, change: Record, name_at: u32) -> Entry? {
     :add(id, contents, name_size) => Entry { id, contents, name_at, name_size }
     :update(_, contents) => Entry { ..(try before), contents }
     :remove(_, _) => none
-    :next(_) | :parent(_) | :move(_) | :former(_) | :root(_) => before
+    :next(_) | :parent(_) | :move(_) | :former(_) | :root(_) | :identity(_) => before
   }
 }
 

@@ -28,8 +28,12 @@ pub const max_record_size = 40
 // A pair's revisions start from a multiple of this, which is far more than any flash lasts.
 const revision_span: u32 = 1 << 30
 
-// The two blocks of a pair. A directory is known by the address of its first pair.
+// The two blocks of a pair. A directory is found by the address of its first pair.
 pub data Address { first: u32, second: u32 }
+
+// Tells a directory from every other, wherever it has moved. `origin` is where it was made. Another
+// may be made there once it has left, and that one has a later generation.
+pub data Identity { origin: Address, generation: u32 }
 
 // Where an entry is. It stays there until it's removed or renamed, or a pair is relocated.
 pub data Place { directory: Address, pair: Address, id: u16 }
@@ -43,11 +47,12 @@ pub type Record =
   | add(u16, Contents, u8)  // The last value is the size of the name.
   | update(u16, Contents)
   | remove(u16, u8)
-  | next(Address?)   // The directory's next pair.
-  | parent(Place)    // In a directory's first pair, the entry that refers to it.
-  | move(Move?)      // In the root's first pair, a rename that's under way.
-  | former(Address)  // In a pair that has been relocated, where it was last.
-  | root(Address)    // In the anchor, where the root has gone.
+  | next(Address?)      // The directory's next pair.
+  | parent(Place)       // In a directory's first pair, the entry that refers to it.
+  | move(Move?)         // In the root's first pair, a rename that's under way.
+  | former(Address)     // In a pair that has been relocated, where it was last.
+  | root(Address)       // In the anchor, where the root has gone.
+  | identity(Identity)  // Left out of a pair of generation 0 that's still where it was made.
 
 // No code is 0 or 0x7f, so a log ends at erased bytes on most chips without a checksum being tried.
 table Kind         | code: u8 | fields_size: Size {
@@ -63,6 +68,7 @@ table Kind         | code: u8 | fields_size: Size {
   no_move          | 10       | 0
   former           | 11       | 8
   root             | 12       | 8
+  identity         | 13       | 12
 }
 
 fn kind_of(first_byte: u8) -> Kind? {
@@ -86,6 +92,7 @@ fn Record.kind(self) -> Kind {
     :move(move) => if move is none { :no_move } else { :move }
     :former(_) => :former
     :root(_) => :root
+    :identity(_) => :identity
   }
 }
 
@@ -134,6 +141,10 @@ pub fn Record.encode(self, is_last: Bool) -> Encoded {
       store_place(edit bytes, 22, target)
     }
     :former(address) | :root(address) => store_address(edit bytes, 4, address)
+    :identity(Identity { origin, generation }) => {
+      store_address(edit bytes, 4, origin)
+      bytes.store_le32(12, generation)
+    }
   }
 
   Encoded { bytes, size: prefix_size + kind.fields_size }
@@ -157,6 +168,7 @@ pub fn decode(bytes: [u8; max_record_size]) -> Record? {
     :no_move => :move(none)
     :former => :former(address)
     :root => :root(address)
+    :identity => :identity(Identity { origin: address, generation: bytes.load_le32(12) })
   }
 }
 

@@ -55,3 +55,12 @@ pub fn mend_parent<n>(edit store: Store<n>, child: Address, place: Place) {
 fn is_or_was_at(pair: Pair, address: Address) -> Bool {
   pair.address == address or pair.former == address
 }
+
+// The generation for new directories, given that this pair is on the volume. It stays 0 until
+// something moves, so that older versions can use the volume until then.
+pub fn generation_after(generation: u32, pair: Pair) -> u32 {
+  if pair.former is none { return generation }
+
+  // Each generation took a move, so no real chip lasts until they run out.
+  max(generation, pair.identity().generation.checked_add(1) else fail Error.corrupt)
+}

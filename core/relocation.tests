@@ -86,3 +86,37 @@ test "a directory with two entries isn't taken for one that a relocation left be
   expect Small.mount(geometry) fails :corrupt
   expect Flash.usage.programs == programs
 }
+
+// Relocates a directory's first pair behind a volume's back, and returns where it was.
+fn relocate_directory(edit volume: Small, path: Str) -> Address {
+  var store = Store<64>.new(Device.new(geometry))
+  (head, to) = (directory.open(edit store, path), free_pair(edit store))
+  pair = store.load(head)
+  relocate(edit store, pair, to)
+  volume.remount()
+  head
+}
+
+test "a listing knows its relocated directory from one that has its old path and its old blocks" {
+  var volume = Small.format(geometry)
+  volume.make_directory("/d")
+  for round in 0..3 {
+    volume.save("/d/f", [])
+    var listing = volume.list("/d")
+    origin = relocate_directory(edit volume, "/d")
+    var early = copy listing
+    expect volume.next_entry(edit early)?.name() == "f"
+
+    volume.rename("/d", "/old{round}")
+    for attempt in 0..1000 {
+      volume.make_directory("/d")
+      var store = Store<64>.new(Device.new(geometry))
+      if directory.open(edit store, "/d") == origin { break }
+      volume.remove("/d")
+      volume.save("/other", List.filled(attempt % 2, u8(0)))
+    }
+
+    expect volume.stat("/d") == :directory
+    expect volume.next_entry(edit listing) fails :not_found
+  }
+}

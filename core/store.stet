@@ -111,7 +111,7 @@ pub fn Store.create(edit self, address: Address, ordinal: u32, records: [Record]
 // Starts a pair in two free blocks with all that another has, and leaves that one as it is.
 pub fn Store.duplicate(edit self, pair: Pair, address: Address) {
   var commit = @begin_pair(address, pair.header.ordinal)
-  @write_compacted(edit commit, pair, [:former(pair.address)], [])
+  @write_compacted(edit commit, pair, [:former(pair.address), :identity(pair.identity())], [])
 }
 
 fn Store.begin_pair(edit self, address: Address, ordinal: u32) -> Commit<n> {
@@ -225,6 +225,10 @@ fn Store.write_compacted(
   if changed.move is some(move) { commit.put(edit @device, :move(move), false) }
   if changed.former is some(address) { commit.put(edit @device, :former(address), false) }
   if changed.root is some(address) { commit.put(edit @device, :root(address), false) }
+  if changed.recorded_identity is some(identity) {
+    commit.put(edit @device, :identity(identity), false)
+  }
+
   commit.put(edit @device, :next(changed.next), true)
   @finish(edit commit)
 }

@@ -2,7 +2,7 @@
 
 import random { Rng }
 import ../core/device { Device }
-import ../core/record { Address, Contents, Move, Place, Record }
+import ../core/record { Address, Contents, Identity, Move, Place, Record }
 import ../core/skip_list { SkipList }
 import ../core/store { Store, anchor }
 import ../core/tree
@@ -91,7 +91,7 @@ fn some_record(edit rng: Rng, shape: Geometry) -> Record {
   size = if rng.chance(0.1) { 0xffff_ffff } else { rng.below(6 * shape.block_size) }
   file = Contents.file(SkipList { head: some_block(edit rng, shape), size })
   contents = if rng.chance(0.6) { file } else { :directory(some_pair(edit rng, shape)) }
-  match rng.below(9) {
+  match rng.below(10) {
     0 => :add(id, contents, name_size)
     1 | 2 => :update(id, contents)
     3 => :remove(id, name_size)
@@ -99,6 +99,7 @@ fn some_record(edit rng: Rng, shape: Geometry) -> Record {
     5 => :parent(some_place(edit rng, shape))
     6 => :former(some_pair(edit rng, shape))
     7 => :root(some_pair(edit rng, shape))
+    8 => :identity(Identity { origin: some_pair(edit rng, shape), generation: u32(size) })
     else => :move(Move { source: some_place(edit rng, shape), target: some_place(edit rng, shape) })
   }
 }

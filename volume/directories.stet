@@ -36,7 +36,9 @@ pub fn Volume.make_directory(edit self, path: Str) fails Error uses Flash {
   // Until its entry is committed nothing refers to the new pair, so a cut leaves its blocks free.
   room = @make_room(key.directory, vacancy)
   address = @allocate_pair([room.place.pair.first, room.place.pair.second])
-  @store.create(address, 0, [:parent(room.place)], [])
+  identity = Identity { origin: address, generation: @generation }
+  records = [Record.parent(room.place), :identity(identity)]
+  @store.create(address, 0, if @generation == 0 { records[..1] } else { records[..] }, [])
   directory.insert(edit @store, room, :directory(address), key.name)
 }
 

@@ -6,7 +6,7 @@ part of tinyfs
 // volume's, so it needn't be closed.
 pub type Listing {
   path: Str,
-  head: Address,  // The directory's first pair, which tells it from another that takes its path.
+  identity: Identity,  // This tells the directory from another that takes its path.
 
   // The next entry is the first that's not before this id of the pair with this ordinal.
   ordinal: u32 = 0,
@@ -31,7 +31,7 @@ pub fn Volume.list(edit self, path: Str) -> Listing fails Error uses Flash {
   claim terminates
 
   head = directory.open(edit @store, path)
-  Listing { path, head, pair: head, removals: @removals }
+  Listing { path, identity: @store.load(head).identity(), pair: head, removals: @removals }
 }
 
 // Returns none at the end. It fails with `:not_found` if the directory is no longer at its path.
@@ -58,7 +58,7 @@ pub fn Volume.next_entry(edit self, edit listing: Listing) -> Entry? fails Error
 fn Volume.current_pair(edit self, listing: Listing) -> log.Pair? {
   if listing.removals == @removals { return @store.load(listing.pair) }
   head = directory.open(edit @store, listing.path) catch :not_a_directory { fail Error.not_found }
-  if head != listing.head { fail Error.not_found }
+  if @store.load(head).identity() != listing.identity { fail Error.not_found }
   directory.find_pair(edit @store, head, pair => pair.header.ordinal >= listing.ordinal)
 }
 

@@ -94,6 +94,28 @@ fn no_space(_block_count: BlockCount, _seen: ProofOnly<List<u32>>) -> Error {
   :no_space
 }
 
+// Whether `mark_all` leaves at least this many blocks unmarked. The count has a bitmap of its own,
+// and begins here because the free blocks are likely to lie ahead.
+pub fn Lookahead.has_free(self, wanted: Size, mark_all: fn(edit Lookahead<n>) fails Error) -> Bool {
+  var window = Lookahead<n>.new(@block_count, @block_at(@next)), missing = wanted, searched = 0
+  while missing > 0 and searched < @block_count {
+    decreases @block_count - searched
+
+    window.slide()
+    mark_all(edit window)
+
+    // The last window may come round to the first.
+    size = min(8 * n, @block_count - searched)
+    for position in 0..size {
+      if missing > 0 and not window.is_marked(position) { missing -= 1 }
+    }
+
+    searched += size
+  }
+
+  missing == 0
+}
+
 pub fn Lookahead.mark(edit self, block: u32) {
   // It marks the block if that's in the window, and leaves the other marks alone.
   claim @marked == old @marked + [block]

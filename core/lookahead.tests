@@ -40,3 +40,16 @@ test "a window whose marking failed isn't used" {
   expect lookahead.allocate((edit _) => fail Error.corrupt) fails :corrupt
   expect allocate_one(edit lookahead, [0, 1]) == 2
 }
+
+test "each free block is counted once, however the windows fall" (used: List<u8>, seed: u32) {
+  block_count = each(2, 8, 13, 40)
+  free = block_count - Set.of(used.map(block => Int(block) % block_count)).size
+  lookahead = Lookahead<1>.new(block_count, seed)
+  for wanted in [free, free + 1] {
+    has_enough = lookahead.has_free(wanted, (edit window) => {
+      for block in used { window.mark(u32(Int(block) % block_count)) }
+    })
+
+    expect has_enough == (wanted == free)
+  }
+}

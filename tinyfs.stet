@@ -7,7 +7,7 @@ pub module
 // Whatever the chip returns, no index, sum or contract fails here or in core/.
 must only panic explicitly
 
-part volume/directories, volume/files, volume/listing, volume/renaming
+part volume/directories, volume/files, volume/listing, volume/renaming, volume/wear
 
 import ./core/device { Device }
 import ./core/directory { Found, Key, Lookup, Name, Room, Vacancy }
@@ -42,6 +42,7 @@ pub unique type Volume<n, max_open> {
 
   // A new directory gets this generation, which is later than that of any pair that has moved.
   generation: u32 = 0,
+  erase_limit: WearLimit? = default_wear_limit,
 }
   claim every open in @files { open.draft.fits(@store.device.geometry.block_size) }
 
@@ -187,11 +188,15 @@ fn Volume.allocate(edit self, held: [u32]) -> u32 {
 
   @lookahead.allocate((edit window) => {
     for block in held { window.mark(block) }
-    tree.each_block(edit @store, block => window.mark(block))
-    for open in @files {
-      open.draft.each_block(edit @store.device, block => window.mark(block))
-    }
+    mark_used(edit window, edit @store, @files)
   })
+}
+
+fn mark_used<n>(edit window: Lookahead<n>, edit store: Store<n>, files: [OpenFile<n>]) {
+  tree.each_block(edit store, block => window.mark(block))
+  for open in files {
+    open.draft.each_block(edit store.device, block => window.mark(block))
+  }
 }
 
 fn Volume.allocate_pair(edit self, held: [u32]) -> Address {

@@ -4,7 +4,7 @@
 import ../flash { BlockSize }
 import ./errors { Error }
 import ./log { Pair }
-import ./record { Address, Contents, Place }
+import ./record { Address, Contents, Place, Record }
 import ./store { Store }
 
 const max_name_size = 255
@@ -35,6 +35,13 @@ pub data Key { directory: Address, name: [u8] } where name.size <= max_name_size
 
 // The place that's been chosen for a new entry. If its pair is new too, it's to follow `after`.
 pub data Room { place: Place, after: Address? }
+
+// The pair of the directory as it is now that `insert` commits to.
+pub fn Room.written_pair(self) -> Address { @after else @place.pair }
+
+pub fn Room.new_blocks(self) -> u8 {
+  if @after is none { 0 } else { 2 }
+}
 
 // Whether compacted entries may take this many bytes of a block. Each takes twelve and its name.
 pub spec fn is_within_half(entry_bytes: Int, block_size: Int) -> Bool {
@@ -152,7 +159,7 @@ pub fn insert<n>(edit store: Store<n>, room: Room, contents: Contents, name: [u8
   require name.size <= max_name_size
 
   Place { pair, id, .. } = room.place
-  add = [record.Record.add(id, contents, u8(name.size))]
+  add = [Record.add(id, contents, u8(name.size))]
   last = room.after else return store.commit(pair, add, name)
 
   ordinal = store.load(last).header.ordinal.checked_add(1) else fail Error.corrupt
@@ -160,17 +167,15 @@ pub fn insert<n>(edit store: Store<n>, room: Room, contents: Contents, name: [u8
   store.commit(last, [:next(pair)])
 }
 
-// Removes an entry in one commit, which never needs a free block. If the entry is all that keeps a
-// pair in the chain, that commit unlinks the pair instead.
-pub fn delete<n>(edit store: Store<n>, found: Found) {
+// Returns the pair and the one change to it that removes an entry, which never needs a free block.
+// If the entry is all that keeps a pair in the chain, the change unlinks that pair instead.
+pub fn deletion<n>(edit store: Store<n>, found: Found) -> (Address, Record) {
   Place { directory, pair: address, id } = found.place
   pair = store.load(address)
-  if address == directory or pair.entry_count > 1 {
-    return store.commit(address, [:remove(id, found.name_size)])
-  }
+  if address == directory or pair.entry_count > 1 { return (address, :remove(id, found.name_size)) }
 
   previous = find_pair(edit store, directory, each => each.next == address) else fail Error.corrupt
-  store.commit(previous.address, [:next(pair.next)])
+  (previous.address, :next(pair.next))
 }
 
 pub fn is_empty<n>(edit store: Store<n>, directory: Address) -> Bool {

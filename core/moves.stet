@@ -10,8 +10,14 @@
 // No block is allocated while the note is there, since the tree can't be walked then.
 
 import ./directory { Found }
-import ./record { Move, Place }
+import ./record { Address, Move, Place }
 import ./store { Store }
+
+// The pairs that the steps will commit to, if step 2 commits to `target`. Some may be the same.
+pub fn written_pairs<n>(edit store: Store<n>, source: Found, target: Address) -> [Address?; 4] {
+  moved = if source.contents is :directory(address) { some(address) } else { none }
+  [store.root, target, moved, directory.deletion(edit store, source).0]
+}
 
 // Takes step 1. The caller takes step 2, and then calls `finish`.
 pub fn begin<n>(edit store: Store<n>, source: Place, target: Place) {
@@ -28,7 +34,8 @@ pub fn finish<n>(edit store: Store<n>) {
   if find(edit store, move.source) is some(source)
       and find(edit store, move.target)?.contents == source.contents {
     if source.contents is :directory(moved) { store.commit(moved, [:parent(move.target)]) }
-    directory.delete(edit store, source)
+    (pair, change) = directory.deletion(edit store, source)
+    store.commit(pair, [change])
   }
 
   store.commit(store.root, [:move(none)])

@@ -16,6 +16,7 @@ fn old_chip(shape: Geometry, wakes: Size) -> RamFlash {
   var chip = RamFlash.new(shape)
   with Flash = edit chip {
     var volume = Storage.format(shape)
+    volume.set_wear_limit(none)
     for path in ["/a", "/a/b", "/a/b/x", "/a/b/y"] { volume.make_directory(path) }
     volume.save("/a/b/x/f", "x")
     volume.save("/a/b/y/f", "y")
@@ -35,6 +36,7 @@ fn old_chip_with_cut_rename(writes: Size) -> RamFlash {
   chip.cut_power_after(writes, :first_half)
   with Flash = edit chip {
     var volume = Storage.mount(small_geometry)
+    volume.set_wear_limit(none)
     expect volume.rename("/a/b/x", "/a/z") fails :flash_failed
   }
 

@@ -36,10 +36,12 @@ pub fn Volume.make_directory(edit self, path: Str) fails Error uses Flash {
   // Until its entry is committed nothing refers to the new pair, so a cut leaves its blocks free.
   room = @make_room(key.directory, vacancy)
   address = @allocate_pair([room.place.pair.first, room.place.pair.second])
+  planned = @plan_moves(just(room.written_pair()), held: room.new_blocks() + 2)
   identity = Identity { origin: address, generation: @generation }
   records = [Record.parent(room.place), :identity(identity)]
   @store.create(address, 0, if @generation == 0 { records[..1] } else { records[..] }, [])
   directory.insert(edit @store, room, :directory(address), key.name)
+  @make_moves(planned)
 }
 
 // Removes a file or an empty directory. This works even if the volume is full.
@@ -51,7 +53,10 @@ pub fn Volume.remove(edit self, path: Str) fails Error uses Flash {
   @check_not_being_written(key)
   @check_disposable(found.contents)
   @removals += 1
-  directory.delete(edit @store, found)
+  (pair, change) = directory.deletion(edit @store, found)
+  planned = @plan_moves(just(pair))
+  @store.commit(pair, [change])
+  @make_moves(planned)
 }
 
 fn Volume.check_disposable(edit self, contents: Contents) {

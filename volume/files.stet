@@ -109,7 +109,7 @@ pub fn Volume.resize(edit self, file: File, size: Size) fails Error uses Flash {
 pub fn Volume.sync(edit self, file: File) fails Error uses Flash {
   claim terminates
 
-  @sync_slot(@slot_of(file)) catch e { fail @abandon(file, e) }
+  @make_moves(@sync_slot(@slot_of(file))) catch e { fail @abandon(file, e) }
 }
 
 // Syncs the file and closes it.
@@ -189,34 +189,39 @@ fn Volume.resize_slot(edit self, slot: Size, size: Size) {
   }
 }
 
-fn Volume.sync_slot(edit self, slot: Size) {
+// Returns the pairs that are then to move.
+fn Volume.sync_slot(edit self, slot: Size) -> Pairs {
   require slot < max_open
 
   // No commit points at bytes that a cut would lose, and a change isn't called synced without one.
   claim before Store.commit { last Volume.settle(_, slot) returned _ }
   claim if succeeds and old @files[slot].is_changed { Store.commit returned _ }
 
-  if not @files[slot].is_changed { return }
+  if not @files[slot].is_changed { return no_pairs }
   @settle(slot)
 
   // The file's blocks are all on the flash by now, and one commit switches to them.
   contents = Contents.file(@files[slot].draft.base)
+  var planned = no_pairs
   if @files[slot].place is some(place) {
+    planned = @plan_moves(just(place.pair))
     @store.commit(place.pair, [:update(place.id, contents)])
   } else {
-    @files[slot].place = @add_entry(@files[slot].directory, @files[slot].name, contents)
+    (@files[slot].place, planned) = @add_entry(@files[slot].directory, @files[slot].name, contents)
   }
 
   @files[slot].is_changed = false
+  planned
 }
 
-fn Volume.add_entry(edit self, head: Address, name: Name, contents: Contents) -> Place {
+fn Volume.add_entry(edit self, head: Address, name: Name, contents: Contents) -> (Place, Pairs) {
   // The name was free when the file was opened, and has been refused to others since.
   key = Key { directory: head, name: name.bytes() }
   :absent(vacancy) = directory.lookup(edit @store, key) else fail Error.corrupt
   room = @make_room(head, vacancy)
+  planned = @plan_moves(just(room.written_pair()), held: room.new_blocks())
   directory.insert(edit @store, room, contents, key.name)
-  room.place
+  (room.place, planned)
 }
 
 // Makes the draft's front end at this position, without changing the bytes that the file has.

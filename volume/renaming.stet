@@ -19,18 +19,26 @@ pub fn Volume.rename(edit self, from: Str, to: Str) fails Error uses Flash {
   if target is :present(found) { @check_replaceable(found.contents, source.contents) }
 
   @removals += 1
-  if @rename_within_pair(source, key, target) { return }
+  var planned = @plan_moves(just(source.place.pair))
+  if @rename_within_pair(source, key, target) { return @make_moves(planned) }
   match target {
-    :present(found) => @move(source, found.place, (edit store) => {
-      store.commit(found.place.pair, [:update(found.place.id, source.contents)])
-    })
+    :present(found) => {
+      planned = @plan_moves(moves.written_pairs(edit @store, source, found.place.pair))
+      @move(source, found.place, (edit store) => {
+        store.commit(found.place.pair, [:update(found.place.id, source.contents)])
+      })
+    }
     :absent(vacancy) => {
       room = @make_room(key.directory, vacancy)
+      written = moves.written_pairs(edit @store, source, room.written_pair())
+      planned = @plan_moves(written, held: room.new_blocks())
       @move(source, room.place, (edit store) => {
         directory.insert(edit store, room, source.contents, key.name)
       })
     }
   }
+
+  @make_moves(planned)
 }
 
 fn Volume.check_replaceable(edit self, target: Contents, source: Contents) {

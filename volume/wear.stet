@@ -1,0 +1,80 @@
+// Decides when a directory's pair moves to other blocks.
+//
+// A call that writes to pairs asks `plan_moves` just before its commits, and calls `make_moves`
+// after them. So a move never takes a block that the call needs, or changes an address that it's
+// using.
+
+part of tinyfs
+
+// How many times a pair may erase either of its blocks before it's due to move.
+pub type WearLimit = Int where it >= 4
+
+const default_wear_limit = 100
+
+// There's room to move if this many blocks are free, besides those that the call needs.
+const spare_blocks = 8
+
+// The pairs that a call writes to. A rename has the most.
+type Pairs = [Address?; 4]
+
+const no_pairs: Pairs = [none; 4]
+
+fn just(pair: Address) -> Pairs { [pair, none, none, none] }
+
+// With none, nothing moves. The limit is 100 after `mount` or `format`, and `remount` keeps it.
+pub fn Volume.set_wear_limit(edit self, limit: WearLimit?) { @erase_limit = limit }
+
+pub fn Volume.wear_limit(self) -> WearLimit? { @erase_limit }
+
+// Returns those of the pairs that are to move, once each. The call has been given `held` blocks
+// that nothing refers to yet.
+fn Volume.plan_moves(edit self, written: Pairs, held: u8 = 0) -> Pairs {
+  limit = @erase_limit else return no_pairs
+  var due = no_pairs
+  for i, pair in written {
+    address = pair else continue
+    if not due.has(pair) and @store.load(address).header.erases() >= limit { due[i] = pair }
+  }
+
+  if due == no_pairs { return no_pairs }
+
+  // Damage elsewhere hides which blocks are free, but mustn't stop a call that needs none.
+  has_room = @has_room(held) catch :corrupt { false }
+  if has_room { due } else { no_pairs }
+}
+
+fn Volume.has_room(edit self, held: u8) -> Bool {
+  @lookahead.has_free(spare_blocks + Int(held), (edit window) => {
+    mark_used(edit window, edit @store, @files)
+  })
+}
+
+fn Volume.make_moves(edit self, planned: Pairs) {
+  for pair in planned {
+    address = pair else continue
+
+    // The plan found room, so only a chip that has been damaged or misread since can lack it.
+    to = @allocate_pair([]) catch :no_space | :corrupt { return }
+    @relocate(address, to) catch _ {
+      // The call has taken effect, and only a mount can settle the move, as after any fault.
+      @store.device.halt()
+      fail Error.flash_failed
+    }
+  }
+}
+
+fn Volume.relocate(edit self, from: Address, to: Address) {
+  pair = @store.load(from)
+  relocation.relocate(edit @store, pair, to)
+  @generation = relocation.generation_after(@generation, @store.load(to))
+  @removals += 1
+  for edit open in @files { open.follow(from, to) }
+}
+
+fn OpenFile.follow(edit self, from: Address, to: Address) {
+  if @directory == from { @directory = to }
+  if edit @place is some(place) {
+    if place.directory == from { place.directory = to }
+    if place.pair == from { place.pair = to }
+  }
+}

@@ -183,6 +183,19 @@ test "a file that points off the chip is reported, and can be removed" {
   expect volume.save("b", "x") succeeds
 }
 
+test "such a file can be removed from a pair that's due to move" {
+  var volume = Volume<4, 1>.format(geometry)
+  for _ in 0..10 { forge(anchor, :next(none)) }
+  forge(anchor, :add(0, :file(SkipList { head: 24, size: 1000 }), 1))
+  volume.remount()
+  volume.set_wear_limit(4)
+  volume.remove("a")
+  expect volume.used_blocks() == 2
+
+  volume.save("b", [])
+  expect volume.used_blocks() == 4
+}
+
 test "a pair whose sizes don't add up is reported" {
   var volume = Volume<4, 1>.format(geometry)
   volume.save("b", [])

@@ -3,6 +3,7 @@
 import ../core/device { Device }
 import ../core/directory
 import ../core/log { Pair }
+import ../core/record { Address }
 import ../core/store { Store, anchor }
 import ../core/tree
 import ../flash { Geometry }
@@ -24,14 +25,31 @@ fn compacted_size(edit store: Store<256>, pair: Pair) -> Int {
   size
 }
 
-// Returns the size of the compacted entries in each of a directory's pairs.
-pub fn pair_sizes(geometry: Geometry, path: Str) -> List<Int> {
-  var store = store_on_chip(geometry), sizes = List<Int>()
+pub fn has_root_moved(geometry: Geometry) -> Bool { store_on_chip(geometry).root != anchor }
+
+// Returns where the pairs of every directory are.
+pub fn all_pairs(geometry: Geometry) -> List<Address> {
+  var store = store_on_chip(geometry), pairs = List<Address>()
+  tree.each_pair(edit store, (edit _, pair) => pairs.push(pair.address))
+  pairs.filter(pair => pair != anchor or store.root == anchor)
+}
+
+pub fn pairs_of(geometry: Geometry, path: Str) -> List<Address> {
+  var store = store_on_chip(geometry), pairs = List<Address>()
   var pair = store.load(directory.open(edit store, path))
   loop {
-    sizes.push(compacted_size(edit store, pair))
-    pair = directory.next_pair(edit store, pair) else return sizes
+    pairs.push(pair.address)
+    pair = directory.next_pair(edit store, pair) else return pairs
   }
+}
+
+// Returns the size of the compacted entries in each of a directory's pairs.
+pub fn pair_sizes(geometry: Geometry, path: Str) -> List<Int> {
+  var store = store_on_chip(geometry)
+  pairs_of(geometry, path).map(address => {
+    pair = store.load(address)
+    compacted_size(edit store, pair)
+  })
 }
 
 // Expects that no pair is over half full, and that none is kept in a chain with nothing in it.

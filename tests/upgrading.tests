@@ -6,6 +6,8 @@ import sha256 { Sha256 }
 import ../flash { Flash, Geometry }
 import ../ram_flash { RamFlash }
 import ../tinyfs { Volume }
+import ./helpers { load }
+import ./layout { has_root_moved }
 
 const geometry = Geometry { block_size: 4096, block_count: 256, program_size: 16 }
 const small_geometry = Geometry { block_size: 256, block_count: 32, program_size: 16 }
@@ -49,4 +51,33 @@ test "while nothing moves, a chip gets the very bytes that the old version gave 
   hash.add(old_chip(geometry, 1000).bytes)
   for writes in 0..rename_writes { hash.add(old_chip_with_cut_rename(writes).bytes) }
   expect codec.hex(hash.digest()[..16]) == "ec773d52e3325dce962ac0a926023660"
+}
+
+test "an old chip mounts with every file intact, and starts to spread its wear" {
+  set_time_limit(120s)
+  with Flash = old_chip(geometry, 1000) {
+    var volume = Storage.mount(geometry)
+    expect load(edit volume, "/boots") == u32(1000).le_bytes()
+
+    before = copy Flash.erase_counts
+    for wake in 1..=10_000 { Storage.mount(geometry).save("/boots", u32(wake).le_bytes()) }
+    for block, count in Flash.erase_counts { expect count - before[block] <= 700 }
+
+    volume.remount()
+    for name in ["x", "y"] { expect load(edit volume, "/a/b/{name}/f") == name.bytes }
+  }
+}
+
+test "an old chip's cut-off rename is settled by a mount, which leaves its due root in place" {
+  with Flash = old_chip_with_cut_rename(each(0..rename_writes)) {
+    var volume = Storage.mount(small_geometry)
+    expect not has_root_moved(small_geometry)
+    volume.save("/boots", "new")
+    expect has_root_moved(small_geometry)
+
+    volume.remount()
+    paths = ["/a/b/x/f", "/a/z/f"].filter(path => volume.stat(path) is not none)
+    expect paths.size == 1 and load(edit volume, paths[0]) == "x".bytes
+    expect volume.used_blocks() == 15
+  }
 }

@@ -3,9 +3,11 @@
 import ../flash { Flash, Geometry }
 import ../ram_flash { RamFlash }
 import ../tinyfs { Volume }
-import ./helpers { load }
+import ./helpers { load, read_rest }
+import ./layout { has_root_moved, pairs_of }
 
 const geometry = Geometry { block_size: 4096, block_count: 256, program_size: 16 }
+const small_geometry = Geometry { block_size: 256, block_count: 128, program_size: 16 }
 
 type Storage = Volume<256, 2>
 
@@ -88,4 +90,92 @@ test "a full volume goes on working, and its root moves once there's room" {
   before = copy Flash.erase_counts
   count_wakes("/boots", 1000, shape)
   for block in 0..2 { expect Flash.erase_counts[block] - before[block] <= 150 }
+}
+
+test "listings, readers and writers carry on while every pair of their directory moves" {
+  with Flash = RamFlash.new(small_geometry) {
+    var volume = Volume<64, 4>.format(small_geometry)
+    volume.set_wear_limit(4)
+    volume.make_directory("/d")
+    names = List.filled_by(30, i => "f{i.zero_pad(2)}")
+    for name in names { volume.save("/d/{name}", "a") }
+
+    var listing = volume.list("/d"), seen = List<Text>()
+    for _ in 0..10 { seen.push(volume.next_entry(edit listing)?.name() else "") }
+    reader = volume.open("/d/f00", :read)
+    writers = [volume.open("/d/f15", :append), volume.open("/d/new", :replace)]
+    for writer in writers { volume.write(writer, "b") }
+
+    var unmoved = pairs_of(small_geometry, "/d")
+    for round in 0..20 {
+      for name in names {
+        if name != "f15" { volume.save("/d/{name}", [u8(round)]) }
+      }
+
+      pairs = pairs_of(small_geometry, "/d")
+      unmoved.retain(pair => pairs.has(pair))
+    }
+
+    while volume.next_entry(edit listing) is some(entry) { seen.push(entry.name()) }
+    expect unmoved.is_empty() and seen.sorted() == names
+    expect read_rest(edit volume, reader) == "a".bytes
+    for path in ["/d/f15", "/d/new"] { expect volume.save(path, "c") fails :busy }
+    for writer in writers { volume.close(writer) }
+
+    volume = Volume<64, 4>.mount(small_geometry)
+    (listing, seen) = (volume.list("/d"), [])
+    while volume.next_entry(edit listing) is some(entry) { seen.push(entry.name()) }
+    expect seen.size == 31
+    expect load(edit volume, "/d/f15") == "ab".bytes and load(edit volume, "/d/new") == "b".bytes
+  }
+}
+
+// An entry with this name fills a pair by itself.
+const long = "x".repeat(116)
+
+table Call           | blocks_needed: Int {
+  replace_file       | 1
+  add_and_split      | 3
+  add_directory      | 2
+  directory_in_split | 4
+  rename_in_place    | 0
+  rename_and_split   | 2
+  remove_file        | 0
+}
+
+test "a due root moves just when eight blocks are free besides the call's own" {
+  (call, spare, is_held_by_reader) = (each(Call.all), each(7, 8), each(false, true))
+  shape = Geometry { ..small_geometry, block_count: 4 + call.blocks_needed + spare }
+  with Flash = RamFlash.new(shape) {
+    var volume = Storage.format(shape)
+    volume.save("/held", "h")
+    count_wakes("/boots", 10, shape)
+
+    // This file's block counts once, whether a reader has it too or has it alone.
+    volume.remount()
+    _ = volume.open("/held", :read)
+    if is_held_by_reader { volume.remove("/held") }
+    volume.save("/empty", [])
+
+    volume.set_wear_limit(4)
+    match call {
+      :replace_file => volume.save("/boots", "b")
+      :add_and_split => volume.save(long, "b")
+      :add_directory => volume.make_directory("/d")
+      :directory_in_split => volume.make_directory(long)
+      :rename_in_place => volume.rename("/boots", "/b")
+      :rename_and_split => volume.rename("/boots", long)
+      :remove_file => volume.remove("/boots")
+    }
+
+    expect has_root_moved(shape) == (spare == 8)
+  }
+}
+
+test "a format starts the root's count again, and gives the anchor's blocks back" {
+  _ = Storage.format(geometry)
+  count_wakes("/boots", each(190, 300))
+  _ = Storage.format(geometry)
+  count_wakes("/boots", 190)
+  expect Storage.mount(geometry).used_blocks() == 3
 }

@@ -45,3 +45,11 @@ test "it agrees on chips of other shapes" {
   geometry = Geometry { block_size, block_count: 300, program_size }
   with Flash = RamFlash.new(geometry) { compare(Rig<256>.new(geometry), each(u64(1), 2), 500) }
 }
+
+test "it agrees while pairs keep moving, on a chip that's sometimes without room" (seed: u64) {
+  set_time_limit(120s)
+  geometry = Geometry { block_size: 256, block_count: 20 + Int(seed % 60), program_size: 4 }
+  with Flash = RamFlash.new(geometry) {
+    compare(Rig<4>.new(geometry, limit: 4), seed, 300, may_fill: true)
+  }
+}

@@ -156,6 +156,18 @@ test "nor do they on chips of other shapes, or when reads differ from time to ti
   }
 }
 
+test "nor do they while pairs keep moving" (seed: u64) {
+  set_time_limit(120s)
+  var rng = random.new(seed)
+  shape = Geometry { block_size: 256, block_count: 64, program_size: 128 }
+  for misread_rate in [0.0, 0.002, 0.02] {
+    var chip = LenientChip.new(shape)
+    rig = with Flash = edit chip { Rig<256>.new(shape, limit: 4) }
+    (chip.misread_rate, chip.rng) = (misread_rate, random.new(seed))
+    use_and_damage(edit chip, rig, edit rng)
+  }
+}
+
 test "a chain or a tree that goes in a circle is reported" {
   _ = Volume<4, 1>.format(geometry)
   forge(anchor, :parent(Place { directory: anchor, pair: anchor, id: each(u16(0), 1) }))

@@ -38,8 +38,8 @@ fn follow(path: Str, action: Action) -> Text? {
   }
 }
 
-fn list_during_changes(edit rng: Rng) {
-  var rig = Rig<64>.new(geometry), model = Model.new()
+fn list_during_changes<n>(take fresh: Rig<n>, edit rng: Rng) {
+  var rig = fresh, model = Model.new()
   paths = names.first_items(rng.below(names.size + 1)).map(name => "{listed}/{name}")
   for action in [Action.make_directory(listed)] + paths.map(path => Action.save(path, [])) {
     expect rig.attempt(action) == predict(edit model, action)
@@ -80,6 +80,19 @@ test "a listing has each untouched entry once, or fails if its directory has gon
   set_time_limit(120s)
   var rng = random.new(seed)
   for _ in 0..10 {
-    with Flash = RamFlash.new(geometry) { list_during_changes(edit rng) }
+    with Flash = RamFlash.new(geometry) { list_during_changes(Rig<64>.new(geometry), edit rng) }
+  }
+}
+
+test "so it does while pairs keep moving" (seed: u64) {
+  set_time_limit(120s)
+  var rng = random.new(seed)
+
+  // Each commit takes a whole block, and so an erase.
+  shape = Geometry { ..geometry, program_size: 256 }
+  for _ in 0..10 {
+    with Flash = RamFlash.new(shape) {
+      list_during_changes(Rig<256>.new(shape, limit: 4), edit rng)
+    }
   }
 }

@@ -1,17 +1,18 @@
 // Takes the model's actions on a real volume.
 
 import ../flash { Geometry }
-import ../tinyfs { Error, File, Volume }
+import ../tinyfs { Error, File, Volume, WearLimit }
 import ./helpers { load }
-import ./layout { expect_tidy_pairs }
+import ./layout { expect_tidy_pairs, has_root_moved }
 import ./model { Action, FileAction, Model, Tree, handle_count }
 
 pub type Outcome = done(List<u8>) | refused(Error)
 
 pub unique type Rig<n> { pub volume: Volume<n, handle_count>, pub files: List<File> }
 
-pub fn Rig.new(geometry: Geometry) -> Rig<n> {
+pub fn Rig.new(geometry: Geometry, limit: WearLimit? = 100) -> Rig<n> {
   var volume = Volume<n, handle_count>.format(geometry)
+  volume.set_wear_limit(limit)
   closed = volume.open("unused", :replace)
   volume.discard(closed)
   Rig { volume, files: List.filled(handle_count, closed) }
@@ -86,16 +87,18 @@ pub fn tree_on_chip(geometry: Geometry) -> Tree {
   tree
 }
 
-// Removes everything, and expects that one file can then take every block but the root's.
+// Removes everything, and expects that one file can then take every block but the root's and the
+// anchor's.
 pub fn Rig.expect_all_space_back(edit self) {
   @volume.remount()
   geometry = @volume.geometry()
   for path in tree_on_chip(geometry).keys().sorted().reversed() { @volume.remove(path) }
-  expect @volume.used_blocks() == 2
+  kept = if has_root_moved(geometry) { 4 } else { 2 }
+  expect @volume.used_blocks() == kept
 
   unit = if geometry.program_size <= geometry.block_size / 16 { geometry.program_size } else { 1 }
   var capacity = geometry.block_size
-  for index in 1..geometry.block_count - 2 {
+  for index in 1..geometry.block_count - kept {
     capacity += geometry.block_size - (4 * (u32(index).trailing_zeros() + 1)).round_up(unit)
   }
 

@@ -4,8 +4,9 @@
 import random
 import ../flash { Fault, Flash, Geometry }
 import ../ram_flash { RamFlash, Tear }
-import ../tinyfs { Volume }
+import ../tinyfs { Volume, WearLimit }
 import ./helpers { Blank, pattern }
+import ./layout { has_root_moved, pairs_of }
 import ./model { Action, Model }
 import ./rig { Rig, predict, tree_on_chip }
 import ./space { SpaceAudit }
@@ -15,8 +16,8 @@ const geometry = Geometry { block_size: 256, block_count: 48, program_size: 4 }
 // A real volume and the model, kept in step. Without an audit, no call may be refused for space.
 unique type Trial { rig: Rig<64>, model: Model, audit: SpaceAudit? = none }
 
-fn Trial.new(shape: Geometry = geometry) -> Trial {
-  Trial { rig: Rig.new(shape), model: Model.new() }
+fn Trial.new(shape: Geometry = geometry, limit: WearLimit = 100) -> Trial {
+  Trial { rig: Rig.new(shape, limit), model: Model.new() }
 }
 
 // Returns false if the flash failed, and then the model hasn't taken the action.
@@ -48,9 +49,16 @@ fn Trial.expect_before_or_after(edit self, action: Action) {
 
 // Cuts the power at one of the writes that the actions make, and then at one that the next mount
 // makes. Returns how many of those two cuts came about.
-fn cut_twice(setup: [Action], actions: [Action], first: Size, second: Size, tear: Tear) -> Int {
+fn cut_twice(
+  setup: [Action],
+  actions: [Action],
+  first: Size,
+  second: Size,
+  tear: Tear,
+  limit: WearLimit,
+) -> Int {
   var chip = RamFlash.new(geometry)
-  var trial = with Flash = edit chip { Trial.new() }
+  var trial = with Flash = edit chip { Trial.new(geometry, limit) }
   with Flash = edit chip { expect setup.all(action => trial.step(action)) }
 
   chip.cut_power_after(first, tear)
@@ -71,13 +79,13 @@ fn cut_twice(setup: [Action], actions: [Action], first: Size, second: Size, tear
   if has_mounted { 1 } else { 2 }
 }
 
-fn survives_every_cut(setup: [Action], actions: [Action]) {
+fn survives_every_cut(setup: [Action], actions: [Action], limit: WearLimit = 100) {
   // After a mount each pair has to be compacted, and otherwise a change is usually appended.
   full_setup = if each(false, true) { setup + [Action.remount] } else { setup.list() }
   tear = each(Tear.all)
   var first = 0, second = 0
   loop {
-    match cut_twice(full_setup, actions, first, second, tear) {
+    match cut_twice(full_setup, actions, first, second, tear, limit) {
       0 => break
       1 => (first, second) = (first + 1, 0)
       else => second += 1
@@ -159,6 +167,88 @@ test "a directory that's renamed is in exactly one place" {
   survives_every_cut(sample, [:rename(from, to)])
 }
 
+const nested: List<Action> = [
+  :make_directory("/a"),
+  :make_directory("/a/b"),
+  :make_directory("/a/b/x"),
+  :make_directory("/a/b/y"),
+  :save("/a/b/x/f", [1]),
+  :save("/a/b/y/f", [2]),
+]
+
+// Adds wakes that save a file to the setup, until the next would move a pair of its directory.
+fn until_due(setup: [Action], path: Str) -> List<Action> {
+  with Flash = RamFlash.new(geometry) {
+    var trial = Trial.new(limit: 4), actions = setup.list()
+    wake = [Action.remount, :save(path, [3])]
+    actions.extend(wake)
+    expect actions.all(action => trial.step(action))
+
+    directory = path.cut_last('/').0
+    before = pairs_of(geometry, directory)
+    for _ in 0..8 {
+      expect wake.all(action => trial.step(action))
+      if pairs_of(geometry, directory) != before { return actions }
+      actions.extend(wake)
+    }
+  }
+
+  panic("the directory never moved")
+}
+
+test "a save that moves a directory is all or nothing" {
+  set_time_limit(120s)
+  survives_every_cut(until_due(nested, "/a/b/boots"), [:save("/a/b/boots", [4])], limit: 4)
+}
+
+test "so is one that moves the root, for the first time or again" {
+  set_time_limit(120s)
+  var setup = until_due(nested, "/boots")
+  if each(false, true) { setup = until_due(setup, "/boots") }
+  survives_every_cut(setup, [:save("/boots", [4])], limit: 4)
+}
+
+test "so is one that moves any pair of a chain, when each has a subdirectory" {
+  set_time_limit(120s)
+
+  // Two of these names fill a pair.
+  paths = List.filled_by(6, i => "/d/{i.zero_pad(52)}")
+  var setup: List<Action> = [:make_directory("/d")]
+  for i, path in paths {
+    setup.push(if i % 2 == 0 { :save(path, []) } else { :make_directory(path) })
+  }
+
+  busy = paths[each(0, 2, 4)]
+  survives_every_cut(until_due(setup, busy), [:save(busy, [4])], limit: 4)
+}
+
+const four_due_directories: List<Text> = ["/a/b/x", "/a/b/y", "/a/b", ""]
+const four_way_rename = Action.rename("/a/b/x", "/a/b/y/x")
+
+fn with_four_due() -> List<Action> {
+  var setup = copy nested
+  for path in four_due_directories { setup = until_due(setup, "{path}/f") }
+  setup
+}
+
+test "a rename moves the root, its source, its target and the directory itself" {
+  setup = with_four_due()
+  with Flash = RamFlash.new(geometry) {
+    var trial = Trial.new(limit: 4)
+    expect setup.all(action => trial.step(action))
+    before = four_due_directories.map(path => pairs_of(geometry, path))
+    expect trial.step(four_way_rename)
+    for i, path in ["/a/b/y/x", "/a/b/y", "/a/b", ""] {
+      expect pairs_of(geometry, path) != before[i]
+    }
+  }
+}
+
+test "that rename is all or nothing too" {
+  set_time_limit(120s)
+  survives_every_cut(with_four_due(), [four_way_rename], limit: 4)
+}
+
 test "a cut-off save stays as the next mount found it, while another directory reuses the blocks" {
   (is_remounted, tear) = (each(false, true), each(Tear.all))
   action = Action.save("/a", pattern(600, 9))
@@ -197,6 +287,19 @@ test "formatting leaves the old volume or an empty one" {
   expect found == trial.model.tree or found.is_empty()
 }
 
+test "formatting a volume whose root has moved leaves it whole or empty" {
+  setup = until_due(nested, "/boots") + [Action.save("/boots", [4])]
+  with Flash = RamFlash.new(geometry) {
+    var trial = Trial.new(limit: 4)
+    expect setup.all(action => trial.step(action)) and has_root_moved(geometry)
+    Flash.cut_power_after(each(0..2), each(Tear.all))
+    expect Volume<64, 1>.format(geometry) fails :flash_failed
+    Flash.restore_power()
+    found = tree_on_chip(geometry)
+    expect found == trial.model.tree or found.is_empty()
+  }
+}
+
 test "a long life with cuts at random" (seed: u64) with Flash = RamFlash.new(geometry) {
   set_time_limit(120s)
   var trial = Trial.new(), rng = random.new(seed), cuts = 0
@@ -222,19 +325,22 @@ test "a long life with cuts at random" (seed: u64) with Flash = RamFlash.new(geo
   trial.rig.expect_all_space_back()
 }
 
-test "cuts at random on chips of other shapes, whatever an erase leaves" (seed: u64) {
-  set_time_limit(120s)
+// A cut comes within `reach` writes of the start of a call.
+fn cut_at_random(seed: u64, limit: WearLimit, reach: Size) {
   var rng = random.new(seed)
   program_size = 1 << rng.below(7)
   block_size = (256 + rng.below(800)).round_up(program_size)
   shape = Geometry { block_size, block_count: 3 + rng.below(60), program_size }
   blank: Blank = if rng.chance(0.3) { :scrambled } else { :all(u8(rng.below(256))) }
   with Flash = RamFlash.new(shape) {
-    var trial = with Flash = blank { Trial.new(shape) }
+    var trial = with Flash = blank { Trial.new(shape, limit) }
     trial.audit = SpaceAudit.new()
     for _ in 0..150 {
       action = trial.model.invent_action(edit rng)
-      if rng.chance(0.3) { Flash.cut_power_after(rng.below(12), Tear.all[rng.below(5)]) }
+      if rng.chance(0.3) {
+        Flash.cut_power_after(rng.below(reach), Tear.all[rng.below(5)])
+      }
+
       is_done = with Flash = blank { trial.step(action) }
       Flash.restore_power()
       if is_done { continue }
@@ -245,6 +351,16 @@ test "cuts at random on chips of other shapes, whatever an erase leaves" (seed: 
       }
     }
   }
+}
+
+test "cuts at random on chips of other shapes, whatever an erase leaves" (seed: u64) {
+  set_time_limit(120s)
+  cut_at_random(seed, 100, 12)
+}
+
+test "cuts at random while pairs keep moving" (seed: u64) {
+  set_time_limit(120s)
+  cut_at_random(seed, 4, 24)
 }
 
 // Passes calls on to the chip, but fails one read.
@@ -260,14 +376,12 @@ Glitch is Flash {
   }
 }
 
-test "a read that fails does no more harm than a cut" {
-  action =
-    each(Action.save("/{long}", pattern(700)), :rename("/d", "/e/empty"), :remove("/d/{long}"))
+fn survives_every_failed_read(setup: [Action], action: Action, limit: WearLimit = 100) {
   var reads = 0
   loop {
     with Flash = RamFlash.new(geometry) {
-      var trial = Trial.new()
-      expect (sample + [Action.remount]).all(each => trial.step(each))
+      var trial = Trial.new(geometry, limit)
+      expect (setup + [Action.remount]).all(each => trial.step(each))
       if with Flash = Glitch { reads_before_it: reads } { trial.step(action) } { break }
 
       expect trial.rig.attempt(:save("/other", [1])) == :refused(:flash_failed)
@@ -280,4 +394,16 @@ test "a read that fails does no more harm than a cut" {
   }
 
   expect reads > 0
+}
+
+test "a read that fails does no more harm than a cut" {
+  action =
+    each(Action.save("/{long}", pattern(700)), :rename("/d", "/e/empty"), :remove("/d/{long}"))
+  survives_every_failed_read(sample, action)
+}
+
+test "nor does one that fails during a move" {
+  set_time_limit(120s)
+  path = each("/boots", "/a/b/boots")
+  survives_every_failed_read(until_due(nested, path), :save(path, [4]), limit: 4)
 }

@@ -43,6 +43,10 @@ pub unique type Volume<n, max_open> {
   // A new directory gets this generation, which is later than that of any pair that has moved.
   generation: u32 = 0,
   erase_limit: WearLimit? = default_wear_limit,
+
+  // Whether the tree alone is known to leave no room for a move. That spares each sync on a full
+  // volume a walk, and has to be forgotten after any commit that may shrink the tree.
+  is_crowded: Bool = false,
 }
   claim every open in @files { open.draft.fits(@store.device.geometry.block_size) }
 
@@ -81,6 +85,7 @@ pub fn Volume.remount(edit self) fails Error uses Flash {
   @store = Store.new(Device.new(@geometry()))
   for edit open in @files { open = OpenFile.unused() }
   @removals += 1
+  @is_crowded = false
   @start() catch e {
     @store.device.halt()
     fail e

@@ -179,3 +179,58 @@ test "a format starts the root's count again, and gives the anchor's blocks back
   count_wakes("/boots", 190)
   expect Storage.mount(geometry).used_blocks() == 3
 }
+
+// Returns a volume that has found too few blocks free for its due root to move.
+fn crowded() -> Storage {
+  shape = Geometry { ..geometry, block_count: 16 }
+  Storage.format(shape).save("/big", List.filled(40_000, u8(1)))
+  count_wakes("/boots", 200, shape)
+
+  var volume = Storage.mount(shape)
+  volume.save("/empty", [])
+  expect not has_root_moved(shape)
+  volume
+}
+
+test "syncs on a full volume read no more for its root being due" {
+  var reads = List<Int>()
+  for limit in [some(100), none] {
+    var volume = crowded()
+    volume.set_wear_limit(limit)
+    (log, before) = (volume.open("/log", :append), Flash.usage.reads)
+    for _ in 0..100 {
+      volume.write(log, [u8(1); 16])
+      volume.sync(log)
+    }
+
+    reads.push(Flash.usage.reads - before)
+  }
+
+  expect reads[0] == reads[1]
+}
+
+type Freeing = remove | save | resize | rename | close_reader
+
+test "a due root moves at the next call, however room is made" {
+  var volume = crowded()
+  match each(Freeing.all) {
+    :remove => volume.remove("/big")
+    :save => volume.save("/big", "small")
+    :resize => {
+      file = volume.open("/big", :update)
+      volume.resize(file, 1)
+      volume.sync(file)
+    }
+    :rename => volume.rename("/empty", "/big")
+    :close_reader => {
+      file = volume.open("/big", :read)
+      volume.remove("/big")
+      volume.save("/boots", "1")
+      volume.close(file)
+    }
+  }
+
+  expect not has_root_moved(volume.geometry())
+  volume.save("/boots", "2")
+  expect has_root_moved(volume.geometry())
+}

@@ -56,6 +56,7 @@ pub fn Volume.remove(edit self, path: Str) fails Error uses Flash {
   (pair, change) = directory.deletion(edit @store, found)
   planned = @plan_moves(just(pair))
   @store.commit(pair, [change])
+  @is_crowded = false
   @make_moves(planned)
 }
 

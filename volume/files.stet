@@ -27,6 +27,7 @@ type OpenFile<n> {
   position: Size = 0,
   draft: Draft<n>,
   is_changed: Bool = false,
+  synced_size: FileSize = 0,
 
   // A new file has no entry until it's synced, so its name is kept here.
   directory: Address = anchor,
@@ -59,6 +60,7 @@ pub fn Volume.open(edit self, path: Str, mode: Mode) -> File fails Error uses Fl
     position: if mode == :append { synced.size } else { 0 },
     draft: Draft.new(if mode == :replace { SkipList {} } else { synced }),
     is_changed: mode == :replace or place is none,
+    synced_size: synced.size,
     directory: key.directory,
     name: Name.of(key.name),
     place,
@@ -210,6 +212,9 @@ fn Volume.sync_slot(edit self, slot: Size) -> Pairs {
     (@files[slot].place, planned) = @add_entry(@files[slot].directory, @files[slot].name, contents)
   }
 
+  size = @files[slot].draft.base.size
+  if size < @files[slot].synced_size { @is_crowded = false }
+  @files[slot].synced_size = size
   @files[slot].is_changed = false
   planned
 }

@@ -20,24 +20,11 @@ pub fn Volume.rename(edit self, from: Str, to: Str) fails Error uses Flash {
 
   @removals += 1
   var planned = @plan_moves(just(source.place.pair))
-  if @rename_within_pair(source, key, target) { return @make_moves(planned) }
-  match target {
-    :present(found) => {
-      planned = @plan_moves(moves.written_pairs(edit @store, source, found.place.pair))
-      @move(source, found.place, (edit store) => {
-        store.commit(found.place.pair, [:update(found.place.id, source.contents)])
-      })
-    }
-    :absent(vacancy) => {
-      room = @make_room(key.directory, vacancy)
-      written = moves.written_pairs(edit @store, source, room.written_pair())
-      planned = @plan_moves(written, held: room.new_blocks())
-      @move(source, room.place, (edit store) => {
-        directory.insert(edit store, room, source.contents, key.name)
-      })
-    }
+  if not @rename_within_pair(source, key, target) {
+    planned = @rename_between_pairs(source, key, target)
   }
 
+  @is_crowded = false
   @make_moves(planned)
 }
 
@@ -89,6 +76,30 @@ fn Volume.rename_within_pair(edit self, source: Found, key: Key, target: Lookup)
   }
 
   true
+}
+
+// Returns the pairs that are then to move.
+fn Volume.rename_between_pairs(edit self, source: Found, key: Key, target: Lookup) -> Pairs {
+  match target {
+    :present(found) => {
+      planned = @plan_moves(moves.written_pairs(edit @store, source, found.place.pair))
+      @move(source, found.place, (edit store) => {
+        store.commit(found.place.pair, [:update(found.place.id, source.contents)])
+      })
+
+      planned
+    }
+    :absent(vacancy) => {
+      room = @make_room(key.directory, vacancy)
+      written = moves.written_pairs(edit @store, source, room.written_pair())
+      planned = @plan_moves(written, held: room.new_blocks())
+      @move(source, room.place, (edit store) => {
+        directory.insert(edit store, room, source.contents, key.name)
+      })
+
+      planned
+    }
+  }
 }
 
 fn Volume.move(

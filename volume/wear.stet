@@ -44,6 +44,8 @@ fn Volume.plan_moves(edit self, written: Pairs, held: u8 = 0) -> Pairs {
 }
 
 fn Volume.has_room(edit self, held: u8) -> Bool {
+  @is_crowded = @is_crowded or @used_blocks() > @geometry().block_count - spare_blocks
+  if @is_crowded { return false }
   @lookahead.has_free(spare_blocks + Int(held), (edit window) => {
     mark_used(edit window, edit @store, @files)
   })

@@ -81,6 +81,7 @@ pub fn Volume.remount(edit self) fails Error uses Flash {
   require n > 0
 
   claim terminates
+  claim never uses Store.duplicate  // It never starts a move.
 
   @store = Store.new(Device.new(@geometry()))
   for edit open in @files { open = OpenFile.unused() }

@@ -8,7 +8,7 @@ import ../core/log { Commit }
 import ../core/store { Store }
 
 const block_size = 256
-const block_count = 16
+const block_count = 24
 const geometry = Geometry { block_size, block_count }
 
 type Chip { blocks: [[u8; block_size]; block_count] = [[0xff; block_size]; block_count] }
@@ -52,7 +52,16 @@ fn use_everything() -> Bool {
     var listing = volume.list("d")
     is_listed = volume.next_entry(edit listing)?.name() == "b"
     volume.remove("d/b")
-    is_listed and volume.stat("d/b") is none and volume.used_blocks() == 4
+    is_removed = volume.stat("d/b") is none and volume.used_blocks() == 4
+
+    // These move both directories, and the root's move takes two blocks.
+    volume.set_wear_limit(4)
+    for _ in 0..8 {
+      volume.remount()
+      for path in ["a", "d/b"] { volume.save(path, []) }
+    }
+
+    is_listed and is_removed and volume.wear_limit() == 4 and volume.used_blocks() == 6
   }
 }
 

@@ -170,6 +170,8 @@ pub fn insert<n>(edit store: Store<n>, room: Room, contents: Contents, name: [u8
 // Returns the pair and the one change to it that removes an entry, which never needs a free block.
 // If the entry is all that keeps a pair in the chain, the change unlinks that pair instead.
 pub fn deletion<n>(edit store: Store<n>, found: Found) -> (Address, Record) {
+  claim if succeeds { result.1 is :remove(_, _) | :next(_) }
+
   Place { directory, pair: address, id } = found.place
   pair = store.load(address)
   if address == directory or pair.entry_count > 1 { return (address, :remove(id, found.name_size)) }

@@ -105,7 +105,7 @@ pub fn Lookahead.has_free(self, wanted: Size, mark_all: fn(edit Lookahead<n>) fa
     mark_all(edit window)
 
     // The last window may come round to the first.
-    size = min(8 * n, @block_count - searched)
+    size = min(window.size, @block_count - searched)
     for position in 0..size {
       if missing > 0 and not window.is_marked(position) { missing -= 1 }
     }

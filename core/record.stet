@@ -223,7 +223,11 @@ pub data Header { revision: u32, epoch: u32, ordinal: u32 }
 pub fn Header.erases(self) -> Int { 1 + (Int(@revision % revision_span) + 1) / 2 }
 
 // A revision that's later than this one, and from which erases are counted afresh.
-pub fn Header.fresh_revision(self) -> u32 { (@revision | (revision_span - 1)) +% 1 }
+pub fn Header.fresh_revision(self) -> u32 {
+  claim i32.wrap(result -% @revision) > 0 and Header { ..self, revision: result }.erases() == 1
+
+  (@revision | (revision_span - 1)) +% 1
+}
 
 pub fn Header.encode(self, geometry: Geometry) -> [u8; header_size] {
   var bytes = [u8(0); header_size]

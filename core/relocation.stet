@@ -16,6 +16,10 @@ import ./tree
 
 // If this fails, the tree may not be fit to walk until it's mounted again.
 pub fn relocate<n>(edit store: Store<n>, pair: Pair, to: Address) {
+  // No other pair is changed until the copy is whole.
+  claim before Store.commit { Store.duplicate(_, pair, to) returned _ }
+  claim before Store.clear { Store.duplicate(_, pair, to) returned _ }
+
   store.duplicate(pair, to)
   redirect(edit store, pair, to)
   tree.walk(edit store, mend_parent, (edit _, _) => {})
@@ -59,6 +63,11 @@ fn is_or_was_at(pair: Pair, address: Address) -> Bool {
 // The generation for new directories, given that this pair is on the volume. It stays 0 until
 // something moves, so that older versions can use the volume until then.
 pub fn generation_after(generation: u32, pair: Pair) -> u32 {
+  // A new directory can't pass for this pair, or for any that was allowed for earlier.
+  claim if succeeds {
+    result >= generation and (pair.former is none or result > pair.identity().generation)
+  }
+
   if pair.former is none { return generation }
 
   // Each generation took a move, so no real chip lasts until they run out.

@@ -110,6 +110,9 @@ pub fn Store.create(edit self, address: Address, ordinal: u32, records: [Record]
 
 // Starts a pair in two free blocks with all that another has, and leaves that one as it is.
 pub fn Store.duplicate(edit self, pair: Pair, address: Address) {
+  claim before Flash.erase(block) { block == address.first or block == address.second }
+  claim if succeeds { Commit.finish returned _ }
+
   var commit = @begin_pair(address, pair.header.ordinal)
   @write_compacted(edit commit, pair, [:former(pair.address), :identity(pair.identity())], [])
 }

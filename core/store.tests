@@ -112,3 +112,15 @@ test "clearing a pair starts its count again, even once its revisions have wrapp
     expect contents_of("a") == file(4) and store.load(address).header.erases() == 4
   }
 }
+
+test "a half-full root that has moved fits in the smallest block, with a rename under way" {
+  smallest = Geometry { ..geometry, block_size: 256 }
+  var store = Store<16>.new(Device.new(smallest))
+  name = "x".repeat(116)
+  store.create(anchor, 0, [:next(anchor), :add(0, file(1), 116)], name)
+  store.duplicate(store.load(anchor), address)
+
+  place = Place { directory: address, pair: address, id: 0 }
+  store.commit(address, [:move(Move { source: place, target: place })])
+  expect store.search(address, name).found?.contents == file(1)
+}

@@ -29,18 +29,58 @@ pub fn Volume.wear_limit(self) -> WearLimit? { @erase_limit }
 // Returns those of the pairs that are to move, once each. The call has been given `held` blocks
 // that nothing refers to yet.
 fn Volume.plan_moves(edit self, written: Pairs, held: u8 = 0) -> Pairs {
-  limit = @erase_limit else return no_pairs
-  var due = no_pairs
-  for i, pair in written {
-    address = pair else continue
-    if not due.has(pair) and @store.load(address).header.erases() >= limit { due[i] = pair }
+  claim never uses Lookahead.allocate  // So it can't fail for lack of space.
+
+  // Pairs are chosen only if there's room, and then all the due ones are.
+  claim if succeeds {
+    last Volume.due_pairs(_, written) returned found
+      and result == (if Volume.has_room returned true { found } else { no_pairs })
+      and (found == no_pairs or Volume.has_room called)
   }
 
+  due = @due_pairs(written)
   if due == no_pairs { return no_pairs }
 
   // Damage elsewhere hides which blocks are free, but mustn't stop a call that needs none.
   has_room = @has_room(held) catch :corrupt { false }
   if has_room { due } else { no_pairs }
+}
+
+fn Volume.due_pairs(edit self, written: Pairs) -> Pairs {
+  claim if succeeds {
+    every i in 0..4 {
+      if written[i] is some(address) {
+        result.has(address) or Volume.is_due(_, address) returned false
+      }
+    }
+  }
+
+  claim if succeeds {
+    every i in 0..4 {
+      if result[i] is some(address) {
+        written[i] == address and Volume.is_due(_, address) returned true
+      }
+    }
+  }
+
+  var due = no_pairs
+  for i, pair in written {
+    if pair is some(address) and not due.has(pair) and @is_due(address) { due[i] = pair }
+  }
+
+  due
+}
+
+fn Volume.is_due(edit self, address: Address) -> Bool {
+  claim if succeeds {
+    if old @erase_limit is some(most) {
+      last Store.load(_, address) returned pair and result == (pair.header.erases() >= most)
+    } else {
+      not result
+    }
+  }
+
+  @erase_limit is some(limit) and @store.load(address).header.erases() >= limit
 }
 
 fn Volume.has_room(edit self, held: u8) -> Bool {
@@ -52,11 +92,30 @@ fn Volume.has_room(edit self, held: u8) -> Bool {
 }
 
 fn Volume.make_moves(edit self, planned: Pairs) {
+  // The call has taken effect by now, so nothing but a fault may make it fail.
+  claim succeeds or fails :flash_failed
+
+  // A pair is copied only if it was planned, and only to blocks that were just handed out.
+  claim before Volume.relocate(_, moved, target) {
+    planned.has(moved) and last Volume.allocate_pair returned given and target == given
+  }
+
+  // None is left out, unless the allocator failed.
+  claim if succeeds and Volume.allocate_pair never failed {
+    every pair in planned {
+      if pair is some(address) { Volume.relocate(_, address) returned _ }
+    }
+  }
+
   for pair in planned {
     address = pair else continue
 
     // The plan found room, so only a chip that has been damaged or misread since can lack it.
-    to = @allocate_pair([]) catch :no_space | :corrupt { return }
+    to = @allocate_pair([]) catch e {
+      if e == :flash_failed { fail e }
+      return
+    }
+
     @relocate(address, to) catch _ {
       // The call has taken effect, and only a mount can settle the move, as after any fault.
       @store.device.halt()
@@ -74,6 +133,9 @@ fn Volume.relocate(edit self, from: Address, to: Address) {
 }
 
 fn OpenFile.follow(edit self, from: Address, to: Address) {
+  // A later sync can't commit to the blocks that were left.
+  claim from == to or (@directory != from and @place?.pair != from)
+
   if @directory == from { @directory = to }
   if edit @place is some(place) {
     if place.directory == from { place.directory = to }

@@ -2,6 +2,7 @@ import ../flash { Fault, Flash, Geometry }
 import ../ram_flash { RamFlash }
 import ../tinyfs { Volume }
 import ./helpers { load, pattern }
+import ./layout { pairs_of }
 
 // Of a long program only the start is kept, and its last kept byte stands for the rest.
 data Piece { offset: Size, size: Size, start: List<u8> }
@@ -72,5 +73,42 @@ test "hundreds of files and directories can share a pair" {
 
     // The root's entries take 4,390 bytes, and so two pairs.
     expect volume.used_blocks() == 4 + 2 * 30 + 300
+  }
+}
+
+test "the root moves on the largest chip" {
+  geometry = Geometry { block_size: 1 << 20, block_count: 0xffff_ffff }
+  with Flash = SparseChip {} {
+    var volume = Volume<64, 1>.format(geometry)
+    volume.set_wear_limit(4)
+    for wake in 0..50 {
+      volume.save("boots", pattern(4, wake))
+      volume.remount()
+    }
+
+    expect load(edit volume, "boots") == pattern(4, 49) and volume.used_blocks() == 5
+  }
+}
+
+test "a directory moves with the smallest buffers, however deep it is and however wide" {
+  geometry = Geometry { block_size: 256, block_count: 300 }
+  with Flash = RamFlash.new(geometry) {
+    var volume = Volume<1, 1>.format(geometry), path = ""
+    for _ in 0..60 {
+      path.add("/d")
+      volume.make_directory(path)
+    }
+
+    for i in 0..70 { volume.make_directory("{path}/{i}") }
+    (before, used) = (pairs_of(geometry, path), volume.used_blocks())
+    volume.set_wear_limit(4)
+    for _ in 0..3 {
+      for (from, to) in [("0", "x"), ("x", "0")] {
+        volume.remount()
+        volume.rename("{path}/{from}", "{path}/{to}")
+      }
+    }
+
+    expect pairs_of(geometry, path)[0] != before[0] and volume.used_blocks() == used
   }
 }

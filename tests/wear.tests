@@ -130,6 +130,30 @@ test "listings, readers and writers carry on while every pair of their directory
   }
 }
 
+test "a listing doesn't stray into a directory that has its own one's old path and old blocks" {
+  shape = Geometry { ..small_geometry, block_count: 17 }
+  with Flash = RamFlash.new(shape) {
+    var volume = Storage.format(shape)
+    volume.set_wear_limit(4)
+    volume.make_directory("/d")
+    var listing = volume.list("/d")
+    origin = pairs_of(shape, "/d")
+    while pairs_of(shape, "/d") == origin { volume.save("/d/f", []) }
+
+    volume.set_wear_limit(none)
+    volume.rename("/d", "/old")
+    for attempt in 0..200 {
+      volume.make_directory("/d")
+      if pairs_of(shape, "/d") == origin { break }
+      volume.remove("/d")
+      volume.save("/other", List.filled(attempt % 2, u8(0)))  // This varies which blocks pair up.
+    }
+
+    expect pairs_of(shape, "/d") == origin
+    expect volume.next_entry(edit listing) fails :not_found
+  }
+}
+
 // An entry with this name fills a pair by itself.
 const long = "x".repeat(116)
 
@@ -209,7 +233,7 @@ test "syncs on a full volume read no more for its root being due" {
   expect reads[0] == reads[1]
 }
 
-type Freeing = remove | save | resize | rename | close_reader
+type Freeing = remove | save | resize | rename | close_reader | cut_off_remove
 
 test "a due root moves at the next call, however room is made" {
   var volume = crowded()
@@ -227,6 +251,12 @@ test "a due root moves at the next call, however room is made" {
       volume.remove("/big")
       volume.save("/boots", "1")
       volume.close(file)
+    }
+    :cut_off_remove => {
+      Flash.cut_power_after(0, :complete)
+      expect volume.remove("/big") fails :flash_failed
+      Flash.restore_power()
+      volume.remount()
     }
   }
 

@@ -1,7 +1,10 @@
 # Notes
 
 ## Open questions
-None.
+- **Must the fixed blocks stay cool at very low limits too?** Blocks 0 and 1 are written once for each move
+  of the root, and after a mount that takes an erase. After 10,000 wakes they have 125 erases at the default
+  limit, but 837 at a limit of 4, where they're the most worn. Doing better would take more than the two
+  lasting blocks that are allowed, or an append after a mount. So README.md advises against such limits.
 
 ## Rules that must always hold
 1. After a power cut, each of my files holds what I last synced, or the whole update that I was
@@ -58,8 +61,8 @@ None.
   the erase that took it. A format starts the root's count again. An older volume's erases count too.
 - Given room, a due pair moves at the end of the next call that writes to it. A write that only records
   another pair's move counts as wear, but doesn't set off a move.
-- There's room if eight blocks are free once the call has taken all that it needs, and before it frees
-  any. Blocks that only an open file has aren't free. Without room nothing moves, and the call goes ahead.
+- There's room if eight blocks are free once the call has taken all that it needs, and before its commit
+  frees any. Blocks that only an open file has aren't free. Without room the call goes ahead, and nothing moves.
 - Once the root has moved, blocks 0 and 1 stay in use until the next format. No other move costs space.
 - A move changes no path, contents or error, and open files and listings carry on through it.
 - A version from before the wear limit can use a volume until something on it has moved.

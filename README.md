@@ -49,6 +49,7 @@ file's bytes. On such a chip, hold the power up until a write that has begun is 
 | `sync`, `close`, `discard` | Save the changes, save them and close, or forget them and close. |
 | `make_directory`, `remove`, `rename` | Each happens completely or not at all. |
 | `stat`, `list`, `next_entry`, `used_blocks` | Say what's on the volume. |
+| `set_wear_limit(limit)`, `wear_limit` | Set and read how soon a busy directory moves. |
 
 If a call on an open file fails, the file is closed and its unsynced changes are forgotten, so half an
 update is never saved. core/errors.stet lists the failures.
@@ -64,11 +65,14 @@ which closes the old Files. With a new Volume from `mount`, an old File could re
   blocks beside the old, and one commit switches to them (core/skip_list.stet, core/draft.stet).
 - **Free blocks** are found by walking the tree through a bitmap of one buffer's size. The walk needs
   no stack (core/lookahead.stet, core/tree.stet).
+- **A worn pair** is copied to free blocks, and one commit switches to the copy. Its subdirectories are
+  then told, by the next mount if the power fails first. Once the root has moved, blocks 0 and 1 are an
+  *anchor* that only says where it is (core/relocation.stet, volume/wear.stet).
 
 ## What it costs
-On x86-64, a `Volume<256, 2>` takes 4.1 KiB and a `Volume<64, 1>` 2.9 KiB. Saving and renaming files on
-the first took 4 KiB of stack. Stet has no target for a 32-bit processor yet, so it has only run on a
-desktop.
+On x86-64, a `Volume<256, 2>` takes 4.3 KiB and a `Volume<64, 1>` 3.1 KiB. Saving and renaming files on
+the first took 4.5 KiB of stack, and 5.9 KiB when a pair moved. Stet has no target for a 32-bit processor
+yet, so it has only run on a desktop.
 
 These are from bench/main.stet, for a 16 MiB chip with the block, program and buffer sizes above. Each
 job takes at most about a tenth of a second in memory, so on a real chip the flash sets the speed.
@@ -89,9 +93,45 @@ job takes at most about a tenth of a second in memory, so on a real chip the fla
   line up if a unit is a power of two, and at most a sixteenth of a block.
 - Finding a name reads through its directory.
 
-File contents have no checksum, and bad blocks aren't replaced. Files' wear is spread over the free
-blocks, but a directory stays in its own. If a directory's log decays, that looks like a power cut, so
-it may go back to an earlier state without an error.
+File contents have no checksum, and bad blocks aren't replaced. If a directory's log decays, that looks
+like a power cut, so it may go back to an earlier state without an error. A chip keeps one block size.
+
+## Wear
+Wear is spread over the free blocks. A file takes new ones when it changes, and a directory's pair moves
+when it reaches the **wear limit**. What never changes stays where it is.
+
+`volume.set_wear_limit(500)` takes a whole number of 4 or more. With `none`, nothing moves. The limit
+isn't stored on the chip, so it's 100 after each `mount` or `format`, but `remount` keeps it.
+
+A pair is due once either of its blocks has been erased that many times since the pair took it. It moves
+at the end of the next call that writes to it, if eight blocks are free besides those that the call needs.
+Otherwise the call goes ahead, and the pair stays due. Open files and listings carry on.
+
+These erases are from bench/wear.stet, for 10,000 wakes on 256 blocks of 4 KiB. Each wake mounts and
+makes one call.
+
+| Call | Limit | Most worn block | Block 0 or 1 | Median block | All blocks |
+|-|-:|-:|-:|-:|-:|
+| Save /boots | none | 5,001 | 5,001 | 37 | 20,002 |
+| | 100 | 337 | 125 | 44 | 20,152 |
+| | 20 | 153 | 152 | 80 | 20,791 |
+| | 4 | 837 | 837 | 90 | 25,000 |
+| Save /a/b/boots, beside two subdirectories | none | 5,001 | 2 | 39 | 20,012 |
+| | 100 | 336 | 2 | 44 | 20,262 |
+| Rename between two directories | none | 5,002 | 5,002 | 0 | 30,012 |
+| | 100 | 400 | 125 | 100 | 30,462 |
+
+- **Erases.** A move erases its two new blocks. It also commits to the pair that leads to it, and to each
+  subdirectory in it, or to all of the directory's if it's the first pair. Each commit may take an erase.
+- **A lower limit isn't always better.** Those commits don't set off moves, so at a very low limit the
+  anchor, or a busy directory's idle parent and subdirectories, become the most worn blocks.
+- **Reads.** A call that moves a pair walks the tree three or four times, and more if the free blocks
+  are far apart. On a volume with no room, a due pair costs one walk after each mount, removal, rename or
+  file that gets shorter. If it's open files that have taken the room, each write to the pair looks again.
+- **Space.** Once the root has moved, the volume uses two more blocks until it's formatted, and
+  `used_blocks` counts them. No other move costs lasting space.
+- **Older volumes** mount as they are, and their past erases count. **Once anything has moved, don't go
+  back to a version without the limit,** which could mount a stale tree. Until then the format is the same.
 
 ## What's proved
 The proofs hold for any geometry, and whatever the chip returns. They're checked for a few buffer
@@ -103,8 +143,8 @@ and back, so all that depends on reading what was written is only tested.
 - **No crash.** No index, sum or contract in the Volume's code can fail, given a buffer size that
   `format` and `mount` accept. That assumes that a few 64-bit counts, and the running total of a pair's
   entries, don't overflow. Those are checked at run time. RamFlash isn't covered, and panics on purpose.
-- **No heap.** A program that makes every kind of call, with a driver that has no heap, never allocates
-  (bench/no_heap.stet).
+- **No heap.** A program that makes every kind of call and moves pairs, with a driver that has no heap,
+  never allocates (bench/no_heap.stet).
 - **Programming once.** Only a block's writer programs the chip. It programs the bytes that it was
   given, in order, with none skipped, and after all that it has programmed before. A flush leaves none
   pending. A writer starts only on a block that was just erased, or at the end of a log whose header has
@@ -122,6 +162,13 @@ and back, so all that depends on reading what was written is only tested.
   directory stays in its pair just when it fits. These go by a pair's running total. That the total
   matches the chip, that the entry goes where the lookup said, and a rename onto an existing name, are
   tested.
+- **Choosing what moves.** Of the pairs that a call says it will write, just those whose headers have
+  reached the limit are chosen, and only if the count of free blocks finds room. With no limit, none is.
+  A mount never starts a move. Which pairs a call names, that a header matches the chip's real erases,
+  the count of free blocks, and that each call goes on to make its moves, are tested.
+- **Moving.** Each chosen pair is given blocks that the allocator has just returned, and moved, unless the
+  allocator or a move fails. The copy erases only those, and is finished before the move commits to any
+  other pair. Making the moves fails only with `:flash_failed`. What the copy holds is tested.
 - **A file's bytes.** Each position has its own spot, which is inside a block and clear of its pointers.
   Each step of a seek takes the longest pointer that its block has and that doesn't overshoot. Where
   the pointers lead is tested.
@@ -135,6 +182,13 @@ and back, so all that depends on reading what was written is only tested.
   the call or after it, and a cut-off save has to stay so while the free blocks are reused. Long random
   runs have cuts too, on chips of many shapes and erased values. In all of these, torn bytes read the
   same every time.
+- **Cuts during a move.** The same goes for saves that move a nested directory, each pair of a chain, and
+  the root for the first and second time, and for a rename that moves four pairs.
+- **Wear.** With plenty of room, random calls have to move just the due pairs that they write to, going by
+  the chip's own counts. The root is tried with seven and with eight blocks to spare. The tests of
+  listings, results, space and damage below also run with a limit of 4.
+- **Older volumes.** With no limit, sample chips get the very bytes that the version before gave them.
+  They then mount and move, even with a rename cut off.
 - **Formats.** After runs of cut-off formats that change the count of blocks or the program size, what
   mounts has to be the whole old volume or empty. After a whole format, only its geometry mounts.
 - **No byte is programmed twice.** RamFlash panics if one is, even after a cut that left no trace, or
@@ -149,4 +203,4 @@ and back, so all that depends on reading what was written is only tested.
 - **Limits.** A tree can be as deep as the chip has room for, and a file of 4 GiB less a byte works on
   the largest chip.
 - **Damage.** Flipped bits, forged records and reads that differ from time to time cause no panic or
-  endless loop, on seven geometries.
+  endless loop, on eight geometries.

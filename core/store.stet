@@ -188,7 +188,7 @@ fn Store.can_append(self, pair: Pair, changes: [Record]) -> Bool {
 fn Store.compact(edit self, pair: Pair, changes: [Record], name: [u8]) {
   require is_name_for(changes, name)
 
-  var commit = @begin_revision(pair, pair.header.revision +% 1, pair.header.ordinal)
+  var commit = @begin_next_revision(pair, pair.header.revision +% 1, pair.header.ordinal)
   @write_compacted(edit commit, pair, changes, name)
 }
 
@@ -239,13 +239,13 @@ fn Store.write_compacted(
 // Makes a pair the first of an empty directory, whatever it was before, in one step. The anchor can
 // be told where the root is in the same step.
 pub fn Store.clear(edit self, pair: Pair, root: Address? = none) {
-  var commit = @begin_revision(pair, pair.header.fresh_revision(), 0)
+  var commit = @begin_next_revision(pair, pair.header.fresh_revision(), 0)
   if root is some(address) { commit.put(edit @device, :root(address), false) }
   commit.put(edit @device, :next(none), true)
   @finish(edit commit)
 }
 
-fn Store.begin_revision(edit self, pair: Pair, revision: u32, ordinal: u32) -> Commit<n> {
+fn Store.begin_next_revision(edit self, pair: Pair, revision: u32, ordinal: u32) -> Commit<n> {
   // It erases the pair's other block, and never the one that has its entries.
   claim before Flash.erase(block) { is_spare(block, pair) }
 

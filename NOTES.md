@@ -1,10 +1,7 @@
 # Notes
 
 ## Open questions
-- **Must the fixed blocks stay cool at very low limits too?** Blocks 0 and 1 are written once for each move
-  of the root, and after a mount that takes an erase. After 10,000 wakes they have 125 erases at the default
-  limit, but 837 at a limit of 4, where they're the most worn. Doing better would take more than the two
-  lasting blocks that are allowed, or an append after a mount. So README.md advises against such limits.
+None.
 
 ## Rules that must always hold
 1. After a power cut, each of my files holds what I last synced, or the whole update that I was

@@ -123,8 +123,8 @@ makes one call.
 
 - **Erases.** A move erases its two new blocks. It also commits to the pair that leads to it, and to each
   subdirectory in it, or to all of the directory's if it's the first pair. Each commit may take an erase.
-- **A lower limit isn't always better.** Those commits don't set off moves, so at a very low limit the
-  anchor, or a busy directory's idle parent and subdirectories, become the most worn blocks.
+- **At a very low limit, blocks 0 and 1 may be the most worn,** as may a busy directory's idle parent and
+  subdirectories. Those commits don't set off moves, so a lower limit isn't always better.
 - **Reads.** A call that moves a pair walks the tree three or four times, and more if the free blocks
   are far apart. On a volume with no room, a due pair costs one walk after each mount, removal, rename or
   file that gets shorter. If it's open files that have taken the room, each write to the pair looks again.

@@ -1,10 +1,12 @@
 // How evenly restarts wear the free blocks, when much of the chip is taken. A wake is a new mount
 // and then a save.
 
+import random { Rng }
 import ../flash { Flash, Geometry }
 import ../ram_flash { RamFlash }
 import ../tinyfs { Volume }
 import ./helpers { load, pattern }
+import ./layout { pairs_of }
 
 const geometry = Geometry { block_size: 4096, block_count: 256, program_size: 16 }
 const fine_geometry = Geometry { block_size: 4096, block_count: 2048, program_size: 8 }
@@ -124,4 +126,74 @@ test "a mount reads only the pairs, however large the files are" {
   before = Flash.usage
   _ = Storage.mount(geometry)
   expect Flash.usage.reads - before.reads <= 5 and Flash.usage.bytes_read - before.bytes_read <= 384
+}
+
+// Small blocks keep these tests quick.
+fn any_geometry(edit rng: Rng) -> Geometry {
+  Geometry { block_size: 256, block_count: rng.between(120, 400) }
+}
+
+// Fills the chip with files of any size, and removes some until a tenth or more of it is free.
+fn scatter_files(shape: Geometry, edit rng: Rng) {
+  var volume = Storage.mount(shape), paths = List<Text>()
+  volume.set_wear_limit(none)
+  largest = 256 * shape.block_count / rng.between(2, 12)
+  loop {
+    path = "/{paths.size}"
+    volume.save(path, pattern(1 + rng.below(largest))) catch :no_space { break }
+    paths.push(path)
+  }
+
+  rng.shuffle(edit paths)
+  wanted = shape.block_count.ceil_div(rng.between(4, 11))
+  for path in paths {
+    if shape.block_count - volume.used_blocks() < wanted { volume.remove(path) }
+  }
+}
+
+// What each wake does. One wears only a file's blocks, and the other only those of a moving pair.
+type Job = save | rename
+
+fn Job.wake<n>(self, shape: Geometry, number: Size) {
+  var volume = Volume<n, 1>.mount(shape)
+  volume.set_wear_limit(if self == :rename { 4 } else { none })
+  match self {
+    :save => volume.save("/busy/0", u32(number).le_bytes())
+    :rename => volume.rename("/busy/{number % 2}", "/busy/{1 - number % 2}")
+  }
+}
+
+test "no free block gets three times its share of the erases, wherever it lies" (seed: u64) {
+  set_time_limit(120s)
+  var rng = random.new(seed)
+  (job, shape) = (each(Job.all), any_geometry(edit rng))
+  with Flash = RamFlash.new(shape) {
+    var volume = Storage.format(shape)
+    volume.make_directory("/busy")
+    volume.save("/busy/0", "0")
+    scatter_files(shape, edit rng)
+
+    // Each free block should be taken about 16 times, so chance alone won't make that 48.
+    free = shape.block_count - Storage.mount(shape).used_blocks()
+    (counts, buffer) = (copy Flash.erase_counts, rng.below(3))
+    for number in 0..free * (if job == :save { 16 } else { 56 }) {
+      match buffer {
+        0 => job.wake<1>(shape, number)
+        1 => job.wake<8>(shape, number)
+        else => job.wake<256>(shape, number)
+      }
+    }
+
+    expect_even_wear(shape, counts, free, pinned: if job == :save { ["/busy"] } else { ["/"] })
+  }
+}
+
+// Leaves out the blocks of the `pinned` directories, which are written but don't move.
+fn expect_even_wear(shape: Geometry, counts: [Int], free: Int, pinned: [Str]) {
+  var erases = List.filled_by(counts.size, block => Flash.erase_counts[block] - counts[block])
+  for path in pinned {
+    for pair in pairs_of(shape, path) { (erases[pair.first], erases[pair.second]) = (0, 0) }
+  }
+
+  expect (erases.max() else 0) <= 3 * erases.sum() / free
 }

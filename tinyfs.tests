@@ -6,6 +6,15 @@ type Small = Volume<8, 2>
 
 with Flash = RamFlash.new(geometry)
 
+// Makes a volume that has just been mounted take the blocks that the version without a wear limit
+// would have taken.
+pub fn act_as_old_version<n, m>(edit volume: Volume<n, m>) fails Error {
+  var seed = u32(0)
+  tree.each_pair(edit volume.store, (edit _, pair) => { seed ^= pair.checksum })
+  volume.lookahead = Lookahead.new(volume.geometry().block_count, seed)
+  volume.set_wear_limit(none)
+}
+
 test "a blank chip has to be formatted, and then only the root is in use" {
   expect Small.mount(geometry) fails :not_formatted
   _ = Small.format(geometry)

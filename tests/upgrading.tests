@@ -1,11 +1,11 @@
-// Chips that were written by the last version without a wear limit. Each is made again here, and
-// has to have the hash that it had under that version.
+// Chips that were written by the last version without a wear limit. Each is made again here, with
+// that version's choice of blocks, and has to have the hash that it had under that version.
 
 import codec
 import sha256 { Sha256 }
 import ../flash { Flash, Geometry }
 import ../ram_flash { RamFlash }
-import ../tinyfs { Volume }
+import ../tinyfs { Volume, act_as_old_version }
 import ./helpers { load }
 import ./layout { has_root_moved }
 
@@ -18,12 +18,13 @@ fn old_chip(shape: Geometry, wakes: Size) -> RamFlash {
   var chip = RamFlash.new(shape)
   with Flash = edit chip {
     var volume = Storage.format(shape)
-    volume.set_wear_limit(none)
+    act_as_old_version(edit volume)
     for path in ["/a", "/a/b", "/a/b/x", "/a/b/y"] { volume.make_directory(path) }
     volume.save("/a/b/x/f", "x")
     volume.save("/a/b/y/f", "y")
     for wake in 1..=wakes {
       volume.remount()
+      act_as_old_version(edit volume)
       volume.save("/boots", u32(wake).le_bytes())
     }
   }
@@ -38,7 +39,7 @@ fn old_chip_with_cut_rename(writes: Size) -> RamFlash {
   chip.cut_power_after(writes, :first_half)
   with Flash = edit chip {
     var volume = Storage.mount(small_geometry)
-    volume.set_wear_limit(none)
+    act_as_old_version(edit volume)
     expect volume.rename("/a/b/x", "/a/z") fails :flash_failed
   }
 

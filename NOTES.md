@@ -1,7 +1,10 @@
 # Notes
 
 ## Open questions
-None.
+- **Must wakes that commit nothing spread their wear too?** A mount chooses its first block from what has
+  been committed. So if every wake writes a file and then discards it, or loses power before the sync, each
+  erases the same blocks, on an empty chip too. Doing better would take a random number from the firmware, or
+  a write before the first block is taken. So rule 11 leaves these wakes out, and README.md says so.
 
 ## Rules that must always hold
 1. After a power cut, each of my files holds what I last synced, or the whole update that I was
@@ -18,6 +21,8 @@ None.
 9. A power cut at any point of a move, or of the recovery from it, leaves the whole tree as it was before
    my call or after it, with no block lost or shared, and no byte programmed twice.
 10. Moving uses no heap, and the same memory however large, wide or deep the volume is.
+11. Restarting doesn't make a few of my free blocks wear out long before the others, wherever they lie and
+    at any buffer size. That's for wakes that commit something, with a tenth of the chip or more free.
 
 ## Other rules
 - A new file doesn't exist until it's first synced, so a cut never leaves an empty one in its place.
@@ -62,4 +67,5 @@ None.
   frees any. Blocks that only an open file has aren't free. Without room the call goes ahead, and nothing moves.
 - Once the root has moved, blocks 0 and 1 stay in use until the next format. No other move costs space.
 - A move changes no path, contents or error, and open files and listings carry on through it.
+- Which free block a call takes isn't promised, and may differ between versions. The format doesn't.
 - A version from before the wear limit can use a volume until something on it has moved.

@@ -11,7 +11,7 @@ with Flash = RamFlash.new(geometry)
 pub fn act_as_old_version<n, m>(edit volume: Volume<n, m>) fails Error {
   var seed = u32(0)
   tree.each_pair(edit volume.store, (edit _, pair) => { seed ^= pair.checksum })
-  volume.lookahead = Lookahead.new(volume.geometry().block_count, seed)
+  volume.lookahead = Lookahead.at(volume.geometry().block_count, seed)
   volume.set_wear_limit(none)
 }
 

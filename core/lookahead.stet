@@ -2,9 +2,11 @@
 // the volume, and when that runs out, it slides on and is filled by marking every block in use.
 //
 // A block that's freed is only noticed when the window next comes round, which spreads the wear.
+// Nothing records where the last mount left off either, so each starts from a random free block.
 
 import ../flash { BlockCount }
 import ./errors { Error }
+import ./sample { Sample }
 
 pub type Lookahead<n> {
   block_count: BlockCount,
@@ -17,10 +19,15 @@ pub type Lookahead<n> {
   // The window's first `next` blocks have already been considered.
   next: Size = 0,
 
+  // Until the first block has been chosen, the marks go to this as well.
+  sample: Sample? = none,
+
   // The blocks that have been marked since the window last slid, and those that were handed out.
   marked: ProofOnly<List<u32>> = proof_only([]),
   given: ProofOnly<List<u32>> = proof_only([]),
 } where n > 0 and start < block_count and next <= size <= min(8 * n, block_count)
+  claim if @sample is some(sample) { sample.block_count == @block_count }
+
   // The bitmap agrees with the marks, and the search is past every block that was handed out.
   claim every at in 0..@size {
     is_set(@is_used, at) == @marked.has(u32(wrapped(@start + at, @block_count)))
@@ -32,11 +39,19 @@ spec fn wrapped(block: Int, block_count: Int) -> Int {
   if block < block_count { block } else { block - block_count }
 }
 
-// The seed chooses where to begin, so that each mount doesn't wear the same blocks.
+// The seed chooses which free block to begin with, so that each mount doesn't wear the same ones.
 pub fn Lookahead.new(block_count: BlockCount, seed: u32) -> Lookahead<n> {
   require n > 0
 
-  Lookahead { block_count, start: Int(seed) % block_count, is_used: [0; n] }
+  Lookahead { ..Lookahead<n>.at(block_count, seed), sample: Sample.new(block_count, seed) }
+}
+
+// Begins with the first free block from this one on. For a random `start`, that would favor the
+// blocks that follow a long run of used ones.
+pub fn Lookahead.at(block_count: BlockCount, start: u32) -> Lookahead<n> {
+  require n > 0
+
+  Lookahead { block_count, start: Int(start) % block_count, is_used: [0; n] }
 }
 
 // `mark_all` has to mark every block that's in use, including those handed out earlier that the
@@ -48,6 +63,17 @@ pub fn Lookahead.allocate(edit self, mark_all: fn(edit Lookahead<n>) fails Error
   }
 
   // If `mark_all` fails, the window is left used up, since its bitmap can't be trusted.
+  claim if fails { @next == @size }
+
+  if @sample is not none { @choose_start(mark_all) }
+  @search(mark_all)
+}
+
+fn Lookahead.search(edit self, mark_all: fn(edit Lookahead<n>) fails Error) -> u32 {
+  claim if succeeds {
+    result < @block_count and not @marked.has(result) and @given.count_of(result) == 1
+  }
+
   claim if fails { @next == @size }
 
   spec first = wrapped(@start + @size, @block_count)
@@ -87,6 +113,16 @@ pub fn Lookahead.allocate(edit self, mark_all: fn(edit Lookahead<n>) fails Error
   }
 }
 
+// Goes to the sample's choice, if it has one. The same walk fills a window, so it takes a second
+// walk only if the choice lies outside that.
+fn Lookahead.choose_start(edit self, mark_all: fn(edit Lookahead<n>) fails Error) {
+  @slide()
+  mark_all(edit self)
+  block = @sample.take()?.choose() else u32(@start)
+  position = @position_of(block)
+  if position < @size { @next = position } else { (@start, @size, @next) = (block, 0, 0) }
+}
+
 // Space is only said to have run out if every block of the volume was marked during the search.
 fn no_space(_block_count: BlockCount, _seen: ProofOnly<List<u32>>) -> Error {
   proved require every block in 0.._block_count { _seen.has(u32(block)) }
@@ -97,7 +133,7 @@ fn no_space(_block_count: BlockCount, _seen: ProofOnly<List<u32>>) -> Error {
 // Whether `mark_all` leaves at least this many blocks unmarked. The count has a bitmap of its own,
 // and begins here because the free blocks are likely to lie ahead.
 pub fn Lookahead.has_free(self, wanted: Size, mark_all: fn(edit Lookahead<n>) fails Error) -> Bool {
-  var window = Lookahead<n>.new(@block_count, @block_at(@next)), missing = wanted, searched = 0
+  var window = Lookahead<n>.at(@block_count, @block_at(@next)), missing = wanted, searched = 0
   while missing > 0 and searched < @block_count {
     decreases @block_count - searched
 
@@ -123,9 +159,10 @@ pub fn Lookahead.mark(edit self, block: u32) {
     @is_marked(at) == ((old self).is_marked(at) or @block_at(at) == block)
   }
 
+  position = @position_of(block)
   @marked = proof_only(@marked + [block])
   if block >= @block_count { return }
-  position = if block >= @start { Int(block) - @start } else { Int(block) + @block_count - @start }
+  if edit @sample is some(sample) { sample.mark(block) }
   if position < @size { @is_used[position / 8] |= u8(1) << (position % 8) }
 }
 
@@ -169,6 +206,10 @@ fn Lookahead.is_marked(self, position: Size) -> Bool {
 
 spec fn is_set(bitmap: [u8], position: Int) -> Bool {
   0 <= position < 8 * bitmap.size and (bitmap[position / 8] & (u8(1) << (position % 8))) != 0
+}
+
+fn Lookahead.position_of(self, block: u32) -> Size {
+  if block >= @start { Int(block) - @start } else { Int(block) + @block_count - @start }
 }
 
 fn Lookahead.block_at(self, position: Size) -> u32 {

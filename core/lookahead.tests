@@ -31,14 +31,17 @@ test "it hands out only free blocks, and refuses only when there are none" (
 }
 
 test "it goes round the whole volume before it reuses a block" {
-  var lookahead = Lookahead<1>.new(20, 17)
-  for turn in 0..45 { expect allocate_one(edit lookahead, []) == (17 + turn) % 20 }
+  var lookahead = Lookahead<1>.new(20, u32(each(0..20)))
+  first = Int(allocate_one(edit lookahead, []))
+  for turn in 1..45 {
+    expect allocate_one(edit lookahead, []) == (first + turn) % 20
+  }
 }
 
 test "a window whose marking failed isn't used" {
-  var lookahead = Lookahead<1>.new(8, 0)
+  var lookahead = each(Lookahead<1>.at(8, 0), Lookahead<1>.new(8, 0))
   expect lookahead.allocate((edit _) => fail Error.corrupt) fails :corrupt
-  expect allocate_one(edit lookahead, [0, 1]) == 2
+  expect allocate_one(edit lookahead, [0, 1, 3, 4, 5, 6, 7]) == 2
 }
 
 test "each free block is counted once, however the windows fall" (used: List<u8>, seed: u32) {

@@ -128,6 +128,20 @@ test "a mount reads only the pairs, however large the files are" {
   expect Flash.usage.reads - before.reads <= 5 and Flash.usage.bytes_read - before.bytes_read <= 384
 }
 
+test "counters in two directories don't keep going back to the same blocks" {
+  set_time_limit(120s)
+  var volume = Storage.format(geometry)
+  for path in ["/a", "/b"] { volume.make_directory(path) }
+  counts = copy Flash.erase_counts
+  for wake in 1..=2000 {
+    volume = Storage.mount(geometry)
+    volume.set_wear_limit(none)
+    for path in ["/a/boots", "/b/boots"] { volume.save(path, u32(wake).le_bytes()) }
+  }
+
+  expect_even_wear(geometry, counts, free: 250, pinned: ["/a", "/b"])
+}
+
 // Small blocks keep these tests quick.
 fn any_geometry(edit rng: Rng) -> Geometry {
   Geometry { block_size: 256, block_count: rng.between(120, 400) }

@@ -202,8 +202,31 @@ test "no free block gets three times its share of the erases, wherever it lies" 
   }
 }
 
+test "no free block gets three times its share, whichever files each wake saves" (seed: u64) {
+  set_time_limit(120s)
+  var rng = random.new(seed)
+  shape = Geometry { block_size: 256, block_count: rng.between(32, 64) }
+  with Flash = RamFlash.new(shape) {
+    var volume = Storage.format(shape), directories: List<Text> = [""]
+    for i in 0..rng.between(1, 4) {
+      directories.push("{directories[rng.below(directories.size)]}/{i}")
+      volume.make_directory(directories[i + 1])
+    }
+
+    busy = rng.sample(directories, rng.between(1, directories.size))
+    (counts, free) = (copy Flash.erase_counts, shape.block_count - volume.used_blocks())
+    for _ in 0..16 * free / busy.size {
+      volume = Storage.mount(shape)
+      volume.set_wear_limit(none)
+      for directory in busy { volume.save("{directory}/state", "same") }
+    }
+
+    expect_even_wear(shape, counts, free, pinned: busy)
+  }
+}
+
 // Leaves out the blocks of the `pinned` directories, which are written but don't move.
-fn expect_even_wear(shape: Geometry, counts: [Int], free: Int, pinned: [Str]) {
+fn expect_even_wear(shape: Geometry, counts: [Int], free: Int, pinned: [Text]) {
   var erases = List.filled_by(counts.size, block => Flash.erase_counts[block] - counts[block])
   for path in pinned {
     for pair in pairs_of(shape, path) { (erases[pair.first], erases[pair.second]) = (0, 0) }

@@ -18,6 +18,7 @@ import ./core/lookahead { Lookahead }
 import ./core/moves
 import ./core/record { Address, Contents, Identity, Place, Record }
 import ./core/relocation
+import ./core/sample
 import ./core/skip_list { FileSize, SkipList }
 import ./core/store { Store, anchor }
 import ./core/tree
@@ -162,7 +163,7 @@ fn Volume.survey(edit self) -> (u32, u32) {
   var last_epoch = store.no_epoch, seed = u32(0), generation = @generation
   tree.walk(edit @store, relocation.mend_parent, (edit _, pair) => {
     note_epoch(edit last_epoch, pair)
-    seed ^= pair.checksum
+    seed = sample.mix(seed, pair.checksum)  // With XOR, what two pairs share would cancel out.
     generation = relocation.generation_after(generation, pair)
   })
 

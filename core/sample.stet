@@ -48,7 +48,7 @@ fn Sample.drawn(self, span: Span) -> Int {
 
 // Hashes two numbers, so that a change to either changes each bit half the time. The last steps are
 // MurmurHash3's.
-fn mix(seed: u32, value: u32) -> u32 {
+pub fn mix(seed: u32, value: u32) -> u32 {
   var hash = seed +% value *% 0x9e37_79b9
   hash = (hash ^ (hash >> 16)) *% 0x85eb_ca6b
   hash = (hash ^ (hash >> 13)) *% 0xc2b2_ae35

@@ -1,5 +1,6 @@
 // How evenly a chip wears. A wake is a new mount and then one call.
 
+import random
 import ../flash { Flash, Geometry }
 import ../ram_flash { RamFlash }
 import ../tinyfs { Volume }
@@ -142,11 +143,12 @@ test "a listing doesn't stray into a directory that has its own one's old path a
 
     volume.set_wear_limit(none)
     volume.rename("/d", "/old")
-    for attempt in 0..200 {
+    var rng = random.new(1)
+    for _ in 0..200 {
       volume.make_directory("/d")
       if pairs_of(shape, "/d") == origin { break }
       volume.remove("/d")
-      volume.save("/other", List.filled(attempt % 2, u8(0)))  // This varies which blocks pair up.
+      volume.save("/other", List.filled(rng.below(2), u8(0)))  // This varies which blocks pair up.
     }
 
     expect pairs_of(shape, "/d") == origin

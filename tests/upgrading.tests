@@ -6,7 +6,7 @@ import sha256 { Sha256 }
 import ../flash { Flash, Geometry }
 import ../ram_flash { RamFlash }
 import ../tinyfs { Volume, act_as_old_version }
-import ./helpers { load }
+import ./helpers { load, pattern }
 import ./layout { has_root_moved }
 
 const geometry = Geometry { block_size: 4096, block_count: 256, program_size: 16 }
@@ -66,6 +66,22 @@ test "an old chip mounts with every file intact, and starts to spread its wear" 
 
     volume.remount()
     for name in ["x", "y"] { expect load(edit volume, "/a/b/{name}/f") == name.bytes }
+  }
+}
+
+test "an old chip with a large file gets even wear without a format" {
+  set_time_limit(120s)
+  with Flash = old_chip(geometry, 1000) {
+    var volume = Storage.mount(geometry)
+    act_as_old_version(edit volume)
+    volume.save("/firmware", pattern(700_000))
+
+    before = copy Flash.erase_counts
+    for wake in 1..=10_000 { Storage.mount(geometry).save("/boots", u32(wake).le_bytes()) }
+    for block, count in Flash.erase_counts { expect count - before[block] <= 1000 }
+
+    volume.remount()
+    expect load(edit volume, "/firmware") == pattern(700_000)
   }
 }
 

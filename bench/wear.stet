@@ -1,8 +1,8 @@
-// Measures how 10,000 wakes wear a 1 MiB chip. A wake is a new mount and then one call.
+// Measures how 10,000 wakes wear a chip. A wake is a new mount and then one call.
 
 import tinyfs { Volume, WearLimit }
-import tinyfs/flash { Flash, Geometry }
-import tinyfs/ram_flash { RamFlash }
+import tinyfs/flash { BlockCount, Flash, Geometry }
+import tinyfs/ram_flash { RamFlash, Usage }
 
 type Storage = Volume<256, 2>
 
@@ -34,6 +34,37 @@ fn run(job: Job, limit: WearLimit?) {
   }
 }
 
+// The blocks of a chip, and the size of a file on it that never changes.
+const crowds: List<(BlockCount, Size)> = [
+  (84, 0),
+  (256, 700_000),
+  (35, 0),
+  (256, 900_000),
+  (4096, 8 << 20),
+  (4096, 16_540_000),
+  (4096, 16_650_000),
+]
+
+fn measure_beside(block_count: BlockCount, size: Size) -> List<Int> {
+  shape = Geometry { ..geometry, block_count }
+  var chip = RamFlash.new(shape)
+  used = with Flash = edit chip {
+    var volume = Storage.format(shape)
+    volume.save("/firmware", List.filled(size, u8(1)))
+    volume.used_blocks()
+  }
+
+  before = copy chip.erase_counts
+  chip.usage = Usage {}
+  with Flash = edit chip {
+    for wake in 0..10_000 { Storage.mount(shape).save("/boots", u32(wake).le_bytes()) }
+  }
+
+  most = List.filled_by(block_count, block => chip.erase_counts[block] - before[block]).max() else 0
+  free = block_count - used
+  [block_count, free, most, chip.usage.erases / free, chip.usage.bytes_read / 10_000]
+}
+
 fn main() {
   Console.print(row("", ["limit", "most worn", "anchor", "median", "all erases"]))
   for job in Job.all {
@@ -46,6 +77,12 @@ fn main() {
       name = limit.map(erases => erases.with_commas()) else "none"
       Console.print(row(job.title, [name] + numbers.map(number => number.with_commas())))
     }
+  }
+
+  Console.print(row("", ["blocks", "free", "most worn", "even share", "bytes read"]))
+  for (block_count, size) in crowds {
+    numbers = measure_beside(block_count, size)
+    Console.print(row("beside {size.with_commas()}", numbers.map(number => number.with_commas())))
   }
 }
 

@@ -64,13 +64,14 @@ which closes the old Files. With a new Volume from `mount`, an old File could re
 - **A file** is a list of blocks that point backward at power-of-two distances. A change builds new
   blocks beside the old, and one commit switches to them (core/skip_list.stet, core/draft.stet).
 - **Free blocks** are found by walking the tree through a bitmap of one buffer's size. The walk needs
-  no stack (core/lookahead.stet, core/tree.stet).
+  no stack (core/lookahead.stet, core/tree.stet). They're taken in turn round the chip, from one that
+  each mount chooses at random when it first needs a block (core/sample.stet).
 - **A worn pair** is copied to free blocks, and one commit switches to the copy. Its subdirectories are
   then told, by the next mount if the power fails first. Once the root has moved, blocks 0 and 1 are an
   *anchor* that only says where it is (core/relocation.stet, volume/wear.stet).
 
 ## What it costs
-On x86-64, a `Volume<256, 2>` takes 4.3 KiB and a `Volume<64, 1>` 3.1 KiB. Saving and renaming files on
+On x86-64, a `Volume<256, 2>` takes 3.6 KiB and a `Volume<64, 1>` 2.2 KiB. Saving and renaming files on
 the first took 4.5 KiB of stack, and 5.9 KiB when a pair moved. Stet has no target for a 32-bit processor
 yet, so it has only run on a desktop.
 
@@ -79,10 +80,10 @@ job takes at most about a tenth of a second in memory, so on a real chip the fla
 
 | Job | KiB read | KiB programmed | Erases |
 |-|-:|-:|-:|
-| Write an 8 MiB file | 16 | 8,226 | 2,058 |
+| Write an 8 MiB file | 8 | 8,226 | 2,058 |
 | Read 16 bytes of it at 10,000 places | 2,691 | 0 | 0 |
 | Append and sync 10,000 records of 32 bytes | 320 | 472 | 118 |
-| Create 1,000 small files in one directory | 32,233 | 141 | 1,019 |
+| Create 1,000 small files in one directory | 32,254 | 141 | 1,019 |
 | Mount all that | 32 | 0 | 0 |
 
 - A directory takes at least two blocks, and a file that isn't empty at least one.
@@ -92,13 +93,16 @@ job takes at most about a tenth of a second in memory, so on a real chip the fla
   ends partway through a program unit. So keep a log open, and make its records whole units. They
   line up if a unit is a power of two, and at most a sixteenth of a block.
 - Finding a name reads through its directory.
+- Taking the first block after a mount walks the tree once, or often twice if the chip has more blocks
+  than a buffer has bits. With less than a tenth of the chip free, it may take more walks.
 
 File contents have no checksum, and bad blocks aren't replaced. If a directory's log decays, that looks
 like a power cut, so it may go back to an earlier state without an error. A chip keeps one block size.
 
 ## Wear
-Wear is spread over the free blocks. A file takes new ones when it changes, and a directory's pair moves
-when it reaches the **wear limit**. What never changes stays where it is.
+Wear is spread over the free blocks, wherever they lie and however often you restart. A file takes new
+ones when it changes, and a directory's pair moves when it reaches the **wear limit**. What never changes
+stays where it is.
 
 `volume.set_wear_limit(500)` takes a whole number of 4 or more. With `none`, nothing moves. The limit
 isn't stored on the chip, so it's 100 after each `mount` or `format`, but `remount` keeps it.
@@ -112,15 +116,33 @@ makes one call.
 
 | Call | Limit | Most worn block | Block 0 or 1 | Median block | All blocks |
 |-|-:|-:|-:|-:|-:|
-| Save /boots | none | 5,001 | 5,001 | 37 | 20,002 |
-| | 100 | 337 | 125 | 44 | 20,152 |
-| | 20 | 153 | 152 | 80 | 20,791 |
-| | 4 | 837 | 837 | 90 | 25,000 |
-| Save /a/b/boots, beside two subdirectories | none | 5,001 | 2 | 39 | 20,012 |
-| | 100 | 336 | 2 | 44 | 20,262 |
+| Save /boots | none | 5,001 | 5,001 | 40 | 20,002 |
+| | 100 | 333 | 125 | 43 | 20,152 |
+| | 20 | 163 | 152 | 79 | 20,791 |
+| | 4 | 837 | 837 | 93 | 25,000 |
+| Save /a/b/boots, beside two subdirectories | none | 5,001 | 2 | 41 | 20,012 |
+| | 100 | 340 | 2 | 44 | 20,262 |
 | Rename between two directories | none | 5,002 | 5,002 | 0 | 30,012 |
-| | 100 | 400 | 125 | 100 | 30,462 |
+| | 100 | 600 | 125 | 100 | 30,462 |
 
+These are for 10,000 saves of /boots at the default limit, each after a mount, beside a file that never
+changes. A pair gives each of its blocks 100 erases before it moves on, so chance puts some above their share.
+
+| Blocks | The other file's bytes | Free blocks | Most worn block | An even share | Bytes read in a wake |
+|-:|-:|-:|-:|-:|-:|
+| 84 | 0 | 82 | 521 | 245 | 794 |
+| 256 | 700,000 | 82 | 512 | 245 | 1,485 |
+| 35 | 0 | 33 | 959 | 610 | 794 |
+| 256 | 900,000 | 33 | 907 | 610 | 1,683 |
+| 4,096 | 8,388,608 | 2,037 | 206 | 9 | 13,290 |
+| 4,096 | 16,540,000 | 39 | 768 | 516 | 25,399 |
+| 4,096 | 16,650,000 | 12 | 3,795 | 1,679 | 25,498 |
+
+- **With less than a tenth of the chip free, wear may be less even,** as in the last row. A mount chooses
+  among a sample of up to 256 blocks, and if none of those is free, it favors a block that follows a long
+  run of used ones. On a chip of 256 blocks or fewer, the sample has them all.
+- **Wakes that commit nothing take the same blocks,** since the choice comes from what has been committed.
+  That matters if every wake writes a file and then discards it, or loses power before the sync.
 - **Erases.** A move erases its two new blocks. It also commits to the pair that leads to it, and to each
   subdirectory in it, or to all of the directory's if it's the first pair. Each commit may take an erase.
 - **At a very low limit, blocks 0 and 1 may be the most worn,** as may a busy directory's idle parent and
@@ -156,7 +178,8 @@ and back, so all that depends on reading what was written is only tested.
 - **Free blocks.** The allocator never returns a block that was marked or handed out since its window
   last slid, and the tree is walked after each slide. It says that there's no space only once every
   block has been marked in that search. Adding bytes to a file erases only the block that the allocator
-  has just returned. That the walk marks just the blocks in use is tested.
+  has just returned. That the walk marks just the blocks in use, and how evenly blocks are chosen, are
+  tested.
 - **Half a block.** A lookup offers a pair for a new entry only if that keeps it within half a block,
   and calls for a split only if no pair that it read has room. A rename to a new name in the same
   directory stays in its pair just when it fits. These go by a pair's running total. That the total
@@ -187,8 +210,12 @@ and back, so all that depends on reading what was written is only tested.
 - **Wear.** With plenty of room, random calls have to move just the due pairs that they write to, going by
   the chip's own counts. The root is tried with seven and with eight blocks to spare. The tests of
   listings, results, space and damage below also run with a limit of 4.
-- **Older volumes.** With no limit, sample chips get the very bytes that the version before gave them.
-  They then mount and move, even with a rename cut off.
+- **Restarts.** On random layouts with a tenth or more free, and with wakes that save to any set of
+  directories, no free block may get over three times its share of the erases. That's tried for files and
+  for moving pairs, with buffers of 1 to 256 bytes. Runs of 10,000 wakes beside large files have limits on
+  their erases and reads, and the choice of a first block is tried on chips up to the largest.
+- **Older volumes.** Given its choice of blocks and no limit, sample chips get the very bytes that the version
+  without a limit gave them. They then mount and move, even with a rename cut off.
 - **Formats.** After runs of cut-off formats that change the count of blocks or the program size, what
   mounts has to be the whole old volume or empty. After a whole format, only its geometry mounts.
 - **No byte is programmed twice.** RamFlash panics if one is, even after a cut that left no trace, or

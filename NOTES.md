@@ -1,10 +1,7 @@
 # Notes
 
 ## Open questions
-- **Must wakes that commit nothing spread their wear too?** A mount chooses its first block from what has
-  been committed. So if every wake writes a file and then discards it, or loses power before the sync, each
-  erases the same blocks, on an empty chip too. Doing better would take a random number from the firmware, or
-  a write before the first block is taken. So rule 11 leaves these wakes out, and README.md says so.
+None.
 
 ## Rules that must always hold
 1. After a power cut, each of my files holds what I last synced, or the whole update that I was
@@ -23,6 +20,7 @@
 10. Moving uses no heap, and the same memory however large, wide or deep the volume is.
 11. Restarting doesn't make a few of my free blocks wear out long before the others, wherever they lie and
     at any buffer size. That's for wakes that commit something, with a tenth of the chip or more free.
+12. A volume that I mount read-only never asks my chip to program or erase anything.
 
 ## Other rules
 - A new file doesn't exist until it's first synced, so a cut never leaves an empty one in its place.
@@ -52,7 +50,12 @@
 - A chip keeps one block size. If it doesn't, a cut can let the old size find a stale root.
 - A split moves no older entries. The entry that would overfill half a block starts the new pair.
 - The first change to a pair after a mount compacts it, since torn bytes may still read as erased.
-- Mounting writes only to finish a rename or a pair's move that was cut off. It never starts a move.
+- An ordinary mount writes only to finish a rename or a pair's move that was cut off. It never starts a move.
+- A read-only mount gives the answers that an ordinary one would, even if a rename or a move was cut off. It
+  leaves those on the chip for the next ordinary mount to finish.
+- On a read-only volume, a call that would change it fails with `:read_only` before any other failure, even
+  `:flash_failed`, and closes nothing. But writing to or resizing a reader still closes that reader.
+- A volume stays read-only through any remount, even one that fails. Its wear limit has no effect.
 - A format that's cut off leaves the old volume or an empty one. If it changes the geometry, it may also
   leave a chip that's `:wrong_geometry` for both, until it's formatted again. A first format that's cut
   off leaves the chip `:not_formatted` or empty.
@@ -67,5 +70,6 @@
   frees any. Blocks that only an open file has aren't free. Without room the call goes ahead, and nothing moves.
 - Once the root has moved, blocks 0 and 1 stay in use until the next format. No other move costs space.
 - A move changes no path, contents or error, and open files and listings carry on through it.
+- Wakes that commit nothing may take the same blocks each time. The owner accepts that as a limit.
 - Which free block a call takes isn't promised, and may differ between versions. The format doesn't.
 - A version from before the wear limit can use a volume until something on it has moved.

@@ -9,6 +9,7 @@ const sample_size = 32
 
 pub type Device<n> {
   pub readonly geometry: Geometry,
+  pub readonly is_read_only: Bool,
   cache: [u8; n],
   cached_block: u32 = 0,
   cached_start: Size = 0,
@@ -19,10 +20,10 @@ pub type Device<n> {
   erased_byte: u8? = none,
 } where n > 0 and n % geometry.program_size == 0 and cached_size <= n
 
-pub fn Device.new(geometry: Geometry) -> Device<n> {
+pub fn Device.new(geometry: Geometry, is_read_only: Bool = false) -> Device<n> {
   require n > 0 and n % geometry.program_size == 0
 
-  Device { geometry, cache: [0; n] }
+  Device { geometry, is_read_only, cache: [0; n] }
 }
 
 // Refuses all later calls. After a fault nobody knows how much was written, and only a new mount
@@ -31,6 +32,10 @@ pub fn Device.halt(edit self) { @is_halted = true }
 
 pub fn Device.check_running(self) {
   if @is_halted { fail Error.flash_failed }
+}
+
+pub fn Device.check_writable(self) {
+  if @is_read_only { fail Error.read_only }
 }
 
 // Block numbers come from the flash itself, so one that's out of range means damage.
@@ -129,6 +134,7 @@ fn Device.program(edit self, block: u32, offset: Size, bytes: [u8]) {
 }
 
 fn Device.prepare_to_change(edit self, block: u32) {
+  @check_writable()
   @check_running()
   @check_block(block)
   if block == @cached_block { @cached_size = 0 }

@@ -61,3 +61,16 @@ test "after a fault the device stays stopped, even if the chip recovers" {
   expect device.erase(1) fails :flash_failed
   expect device.read(0, 0, edit byte) fails :flash_failed
 }
+
+test "a read-only device refuses to erase or program, and goes on reading" {
+  var writable = Device<16>.new(geometry), byte = [u8(0); 1]
+  var writer = writable.erase(1), device = Device<16>.new(geometry, is_read_only: true)
+  before = Flash.usage
+  expect device.erase(1) fails :read_only
+  writer.put(edit device, [7])
+  expect writer.flush(edit device) fails :read_only
+  expect Flash.usage == before
+
+  device.read(1, 0, edit byte)
+  expect byte == [0xff]
+}

@@ -16,7 +16,7 @@ pub table Error   | message: Str {
   file_too_large  | "a file can't reach 4 GiB"
   busy            | "a file there is open for writing"
   too_many_files  | "too many files are open"
-  read_only       | "the file was opened only for reading"
+  read_only       | "the file or the volume is read-only"
   closed          | "the file is closed"
 }
 

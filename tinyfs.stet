@@ -76,15 +76,27 @@ pub fn Volume.mount(geometry: Geometry) -> Volume<n, max_open> fails Error uses 
   volume
 }
 
+// Like `mount`, but the volume never programs or erases the chip. A call that would change it fails
+// with `:read_only`, before any other failure.
+pub fn Volume.mount_read_only(geometry: Geometry) -> Volume<n, max_open> fails Error uses Flash {
+  require n > 0 and n % geometry.program_size == 0
+
+  claim terminates
+
+  var volume = Volume<n, max_open>.unmounted(geometry, is_read_only: true)
+  volume.remount()
+  volume
+}
+
 // Starts again from what's on the chip, as after a restart, and so closes all files without
-// syncing them. Call it to recover from `:flash_failed`.
+// syncing them. Call it to recover from `:flash_failed`. A read-only volume stays read-only.
 pub fn Volume.remount(edit self) fails Error uses Flash {
   require n > 0
 
   claim terminates
   claim never uses Store.duplicate  // It never starts a move.
 
-  @store = Store.new(Device.new(@geometry()))
+  @store = Store.new(Device.new(@geometry(), @is_read_only()))
   for edit open in @files { open = OpenFile.unused() }
   @removals += 1
   @is_crowded = false
@@ -96,6 +108,8 @@ pub fn Volume.remount(edit self) fails Error uses Flash {
 
 pub fn Volume.geometry(self) -> Geometry { @store.device.geometry }
 
+pub fn Volume.is_read_only(self) -> Bool { @store.device.is_read_only }
+
 // Counts the blocks that directories and synced files use, by walking the whole tree.
 pub fn Volume.used_blocks(edit self) -> Int fails Error uses Flash {
   claim terminates
@@ -105,11 +119,11 @@ pub fn Volume.used_blocks(edit self) -> Int fails Error uses Flash {
   count
 }
 
-fn Volume.unmounted(geometry: Geometry) -> Volume<n, max_open> {
+fn Volume.unmounted(geometry: Geometry, is_read_only: Bool = false) -> Volume<n, max_open> {
   require n > 0 and n % geometry.program_size == 0
 
   Volume {
-    store: Store.new(Device.new(geometry)),
+    store: Store.new(Device.new(geometry, is_read_only)),
     lookahead: Lookahead.new(geometry.block_count, 0),
     files: [OpenFile.unused(); max_open],
   }

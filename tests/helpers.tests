@@ -46,3 +46,16 @@ pub Blank is Flash {
     Flash.program(block, offset, masked)
   }
 }
+
+// Passes reads on to the chip, and panics if it's so much as asked to write.
+pub data WriteProtection {}
+
+pub WriteProtection is Flash {
+  forward read
+
+  fn program(self, _block: u32, _offset: Size, _bytes: [u8]) fails Fault {
+    panic("a write-protected chip is programmed")
+  }
+
+  fn erase(self, _block: u32) fails Fault { panic("a write-protected chip is erased") }
+}

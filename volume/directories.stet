@@ -29,6 +29,7 @@ pub fn Volume.stat(edit self, path: Str) -> Kind? fails Error uses Flash {
 pub fn Volume.make_directory(edit self, path: Str) fails Error uses Flash {
   claim terminates
 
+  @store.device.check_writable()
   key = directory.resolve(edit @store, path) else fail :already_exists
   :absent(vacancy) = directory.lookup(edit @store, key) else fail :already_exists
   @check_not_being_written(key)
@@ -48,6 +49,7 @@ pub fn Volume.make_directory(edit self, path: Str) fails Error uses Flash {
 pub fn Volume.remove(edit self, path: Str) fails Error uses Flash {
   claim terminates
 
+  @store.device.check_writable()
   key = directory.resolve(edit @store, path) else fail :invalid_path
   :present(found) = directory.lookup(edit @store, key) else fail :not_found
   @check_not_being_written(key)

@@ -41,6 +41,7 @@ fn OpenFile.unused() -> OpenFile<n> { OpenFile { draft: Draft.new(SkipList {}) }
 pub fn Volume.open(edit self, path: Str, mode: Mode) -> File fails Error uses Flash {
   claim terminates
 
+  if mode != :read { @store.device.check_writable() }
   key = directory.resolve(edit @store, path) else fail :is_a_directory
   var place: Place? = none, synced = SkipList {}
   match directory.lookup(edit @store, key) {

@@ -5,6 +5,7 @@ part of tinyfs
 pub fn Volume.rename(edit self, from: Str, to: Str) fails Error uses Flash {
   claim terminates
 
+  @store.device.check_writable()
   old_key = directory.resolve(edit @store, from) else fail :invalid_path
   :present(source) = directory.lookup(edit @store, old_key) else fail :not_found
 

@@ -22,6 +22,7 @@ const no_pairs: Pairs = [none; 4]
 fn just(pair: Address) -> Pairs { [pair, none, none, none] }
 
 // With none, nothing moves. The limit is 100 after `mount` or `format`, and `remount` keeps it.
+// On a read-only volume it has no effect.
 pub fn Volume.set_wear_limit(edit self, limit: WearLimit?) { @erase_limit = limit }
 
 pub fn Volume.wear_limit(self) -> WearLimit? { @erase_limit }

@@ -46,6 +46,8 @@ None.
 - Torn bytes have to read the same every time until they're erased.
 - Decay needn't be told from a cut. One flipped bit can silently take a directory back to an earlier state
   or to blocks that it has left, be copied under a good checksum, or make the whole volume `:corrupt`.
+- If decay leaves two directories with outdated links to their parents, one inside the other, a read-only
+  mount is `:corrupt` until an ordinary one has mended them. Power cuts alone can't cause that.
 - An open file or a listing is used only with the Volume that it came from. `remount` keeps the Volume.
 - A chip keeps one block size. If it doesn't, a cut can let the old size find a stale root.
 - A split moves no older entries. The entry that would overfill half a block starts the new pair.

@@ -46,14 +46,20 @@ fn redirect_root<n>(edit store: Store<n>, root: Pair, to: Address) {
   store.root = to
 }
 
-// Takes step 3 for a directory whose entry is at `place`. Any other wrong place means damage.
+// Takes step 3 for a directory whose entry is at `place`.
 pub fn mend_parent<n>(edit store: Store<n>, child: Address, place: Place) {
+  check_left_behind(edit store, child, place)
+  store.commit(child, [:parent(place)])
+}
+
+// Checks that a directory records where `place` was before step 2. Any other wrong place means
+// damage.
+pub fn check_left_behind<n>(edit store: Store<n>, child: Address, place: Place) {
   recorded = store.load(child).parent else fail Error.corrupt
   is_left_behind = recorded.id == place.id
     and is_or_was_at(store.load(place.pair), recorded.pair)
     and is_or_was_at(store.load(place.directory), recorded.directory)
   if not is_left_behind { fail Error.corrupt }
-  store.commit(child, [:parent(place)])
 }
 
 fn is_or_was_at(pair: Pair, address: Address) -> Bool {

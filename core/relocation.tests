@@ -1,6 +1,6 @@
 import ../flash { Flash, Geometry }
 import ../ram_flash { RamFlash, Tear }
-import ../tests/rig { tree_on_chip }
+import ../tests/rig { read_only_view, tree_on_chip, view_of }
 import ../tinyfs { Volume }
 import ./device { Device }
 import ./directory
@@ -28,9 +28,14 @@ fn all_pairs(edit store: Store<64>) -> List<Pair> {
   pairs
 }
 
-fn free_pair(edit store: Store<64>) -> Address {
+fn free_blocks(edit store: Store<64>) -> List<u32> {
   var free = List.filled_by(geometry.block_count, block => u32(block))
   tree.each_block(edit store, used => free.retain(block => block != used))
+  free
+}
+
+fn free_pair(edit store: Store<64>) -> Address {
+  free = free_blocks(edit store)
   Address { first: free[0], second: free[1] }
 }
 
@@ -75,6 +80,52 @@ test "a mount finishes a relocation that was cut off, or finds that it hadn't ha
   }
 }
 
+test "a read-only mount sees a cut-off relocation as an ordinary mount would leave it" {
+  (index, tear) = (each(0..8), each(Tear.all))
+  var writes = 0, is_finished = false
+  while not is_finished {
+    var store = sample()
+    (pair, to) = (all_pairs(edit store)[index], free_pair(edit store))
+    Flash.cut_power_after(writes, tear)
+    relocate(edit store, pair, to) catch :flash_failed {}
+    is_finished = Flash.has_power()
+    Flash.restore_power()
+
+    seen = read_only_view(geometry)
+    var volume = Small.mount(geometry)
+    expect seen == view_of(edit volume)
+    writes += 1
+  }
+}
+
+// Relocates a directory's first pair and tells no subdirectory, as if their logs had since decayed.
+fn leave_behind(edit store: Store<64>, path: Str, to: Address) {
+  pair = store.load(directory.open(edit store, path))
+  store.duplicate(pair, to)
+  redirect(edit store, pair, to)
+}
+
+test "it reads directories that two relocations left behind, unless one is inside the other" {
+  var volume = Small.format(geometry)
+  for path in ["/d", "/d/a", "/d/a/x", "/d/a/x/y", "/e", "/e/b"] { volume.make_directory(path) }
+  before = view_of(edit volume)
+
+  var store = Store<64>.new(Device.new(geometry))
+  is_nested = each(false, true)
+  free = free_blocks(edit store)
+  leave_behind(edit store, "/d", Address { first: free[0], second: free[1] })
+  other = if is_nested { "/d/a/x" } else { "/e" }
+  leave_behind(edit store, other, Address { first: free[2], second: free[3] })
+  if is_nested {
+    expect Small.mount_read_only(geometry) fails :corrupt
+  } else {
+    expect read_only_view(geometry) == before
+  }
+
+  volume.remount()
+  expect view_of(edit volume) == before
+}
+
 test "a directory with two entries isn't taken for one that a relocation left behind" {
   var store = sample()
   (child, head) = (directory.open(edit store, "/d/a"), directory.open(edit store, "/{long}"))
@@ -83,6 +134,7 @@ test "a directory with two entries isn't taken for one that a relocation left be
   store.commit(to, [:add(0, :directory(child), 1)], "a")
 
   programs = Flash.usage.programs
+  expect Small.mount_read_only(geometry) fails :corrupt
   expect Small.mount(geometry) fails :corrupt
   expect Flash.usage.programs == programs
 }

@@ -4,6 +4,7 @@
 import ./errors { Error }
 import ./log { Pair }
 import ./record { Address, Place }
+import ./relocation
 import ./store { Store, anchor }
 
 // Visits the anchor and each pair of each directory, once each.
@@ -12,7 +13,8 @@ pub fn each_pair<n>(edit store: Store<n>, visit: fn(edit Store<n>, Pair) fails E
 }
 
 // The same, but if a directory doesn't record the place of its entry, `mend` is given the two, and
-// has to put that right or fail.
+// has to put that right or fail. A read-only store can't be mended, so there the walk remembers the
+// place instead, if a relocation left the directory behind.
 pub fn walk<n>(
   edit store: Store<n>,
   mend: fn(edit Store<n>, Address, Place) fails Error,
@@ -30,7 +32,11 @@ pub fn walk<n>(
   fail Error.corrupt
 }
 
-data Position { directory: Address, pair: Address }
+data Position { directory: Address, pair: Address, way_out: WayOut? = none }
+
+// The true place of a directory that the walk is inside, and that records another. A relocation
+// only leaves siblings behind, so there's never more than one to remember.
+data WayOut { directory: Address, place: Place }
 
 // Goes down into the pair's first subdirectory, or else along to its directory's next pair. With
 // neither, it goes back up to just after the directory's own entry, and tries the same from there.
@@ -44,15 +50,25 @@ fn next_position<n>(
     pair = store.load(at.pair)
     if subdirectory_from(edit store, pair, from_id) is some((id, child)) {
       place = Place { directory: at.directory, pair: at.pair, id }
-      if store.load(child).parent != place { mend(edit store, child, place) }
-      return Position { directory: child, pair: child }
+      if store.load(child).parent != place {
+        if store.device.is_read_only {
+          relocation.check_left_behind(edit store, child, place)
+          if at.way_out is not none { fail Error.corrupt }
+          at.way_out = WayOut { directory: child, place }
+        } else {
+          mend(edit store, child, place)
+        }
+      }
+
+      return Position { ..at, directory: child, pair: child }
     }
 
     if pair.next is some(next) { return Position { ..at, pair: next } }
     if at.directory == store.root { return none }
 
-    parent = store.load(at.directory).parent else fail Error.corrupt
-    at = Position { directory: parent.directory, pair: parent.pair }
+    remembered = if at.way_out?.directory == at.directory { at.way_out.take()?.place } else { none }
+    parent = remembered else store.load(at.directory).parent else fail Error.corrupt
+    at = Position { ..at, directory: parent.directory, pair: parent.pair }
     from_id = Int(parent.id) + 1
   }
 

@@ -1,8 +1,8 @@
 // Takes the model's actions on a real volume.
 
-import ../flash { Geometry }
+import ../flash { Flash, Geometry }
 import ../tinyfs { Error, File, Volume, WearLimit }
-import ./helpers { load }
+import ./helpers { WriteProtection, load }
 import ./layout { expect_tidy_pairs, has_root_moved }
 import ./model { Action, FileAction, Model, Tree, handle_count }
 
@@ -63,8 +63,28 @@ fn Rig.on_file(edit self, file: File, call: FileAction) -> List<u8> {
 
 // Returns all that a restart would find on the chip.
 pub fn tree_on_chip(geometry: Geometry) -> Tree {
-  var volume = Volume<256, 1>.mount(geometry), tree: Tree = Map(), directories: List<Text> = [""]
+  var volume = Volume<256, 1>.mount(geometry)
   expect_tidy_pairs(geometry)
+  read_tree(edit volume)
+}
+
+// All that a volume says about itself. The paths are in the order that they were listed.
+pub data View { tree: Tree, paths: List<Text>, used_blocks: Int }
+
+pub fn view_of<n, m>(edit volume: Volume<n, m>) -> View {
+  tree = read_tree(edit volume)
+  View { tree, paths: tree.keys(), used_blocks: volume.used_blocks() }
+}
+
+pub fn read_only_view(geometry: Geometry) -> View {
+  with Flash = WriteProtection {} {
+    var volume = Volume<256, 1>.mount_read_only(geometry)
+    view_of(edit volume)
+  }
+}
+
+fn read_tree<n, m>(edit volume: Volume<n, m>) -> Tree {
+  var tree: Tree = Map(), directories: List<Text> = [""]
   while directories.pop() is some(directory) {
     var listing = volume.list(directory)
     while volume.next_entry(edit listing) is some(entry) {

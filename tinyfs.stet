@@ -77,7 +77,8 @@ pub fn Volume.mount(geometry: Geometry) -> Volume<n, max_open> fails Error uses 
 }
 
 // Like `mount`, but the volume never programs or erases the chip. A call that would change it fails
-// with `:read_only`, before any other failure.
+// with `:read_only`, before any other failure. If a rename or a pair's move was cut off, it answers
+// as `mount` would, and leaves the chip for that to finish.
 pub fn Volume.mount_read_only(geometry: Geometry) -> Volume<n, max_open> fails Error uses Flash {
   require n > 0 and n % geometry.program_size == 0
 
@@ -158,7 +159,7 @@ fn Volume.start(edit self) {
   if @has_other_geometry() { fail Error.wrong_geometry }
   first = @store.load(anchor) catch :corrupt { fail @why_root_is_unreadable() }
   @store.root = first.root else anchor
-  moves.finish(edit @store)
+  if @is_read_only() { moves.assume_finished(edit @store) } else { moves.finish(edit @store) }
 
   (last_epoch, seed) = @survey()
 
@@ -168,7 +169,7 @@ fn Volume.start(edit self) {
 }
 
 // Returns the latest epoch of any pair, and a number that's different after each commit. On the
-// way, it finishes any relocation that was cut off.
+// way, it finishes any relocation that was cut off, unless the volume is read-only.
 fn Volume.survey(edit self) -> (u32, u32) {
   claim if succeeds {
     every note_epoch(_, pair) returned _ { pair.header.epoch <= result.0 }

@@ -11,7 +11,7 @@
 
 import ./directory { Found }
 import ./record { Address, Move, Place }
-import ./store { Store }
+import ./store { Assumed, Store }
 
 // The pairs that the steps will commit to, if step 2 commits to `target`. Some may be the same.
 pub fn written_pairs<n>(edit store: Store<n>, source: Found, target: Address) -> [Address?; 4] {
@@ -28,17 +28,35 @@ pub fn begin<n>(edit store: Store<n>, source: Place, target: Place) {
 // It's safe to cut this off and call it again.
 pub fn finish<n>(edit store: Store<n>) {
   move = store.load(store.root).move else return
-
-  // Two entries only have the same contents otherwise if both are empty files, and then step 2 has
-  // nothing to do.
-  if find(edit store, move.source) is some(source)
-      and find(edit store, move.target)?.contents == source.contents {
+  if leftover_source(edit store, move) is some(source) {
     if source.contents is :directory(moved) { store.commit(moved, [:parent(move.target)]) }
     (pair, change) = directory.deletion(edit store, source)
     store.commit(pair, [change])
   }
 
   store.commit(store.root, [:move(none)])
+}
+
+// Makes the store read as it would after `finish`, without writing anything.
+pub fn assume_finished<n>(edit store: Store<n>) {
+  move = store.load(store.root).move else return
+  source = leftover_source(edit store, move) else return
+  (pair, change) = directory.deletion(edit store, source)
+  var changes = [some(Assumed { pair, change }), none]
+  if source.contents is :directory(moved) {
+    changes[1] = Assumed { pair: moved, change: :parent(move.target) }
+  }
+
+  store.assume(changes)
+}
+
+// Returns the source's entry if step 2 has been taken, and step 4 hasn't.
+fn leftover_source<n>(edit store: Store<n>, move: Move) -> Found? {
+  source = try find(edit store, move.source)
+
+  // Two entries only have the same contents otherwise if both are empty files, and then step 2 has
+  // nothing to do.
+  if find(edit store, move.target)?.contents == source.contents { source } else { none }
 }
 
 // The target's pair may not have joined its directory yet, and the source's may have left.

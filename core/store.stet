@@ -25,6 +25,9 @@ type Window {
   entries: [Entry?; window_size],
 }
 
+// A change to a pair that's taken as made, though it isn't on the flash.
+pub data Assumed { pair: Address, change: Record }
+
 pub type Store<n> {
   pub device: Device<n>,
   pub root: Address = anchor,
@@ -36,6 +39,9 @@ pub type Store<n> {
   // The pairs that were used last, most recent first.
   recent: [Pair?; recent_size],
   window: Window,
+
+  // The rest of a rename that was cut off, if the device is read-only and so can't finish it.
+  assumed: [Assumed?; 2] = [none; 2],
 }
 
 pub fn Store.new(take device: Device<n>) -> Store<n> {
@@ -44,15 +50,37 @@ pub fn Store.new(take device: Device<n>) -> Store<n> {
 
 pub fn Store.load(edit self, address: Address) -> Pair {
   @device.check_running()
-  pair = @recall(address) else log.search(edit @device, address, []).pair
+  pair = @recall(address) else @read_log(address, []).pair
   @remember(pair)
   pair
 }
 
 pub fn Store.search(edit self, address: Address, name: [u8]) -> Search {
-  result = log.search(edit @device, address, name)
+  result = @read_log(address, name)
   @remember(result.pair)
   result
+}
+
+// From now on, the pairs read as if these had been committed. None may add or update an entry.
+pub fn Store.assume(edit self, changes: [Assumed?; 2]) {
+  @assumed = changes
+  @recent.fill(none)
+}
+
+fn Store.read_log(edit self, address: Address, name: [u8]) -> Search {
+  var result = log.search(edit @device, address, name)
+  for each in @assumed {
+    if each is some(assumed) and assumed.pair == address { result.pair.apply(assumed.change) }
+  }
+
+  if result.found is some(entry) and @is_assumed_removed(address, entry.id) { result.found = none }
+  result
+}
+
+fn Store.is_assumed_removed(self, address: Address, id: u16) -> Bool {
+  @assumed.any(
+    each => each?.pair == address and each?.change is some(:remove(gone, _)) and gone == id
+  )
 }
 
 fn Store.recall(self, address: Address) -> Pair? {
@@ -67,6 +95,7 @@ fn Store.remember(edit self, pair: Pair) {
 
 // Going through a pair's ids in order takes one pass over its log for each window of them.
 pub fn Store.entry(edit self, pair: Pair, id: u16) -> Entry? {
+  if @is_assumed_removed(pair.address, id) { return none }
   first_id = Int(id) - Int(id) % window_size
   wanted = (some(pair.address), pair.checksum, first_id)
   if (@window.pair, @window.checksum, @window.first_id) != wanted {

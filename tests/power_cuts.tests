@@ -8,7 +8,7 @@ import ../tinyfs { Volume, WearLimit }
 import ./helpers { Blank, pattern }
 import ./layout { has_root_moved, pairs_of }
 import ./model { Action, Model }
-import ./rig { Rig, predict, tree_on_chip }
+import ./rig { Rig, predict, read_only_view, tree_on_chip, view_of }
 import ./space { SpaceAudit }
 
 const geometry = Geometry { block_size: 256, block_count: 48, program_size: 4 }
@@ -47,6 +47,17 @@ fn Trial.expect_before_or_after(edit self, action: Action) {
   @model.tree = found
 }
 
+// Remounts after an interrupted action. Until then, a read-only mount has to give the same answers.
+fn Trial.recover(edit self, action: Action) {
+  (shape, old_paths) = (@rig.volume.geometry(), @model.tree.keys())
+  seen = read_only_view(shape, old_paths)
+  @rig.volume.remount()
+  @expect_before_or_after(action)
+
+  var ordinary = Volume<256, 1>.mount(shape)
+  expect seen == view_of(edit ordinary, old_paths)
+}
+
 // Cuts the power at one of the writes that the actions make, and then at one that the next mount
 // makes. Returns how many of those two cuts came about.
 fn cut_twice(
@@ -69,8 +80,7 @@ fn cut_twice(
   has_mounted = with Flash = edit chip { trial.rig.attempt(:remount) != :refused(:flash_failed) }
   chip.restore_power()
   with Flash = edit chip {
-    trial.rig.volume.remount()
-    trial.expect_before_or_after(actions[interrupted])
+    trial.recover(actions[interrupted])
     for action in actions[interrupted..] { expect trial.step(action) }
     expect tree_on_chip(geometry) == trial.model.tree
     trial.rig.expect_all_space_back()
@@ -262,8 +272,7 @@ test "a cut-off save stays as the next mount found it, while another directory r
       if trial.step(action) { break }
 
       Flash.restore_power()
-      trial.rig.volume.remount()
-      trial.expect_before_or_after(action)
+      trial.recover(action)
 
       // These leave the torn commit on the chip, and go round all the free blocks.
       for seed in 0..12 { expect trial.step(:save("/e/f", pattern(1000, seed))) }
@@ -345,10 +354,7 @@ fn cut_at_random(seed: u64, limit: WearLimit, reach: Size) {
       Flash.restore_power()
       if is_done { continue }
 
-      with Flash = blank {
-        trial.rig.volume.remount()
-        trial.expect_before_or_after(action)
-      }
+      with Flash = blank { trial.recover(action) }
     }
   }
 }
@@ -385,8 +391,7 @@ fn survives_every_failed_read(setup: [Action], action: Action, limit: WearLimit 
       if with Flash = Glitch { reads_before_it: reads } { trial.step(action) } { break }
 
       expect trial.rig.attempt(:save("/other", [1])) == :refused(:flash_failed)
-      trial.rig.volume.remount()
-      trial.expect_before_or_after(action)
+      trial.recover(action)
       trial.rig.expect_all_space_back()
     }
 

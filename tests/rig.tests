@@ -1,7 +1,7 @@
 // Takes the model's actions on a real volume.
 
 import ../flash { Flash, Geometry }
-import ../tinyfs { Error, File, Volume, WearLimit }
+import ../tinyfs { Error, File, Kind, Volume, WearLimit }
 import ./helpers { WriteProtection, load }
 import ./layout { expect_tidy_pairs, has_root_moved }
 import ./model { Action, FileAction, Model, Tree, handle_count }
@@ -68,18 +68,20 @@ pub fn tree_on_chip(geometry: Geometry) -> Tree {
   read_tree(edit volume)
 }
 
-// All that a volume says about itself. The paths are in the order that they were listed.
-pub data View { tree: Tree, paths: List<Text>, used_blocks: Int }
+// All that a volume says about itself. The paths are in the order that they were listed, and the
+// kinds are those at some other paths, which needn't exist.
+pub data View { tree: Tree, paths: List<Text>, kinds: List<Kind?>, used_blocks: Int }
 
-pub fn view_of<n, m>(edit volume: Volume<n, m>) -> View {
+pub fn view_of<n, m>(edit volume: Volume<n, m>, other_paths: [Text] = []) -> View {
   tree = read_tree(edit volume)
-  View { tree, paths: tree.keys(), used_blocks: volume.used_blocks() }
+  kinds = other_paths.map(path => volume.stat(path))
+  View { tree, paths: tree.keys(), kinds, used_blocks: volume.used_blocks() }
 }
 
-pub fn read_only_view(geometry: Geometry) -> View {
+pub fn read_only_view(geometry: Geometry, other_paths: [Text] = []) -> View {
   with Flash = WriteProtection {} {
     var volume = Volume<256, 1>.mount_read_only(geometry)
-    view_of(edit volume)
+    view_of(edit volume, other_paths)
   }
 }
 

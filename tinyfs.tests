@@ -15,6 +15,9 @@ pub fn act_as_old_version<n, m>(edit volume: Volume<n, m>) fails Error {
   volume.set_wear_limit(none)
 }
 
+// A File that no Volume has open.
+pub fn closed_file() -> File { File { slot: 0, serial: -1 } }
+
 test "a blank chip has to be formatted, and then only the root is in use" {
   expect Small.mount(geometry) fails :not_formatted
   _ = Small.format(geometry)

@@ -3,8 +3,9 @@
 import random
 import ../flash { Flash, Geometry }
 import ../ram_flash { RamFlash }
+import ./helpers { WriteProtection }
 import ./model { Model }
-import ./rig { Rig, predict, tree_on_chip }
+import ./rig { Rig, predict, tree_on_chip, view_of }
 import ./space { SpaceAudit }
 
 // Unless the chip may fill, no call may be refused for space.
@@ -51,5 +52,30 @@ test "it agrees while pairs keep moving, on a chip that's sometimes without room
   geometry = Geometry { block_size: 256, block_count: 20 + Int(seed % 60), program_size: 4 }
   with Flash = RamFlash.new(geometry) {
     compare(Rig<4>.new(geometry, limit: 4), seed, 300, may_fill: true)
+  }
+}
+
+test "a read-only volume agrees too, even if its pairs are due to move" (seed: u64) {
+  set_time_limit(120s)
+  geometry = Geometry { block_size: 256, block_count: 500, program_size: 128 }
+  with Flash = RamFlash.new(geometry) {
+    var writable = Rig<256>.new(geometry), model = Model.new(), rng = random.new(seed)
+    for _ in 0..60 {
+      action = model.invent_action(edit rng)
+      expect writable.attempt(action) == predict(edit model, action)
+    }
+
+    with Flash = WriteProtection {} {
+      var real = Rig<128>.mount_read_only(geometry)
+      real.volume.set_wear_limit(4)
+      model.mount_read_only()
+      for _ in 0..300 {
+        action = model.invent_action(edit rng)
+        expect real.attempt(action) == predict(edit model, action)
+      }
+
+      real.volume.remount()
+      expect view_of(edit real.volume).tree == model.tree
+    }
   }
 }

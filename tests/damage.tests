@@ -8,6 +8,7 @@ import ../core/store { Store, anchor }
 import ../core/tree
 import ../flash { Fault, Flash, Geometry }
 import ../tinyfs { Volume }
+import ./helpers { WriteProtection }
 import ./model { Model }
 import ./rig { Rig, predict }
 
@@ -104,6 +105,18 @@ fn some_record(edit rng: Rng, shape: Geometry) -> Record {
   }
 }
 
+// This has its own random numbers and its own copy of the chip, so it disturbs nothing.
+fn inspect(take chip: LenientChip, take model: Model, take rng: Rng) {
+  shape = chip.geometry
+  with Flash = take chip {
+    with Flash = WriteProtection {} {
+      var rig = Rig<256>.mount_read_only(shape) catch _ { return }
+      _ = rig.volume.used_blocks() catch _ { 0 }
+      exercise(edit rig, edit model, edit rng)
+    }
+  }
+}
+
 // Uses a volume, and damages it between rounds.
 fn use_and_damage<n>(edit chip: LenientChip, take fresh: Rig<n>, edit rng: Rng) {
   shape = chip.geometry
@@ -121,6 +134,7 @@ fn use_and_damage<n>(edit chip: LenientChip, take fresh: Rig<n>, edit rng: Rng) 
       }
     }
 
+    inspect(chip, model, rng)
     if rng.chance(0.7) {
       _ = with Flash = edit chip { rig.attempt(:remount) }
     }
@@ -172,6 +186,7 @@ test "a chain or a tree that goes in a circle is reported" {
   _ = Volume<4, 1>.format(geometry)
   forge(anchor, :parent(Place { directory: anchor, pair: anchor, id: each(u16(0), 1) }))
   forge(anchor, each(Record.next(anchor), :add(0, :directory(anchor), 1)))
+  expect Volume<4, 1>.mount_read_only(geometry) fails :corrupt
   expect Volume<4, 1>.mount(geometry) fails :corrupt
 }
 

@@ -1,7 +1,7 @@
 import ../flash { Fault, Flash, Geometry }
 import ../ram_flash { RamFlash }
 import ../tinyfs { Volume }
-import ./helpers { load, pattern }
+import ./helpers { WriteProtection, load, pattern }
 import ./layout { pairs_of }
 
 // Of a long program only the start is kept, and its last kept byte stands for the rest.
@@ -52,6 +52,14 @@ test "the largest file fits on the largest chip, with the same small buffers" {
     volume.seek(file, 0xffff_fffe)
     expect volume.read(file, edit pair) == 1 and pair[0] == 4095 % 251
     expect volume.write(file, "x") fails :file_too_large
+
+    with Flash = WriteProtection {} {
+      var reader = Volume<64, 1>.mount_read_only(geometry)
+      file = reader.open("large", :read)
+      reader.seek(file, 0xffff_fffe)
+      expect reader.read(file, edit pair) == 1 and pair[0] == 4095 % 251
+      expect reader.used_blocks() == 2 + 4097
+    }
   }
 }
 

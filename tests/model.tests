@@ -32,9 +32,15 @@ pub type FileAction =
 
 data Handle { path: Text, mode: Mode, bytes: List<u8>, position: Size }
 
-pub type Model { pub tree: Tree = Map(), handles: Map<Int, Handle> = Map() }
+pub type Model {
+  pub tree: Tree = Map(),
+  handles: Map<Int, Handle> = Map(),
+  is_read_only: Bool = false,
+}
 
 pub fn Model.new() -> Model { Model {} }
+
+pub fn Model.mount_read_only(edit self) { self = Model { tree: @tree, is_read_only: true } }
 
 fn parent(path: Str) -> Str { path[..path.find_last('/') else 0] }
 
@@ -46,6 +52,10 @@ fn moved(path: Str, from: Str, to: Str) -> Text {
 
 // Returns the bytes that the action reads, if any.
 pub fn Model.apply(edit self, action: Action) -> List<u8> {
+  if @is_read_only and action is :make_directory(_) | :remove(_) | :rename(_, _) {
+    fail Error.read_only
+  }
+
   match action {
     :make_directory(path) => {
       if @find(path) is not none { fail Error.already_exists }
@@ -126,6 +136,7 @@ fn Model.rename(edit self, from: Str, to: Str) {
 }
 
 fn Model.open(self, path: Str, mode: Mode) -> Handle {
+  if @is_read_only and mode != :read { fail Error.read_only }
   bytes: List<u8> = match @find(path) {
     some(:directory) => fail Error.is_a_directory
     some(:file(synced)) => if mode == :replace { [] } else { synced }

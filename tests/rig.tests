@@ -1,7 +1,7 @@
 // Takes the model's actions on a real volume.
 
 import ../flash { Flash, Geometry }
-import ../tinyfs { Error, File, Kind, Volume, WearLimit }
+import ../tinyfs { Error, File, Kind, Volume, WearLimit, closed_file }
 import ./helpers { WriteProtection, load }
 import ./layout { expect_tidy_pairs, has_root_moved }
 import ./model { Action, FileAction, Model, Tree, handle_count }
@@ -16,6 +16,11 @@ pub fn Rig.new(geometry: Geometry, limit: WearLimit? = 100) -> Rig<n> {
   closed = volume.open("unused", :replace)
   volume.discard(closed)
   Rig { volume, files: List.filled(handle_count, closed) }
+}
+
+pub fn Rig.mount_read_only(geometry: Geometry) -> Rig<n> {
+  volume = Volume<n, handle_count>.mount_read_only(geometry)
+  Rig { volume, files: List.filled(handle_count, closed_file()) }
 }
 
 pub fn Rig.attempt(edit self, action: Action) -> Outcome {

@@ -8,6 +8,7 @@ import ../ram_flash { RamFlash }
 import ../tinyfs { Volume, act_as_old_version }
 import ./helpers { load, pattern }
 import ./layout { has_root_moved }
+import ./rig { read_only_view, view_of }
 
 const geometry = Geometry { block_size: 4096, block_count: 256, program_size: 16 }
 const small_geometry = Geometry { block_size: 256, block_count: 32, program_size: 16 }
@@ -96,5 +97,14 @@ test "an old chip's cut-off rename is settled by a mount, which leaves its due r
     paths = ["/a/b/x/f", "/a/z/f"].filter(path => volume.stat(path) is not none)
     expect paths.size == 1 and load(edit volume, paths[0]) == "x".bytes
     expect volume.used_blocks() == 15
+  }
+}
+
+test "a read-only mount sees that rename as it will be settled" {
+  with Flash = old_chip_with_cut_rename(each(0..rename_writes)) {
+    paths: List<Text> = ["/a/b/x", "/a/z"]
+    seen = read_only_view(small_geometry, paths)
+    var volume = Storage.mount(small_geometry)
+    expect seen == view_of(edit volume, paths)
   }
 }

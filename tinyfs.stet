@@ -9,7 +9,7 @@ must only panic explicitly
 
 part volume/directories, volume/files, volume/listing, volume/renaming, volume/wear
 
-import ./core/device { Device }
+import ./core/device { Device, never_writes }
 import ./core/directory { Found, Key, Lookup, Name, Room, Vacancy }
 import ./core/draft { Draft }
 import ./core/errors
@@ -51,11 +51,19 @@ pub unique type Volume<n, max_open> {
 }
   claim every open in @files { open.draft.fits(@store.device.geometry.block_size) }
 
+  // No call on a read-only volume asks the chip to write, or makes the volume writable.
+  claim every pub method {
+    if (old self).is_read_only() { never_writes() }
+  }
+
+  claim every pub method { @is_read_only() == (old self).is_read_only() }
+
 // Makes an empty volume in place of whatever the chip held, and mounts it.
 pub fn Volume.format(geometry: Geometry) -> Volume<n, max_open> fails Error uses Flash {
   require n > 0 and n % geometry.program_size == 0
 
   claim terminates
+  claim if succeeds { not result.is_read_only() }
 
   var volume = Volume<n, max_open>.unmounted(geometry)
   volume.write_empty_root()
@@ -70,6 +78,7 @@ pub fn Volume.mount(geometry: Geometry) -> Volume<n, max_open> fails Error uses 
   require n > 0 and n % geometry.program_size == 0
 
   claim terminates
+  claim if succeeds { not result.is_read_only() }
 
   var volume = Volume<n, max_open>.unmounted(geometry)
   volume.remount()
@@ -83,6 +92,8 @@ pub fn Volume.mount_read_only(geometry: Geometry) -> Volume<n, max_open> fails E
   require n > 0 and n % geometry.program_size == 0
 
   claim terminates
+  claim never_writes()
+  claim if succeeds { result.is_read_only() }
 
   var volume = Volume<n, max_open>.unmounted(geometry, is_read_only: true)
   volume.remount()

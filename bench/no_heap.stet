@@ -61,7 +61,9 @@ fn use_everything() -> Bool {
       for path in ["a", "d/b"] { volume.save(path, []) }
     }
 
-    is_listed and is_removed and volume.wear_limit() == 4 and volume.used_blocks() == 6
+    has_moved = volume.wear_limit() == 4 and volume.used_blocks() == 6
+    var reader = Volume<64, 2>.mount_read_only(geometry)
+    is_listed and is_removed and has_moved and reader.is_read_only() and reader.used_blocks() == 6
   }
 }
 

@@ -26,6 +26,9 @@ pub fn Device.new(geometry: Geometry, is_read_only: Bool = false) -> Device<n> {
   Device { geometry, is_read_only, cache: [0; n] }
 }
 
+// Whether the call that claims this has left the chip alone.
+pub spec fn never_writes() -> Bool { Flash.program never called and Flash.erase never called }
+
 // Refuses all later calls. After a fault nobody knows how much was written, and only a new mount
 // can find out.
 pub fn Device.halt(edit self) { @is_halted = true }
@@ -178,6 +181,8 @@ pub fn Writer.read(self, edit device: Device<n>, offset: Size, edit into: [u8]) 
 pub fn Writer.put(edit self, edit device: Device<n>, bytes: [u8]) {
   require @offset() + bytes.size <= device.geometry.block_size
 
+  claim if old device.is_read_only { never_writes() }
+
   // It programs only its own block, and only bytes after all those that it has programmed before.
   claim if succeeds { @offset() == (old self).offset() + bytes.size }
   claim before Flash.program(block, offset, _) {
@@ -233,6 +238,8 @@ pub fn Writer.put(edit self, edit device: Device<n>, bytes: [u8]) {
 // Programs all that's pending, padded to a whole program unit. The offset moves past the padding.
 pub fn Writer.flush(edit self, edit device: Device<n>) {
   require @offset() <= device.geometry.block_size
+
+  claim if old device.is_read_only { never_writes() }
 
   // It programs its own block once at most, just after what it has programmed before.
   claim before Flash.program(block, offset, _) { block == old @block and offset == old @programmed }

@@ -3,7 +3,7 @@
 // A draft is a new *front*, followed by whatever of an older list, the *base*, lies beyond it. The
 // front only grows at its end. Once it covers the base it's a whole version, and becomes the base.
 
-import ./device { Device, Writer }
+import ./device { Device, Writer, never_writes }
 import ./skip_list { FileSize, SkipList, Spot }
 
 pub type Draft<n> {
@@ -127,6 +127,7 @@ pub fn Draft.add_block(edit self, edit device: Device<n>, free_block: u32) {
   proved require @fits(device.geometry.block_size)
 
   claim @fits(device.geometry.block_size)
+  claim if old device.is_read_only { never_writes() }
   claim if succeeds { @room(device.geometry.block_size) > 0 }
 
   var writer = device.erase(free_block)
@@ -141,6 +142,7 @@ pub fn Draft.put(edit self, edit device: Device<n>, bytes: [u8]) -> Size {
   proved require @fits(device.geometry.block_size)
 
   claim @fits(device.geometry.block_size)
+  claim if old device.is_read_only { never_writes() }
   claim if succeeds {
     result == min(bytes.size, (old self).room(device.geometry.block_size))
       and @front_size == old @front_size + result

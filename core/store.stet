@@ -2,7 +2,7 @@
 // otherwise the pair is compacted into its other block, with the change folded in.
 
 import ../flash { Flash }
-import ./device { Device }
+import ./device { Device, never_writes }
 import ./errors { Error }
 import ./log { Commit, Entry, Pair, Search }
 import ./record { Address, Header, Record }
@@ -132,6 +132,8 @@ pub fn Store.free_id(edit self, pair: Pair) -> u16 {
 pub fn Store.create(edit self, address: Address, ordinal: u32, records: [Record], name: [u8]) {
   require not records.is_empty() and is_name_for(records, name)
 
+  claim if old @device.is_read_only { never_writes() }
+
   var commit = @begin_pair(address, ordinal)
   @put_all(edit commit, records, name)
   @finish(edit commit)
@@ -156,6 +158,8 @@ fn Store.begin_pair(edit self, address: Address, ordinal: u32) -> Commit<n> {
 // Applies the changes to a pair, all or none. If one adds an entry, `name` is its name.
 pub fn Store.commit(edit self, address: Address, changes: [Record], name: [u8] = []) {
   require not changes.is_empty() and is_name_for(changes, name)
+
+  claim if old @device.is_read_only { never_writes() }
 
   // It only goes on writing in a block that this mount erased, and from the end of its log.
   claim before Commit.after(resumed) {

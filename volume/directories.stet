@@ -28,6 +28,7 @@ pub fn Volume.stat(edit self, path: Str) -> Kind? fails Error uses Flash {
 // Its parent has to exist already.
 pub fn Volume.make_directory(edit self, path: Str) fails Error uses Flash {
   claim terminates
+  claim if (old self).is_read_only() { fails :read_only and identical(self, old self) }
 
   @store.device.check_writable()
   key = directory.resolve(edit @store, path) else fail :already_exists
@@ -48,6 +49,7 @@ pub fn Volume.make_directory(edit self, path: Str) fails Error uses Flash {
 // Removes a file or an empty directory. This works even if the volume is full.
 pub fn Volume.remove(edit self, path: Str) fails Error uses Flash {
   claim terminates
+  claim if (old self).is_read_only() { fails :read_only and identical(self, old self) }
 
   @store.device.check_writable()
   key = directory.resolve(edit @store, path) else fail :invalid_path

@@ -40,6 +40,9 @@ fn OpenFile.unused() -> OpenFile<n> { OpenFile { draft: Draft.new(SkipList {}) }
 // Fails with `:busy` if the mode writes, and the file is already open for writing.
 pub fn Volume.open(edit self, path: Str, mode: Mode) -> File fails Error uses Flash {
   claim terminates
+  claim if (old self).is_read_only() and mode != :read {
+    fails :read_only and identical(self, old self)
+  }
 
   if mode != :read { @store.device.check_writable() }
   key = directory.resolve(edit @store, path) else fail :is_a_directory
@@ -131,6 +134,7 @@ pub fn Volume.discard(edit self, file: File) {
 // Creates or replaces a file, all at once.
 pub fn Volume.save(edit self, path: Str, contents: [u8]) fails Error uses Flash {
   claim terminates
+  claim if (old self).is_read_only() { fails :read_only and identical(self, old self) }
 
   file = @open(path, :replace)
   @write(file, contents)
@@ -165,6 +169,8 @@ fn Volume.check_not_being_written(self, key: Key) {
 fn Volume.write_slot(edit self, slot: Size, bytes: [u8]) {
   require slot < max_open
 
+  claim if (old self).is_read_only() { never_writes() }
+
   edit open = @files[slot]
   if open.mode == :read { fail Error.read_only }
   if bytes.is_empty() { return }
@@ -179,6 +185,8 @@ fn Volume.write_slot(edit self, slot: Size, bytes: [u8]) {
 
 fn Volume.resize_slot(edit self, slot: Size, size: Size) {
   require slot < max_open
+
+  claim if (old self).is_read_only() { never_writes() }
 
   edit open = @files[slot]
   if open.mode == :read { fail Error.read_only }
@@ -195,6 +203,8 @@ fn Volume.resize_slot(edit self, slot: Size, size: Size) {
 // Returns the pairs that are then to move.
 fn Volume.sync_slot(edit self, slot: Size) -> Pairs {
   require slot < max_open
+
+  claim if (old self).is_read_only() { never_writes() }
 
   // No commit points at bytes that a cut would lose, and a change isn't called synced without one.
   claim before Store.commit { last Volume.settle(_, slot) returned _ }
@@ -221,6 +231,8 @@ fn Volume.sync_slot(edit self, slot: Size) -> Pairs {
 }
 
 fn Volume.add_entry(edit self, head: Address, name: Name, contents: Contents) -> (Place, Pairs) {
+  claim if (old self).is_read_only() { never_writes() }
+
   // The name was free when the file was opened, and has been refused to others since.
   key = Key { directory: head, name: name.bytes() }
   :absent(vacancy) = directory.lookup(edit @store, key) else fail Error.corrupt
@@ -233,6 +245,8 @@ fn Volume.add_entry(edit self, head: Address, name: Name, contents: Contents) ->
 // Makes the draft's front end at this position, without changing the bytes that the file has.
 fn Volume.move_front_to(edit self, slot: Size, position: FileSize) {
   require slot < max_open
+
+  claim if (old self).is_read_only() { never_writes() }
 
   if position < @files[slot].draft.front_size {
     @settle(slot)
@@ -250,6 +264,7 @@ fn Volume.move_front_to(edit self, slot: Size, position: FileSize) {
 fn Volume.settle(edit self, slot: Size) {
   require slot < max_open
 
+  claim if (old self).is_read_only() { never_writes() }
   claim if succeeds { @files[slot].draft.is_settled() }
 
   if @files[slot].draft.front_size == 0 { return }
@@ -280,6 +295,8 @@ fn Volume.extend_front(edit self, slot: Size, bytes: [u8]) {
   claim if succeeds {
     @files[slot].draft.front_size == old @files[slot].draft.front_size + bytes.size
   }
+
+  claim if (old self).is_read_only() { never_writes() }
 
   // It erases no block but the one that the allocator has just given it.
   claim before Flash.erase(block) { last Volume.allocate returned given and block == given }

@@ -4,6 +4,7 @@ part of tinyfs
 // directory replaces any empty directory.
 pub fn Volume.rename(edit self, from: Str, to: Str) fails Error uses Flash {
   claim terminates
+  claim if (old self).is_read_only() { fails :read_only and identical(self, old self) }
 
   @store.device.check_writable()
   old_key = directory.resolve(edit @store, from) else fail :invalid_path

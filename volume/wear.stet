@@ -93,6 +93,8 @@ fn Volume.has_room(edit self, held: u8) -> Bool {
 }
 
 fn Volume.make_moves(edit self, planned: Pairs) {
+  claim if (old self).is_read_only() { never_writes() }
+
   // The call has taken effect by now, so nothing but a fault may make it fail.
   claim succeeds or fails :flash_failed
 
@@ -126,6 +128,8 @@ fn Volume.make_moves(edit self, planned: Pairs) {
 }
 
 fn Volume.relocate(edit self, from: Address, to: Address) {
+  claim if (old self).is_read_only() { never_writes() }
+
   pair = @store.load(from)
   relocation.relocate(edit @store, pair, to)
   @generation = relocation.generation_after(@generation, @store.load(to))

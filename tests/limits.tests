@@ -98,16 +98,23 @@ test "the root moves on the largest chip" {
   }
 }
 
+// Returns the path of a directory that's 60 deep, and has 70 subdirectories.
+fn make_deep_and_wide(edit volume: Volume<1, 1>) -> Text {
+  var path = ""
+  for _ in 0..60 {
+    path.add("/d")
+    volume.make_directory(path)
+  }
+
+  for i in 0..70 { volume.make_directory("{path}/{i}") }
+  path
+}
+
 test "a directory moves with the smallest buffers, however deep it is and however wide" {
   geometry = Geometry { block_size: 256, block_count: 300 }
   with Flash = RamFlash.new(geometry) {
-    var volume = Volume<1, 1>.format(geometry), path = ""
-    for _ in 0..60 {
-      path.add("/d")
-      volume.make_directory(path)
-    }
-
-    for i in 0..70 { volume.make_directory("{path}/{i}") }
+    var volume = Volume<1, 1>.format(geometry)
+    path = make_deep_and_wide(edit volume)
     (before, used) = (pairs_of(geometry, path), volume.used_blocks())
     volume.set_wear_limit(4)
     for _ in 0..3 {
@@ -118,5 +125,36 @@ test "a directory moves with the smallest buffers, however deep it is and howeve
     }
 
     expect pairs_of(geometry, path)[0] != before[0] and volume.used_blocks() == used
+  }
+}
+
+test "those buffers are enough to mount it read-only, if that move is cut off" {
+  geometry = Geometry { block_size: 256, block_count: 300 }
+  with Flash = RamFlash.new(geometry) {
+    var volume = Volume<1, 1>.format(geometry)
+    path = make_deep_and_wide(edit volume)
+    used = volume.used_blocks()
+    volume.set_wear_limit(none)
+    for _ in 0..4 {
+      for (from, to) in [("0", "x"), ("x", "0")] {
+        volume.remount()
+        volume.rename("{path}/{from}", "{path}/{to}")
+      }
+    }
+
+    // This cut comes soon after the copy, so the ordinary mount below has most of the work to do.
+    volume.set_wear_limit(4)
+    Flash.cut_power_after(100, :noise)
+    expect volume.rename("{path}/0", "{path}/x") fails :flash_failed
+    Flash.restore_power()
+
+    with Flash = WriteProtection {} {
+      var reader = Volume<1, 1>.mount_read_only(geometry)
+      expect reader.used_blocks() == used and reader.stat("{path}/x") == :directory
+    }
+
+    erases = Flash.usage.erases
+    volume.remount()
+    expect Flash.usage.erases - erases > 35
   }
 }

@@ -43,6 +43,7 @@ file's bytes. On such a chip, hold the power up until a write that has begun is 
 | Call | What it does |
 |-|-|
 | `format`, `mount` | Return a Volume. `remount` starts one afresh, as is needed after `:flash_failed`. |
+| `mount_read_only`, `is_read_only` | Return a Volume that never writes to the chip, and say whether it's one. |
 | `save(path, bytes)` | Creates or replaces a file, all at once. |
 | `open(path, mode)` | Opens a file to `:read`, `:update`, `:append` or `:replace` it. |
 | `read`, `write`, `seek`, `position`, `size`, `resize` | Work on an open file. Nothing takes effect until it's synced. |
@@ -57,6 +58,28 @@ update is never saved. core/errors.stet lists the failures.
 Use a File or a Listing only with the Volume that it came from. To recover from a fault, call `remount`,
 which closes the old Files. With a new Volume from `mount`, an old File could reach a different file.
 
+## Mounting read-only
+A bootloader, or a tool that inspects a chip, can mount so that nothing is ever programmed or erased.
+It takes the same geometry, buffers and driver as `mount`.
+
+```stet
+fn read_settings(edit buffer: [u8]) -> Size {
+  var volume = Storage.mount_read_only(geometry)
+  file = volume.open("/settings", :read)
+  size = volume.read(file, edit buffer)
+  volume.close(file)
+  size
+}
+```
+
+- Reading, `stat`, listings and `used_blocks` give the answers that they would after `mount`. That holds
+  even if the power failed during a rename or a move, which is left for the next `mount` to finish.
+- `save`, `make_directory`, `remove`, `rename`, and `open` in any mode but `:read` fail with `:read_only`,
+  before any other failure. Open files and listings carry on.
+- `remount` stays read-only. To write, call `mount`. The wear limit can be set, but has no effect.
+- One kind of damage that `mount` repairs is `:corrupt` here: two directories, one inside the other, that
+  both still link to where their parents were before a move. Power cuts alone can't cause that.
+
 ## How it works
 - **A directory** is a chain of block pairs. Changes are appended to one block of a pair, each with a
   checksum, and compacted into the other when it fills. The directory splits into another pair when
@@ -69,9 +92,11 @@ which closes the old Files. With a new Volume from `mount`, an old File could re
 - **A worn pair** is copied to free blocks, and one commit switches to the copy. Its subdirectories are
   then told, by the next mount if the power fails first. Once the root has moved, blocks 0 and 1 are an
   *anchor* that only says where it is (core/relocation.stet, volume/wear.stet).
+- **A read-only mount** keeps the rest of a cut-off rename in memory, which is two changes at most
+  (core/moves.stet). In a subdirectory that wasn't told of a move, its walk remembers the way out.
 
 ## What it costs
-On x86-64, a `Volume<256, 2>` takes 3.6 KiB and a `Volume<64, 1>` 2.2 KiB. Saving and renaming files on
+On x86-64, a `Volume<256, 2>` takes 3.7 KiB and a `Volume<64, 1>` 2.3 KiB. Saving and renaming files on
 the first took 4.5 KiB of stack, and 5.9 KiB when a pair moved. Stet has no target for a 32-bit processor
 yet, so it has only run on a desktop.
 
@@ -167,6 +192,10 @@ and back, so all that depends on reading what was written is only tested.
   entries, don't overflow. Those are checked at run time. RamFlash isn't covered, and panics on purpose.
 - **No heap.** A program that makes every kind of call and moves pairs, with a driver that has no heap,
   never allocates (bench/no_heap.stet).
+- **Read-only.** A read-only mount never asks the chip to program or erase, even if it fails. Nor does any
+  call on the Volume that it returns, and none makes that Volume writable. The five calls that would change
+  it fail with `:read_only`, and leave it and its open files as they were. A Volume from `mount` or `format`
+  is never read-only. That the answers match an ordinary mount's is tested.
 - **Programming once.** Only a block's writer programs the chip. It programs the bytes that it was
   given, in order, with none skipped, and after all that it has programmed before. A flush leaves none
   pending. A writer starts only on a block that was just erased, or at the end of a log whose header has
@@ -207,6 +236,9 @@ and back, so all that depends on reading what was written is only tested.
   same every time.
 - **Cuts during a move.** The same goes for saves that move a nested directory, each pair of a chain, and
   the root for the first and second time, and for a rename that moves four pairs.
+- **Read-only mounts.** After a cut at each write of those calls, and of their recovery, one has to give the
+  same tree, order of listing and count of blocks as the ordinary mount that follows. They're also compared
+  with the model, and tried on damaged and older chips, behind a driver that panics at any write.
 - **Wear.** With plenty of room, random calls have to move just the due pairs that they write to, going by
   the chip's own counts. The root is tried with seven and with eight blocks to spare. The tests of
   listings, results, space and damage below also run with a limit of 4.

@@ -183,7 +183,10 @@ changes. A pair gives each of its blocks 100 erases before it moves on, so chanc
 ## What's proved
 The proofs hold for any geometry, and whatever the chip returns. They're checked for a few buffer
 sizes, which include those of the demo and the benchmarks. None of them follows a byte onto the chip
-and back, so all that depends on reading what was written is only tested.
+and back, so all that depends on reading what was written is only tested. **That includes surviving a
+power cut, never programming a byte twice, and never handing out a block that's in use.**
+
+These four are proved of whole calls:
 
 - **No hang.** Every call that uses the chip ends, if the driver's calls do. That sets no limit on how
   long it takes.
@@ -195,36 +198,40 @@ and back, so all that depends on reading what was written is only tested.
 - **Read-only.** A read-only mount never asks the chip to program or erase, even if it fails. Nor does any
   call on the Volume that it returns, and none makes that Volume writable. The five calls that would change
   it fail with `:read_only`, and leave it and its open files as they were. A Volume from `mount` or `format`
-  is never read-only. That the answers match an ordinary mount's is tested.
-- **Programming once.** Only a block's writer programs the chip. It programs the bytes that it was
-  given, in order, with none skipped, and after all that it has programmed before. A flush leaves none
-  pending. A writer starts only on a block that was just erased, or at the end of a log whose header has
-  this mount's number. That number is above those of the pairs that the mount looked at. That it looks at
-  them all, that a log's recorded end is its real end, and that no writer is copied, are tested.
-- **Syncing.** A sync flushes a file's bytes before it commits, and succeeds for a file that's marked as
-  changed only once a commit has been flushed too. The marking, and what the commit says, are tested.
+  is never read-only. That the answers match an ordinary mount's is only tested.
+
+The rest are proved of single steps inside a call. **That a call takes the right steps is only tested,**
+such as that `sync`, `close` and `save` go on to commit, or that a call makes the moves that it chose.
+
+- **Programming once.** Each block is programmed through a *writer*, which sends the bytes that it was
+  given, in order, skips none and never goes back. A writer starts only on a block that was just erased,
+  or to add to a directory's log that has this mount's number. That number is higher than any that the
+  mount saw. Only tested: that the mount sees every pair, that adding to a log starts at its real end, and
+  that no writer is copied.
+- **Syncing.** A file is committed only when none of its bytes still wait in its buffer. A file that's
+  marked as changed counts as synced only once a whole commit has been sent to the chip. Only tested: the
+  marking, that all the file's bytes reached the chip, and what the commit says.
 - **Compaction** erases the pair's other block, and not the one that has its entries.
-- **Free blocks.** The allocator never returns a block that was marked or handed out since its window
-  last slid, and the tree is walked after each slide. It says that there's no space only once every
-  block has been marked in that search. Adding bytes to a file erases only the block that the allocator
-  has just returned. That the walk marks just the blocks in use, and how evenly blocks are chosen, are
-  tested.
-- **Half a block.** A lookup offers a pair for a new entry only if that keeps it within half a block,
-  and calls for a split only if no pair that it read has room. A rename to a new name in the same
-  directory stays in its pair just when it fits. These go by a pair's running total. That the total
-  matches the chip, that the entry goes where the lookup said, and a rename onto an existing name, are
-  tested.
+- **Free blocks.** The allocator never returns a block that's been marked as used, or handed out, since its
+  bitmap was last cleared. The tree is walked after each clearing. It says that there's no space only once
+  that search has seen every block marked. Adding bytes to a file erases only the block that the allocator
+  has just returned. Only tested: that the marked blocks are just those in use, and how evenly blocks are chosen.
+- **Half a block.** A new entry is offered a pair only if that stays within half a block, and a split only
+  if no pair that was read has room. A rename to a new name in the same directory stays in its pair just
+  when it fits. These go by a running total of the pair's entries. Only tested: that the total matches the
+  chip, that the entry goes where it was offered, and a rename onto an existing name.
 - **Choosing what moves.** Of the pairs that a call says it will write, just those whose headers have
-  reached the limit are chosen, and only if the count of free blocks finds room. With no limit, none is.
-  A mount never starts a move. Which pairs a call names, that a header matches the chip's real erases,
-  the count of free blocks, and that each call goes on to make its moves, are tested.
-- **Moving.** Each chosen pair is given blocks that the allocator has just returned, and moved, unless the
-  allocator or a move fails. The copy erases only those, and is finished before the move commits to any
-  other pair. Making the moves fails only with `:flash_failed`. What the copy holds is tested.
+  reached the wear limit are chosen, and only if the check for room passes. With no limit, none is. A mount
+  never starts a move. Only tested: which pairs a call names, that a header matches the chip's real erases,
+  and that the check for room is right.
+- **Moving.** A move is begun for each chosen pair, unless finding blocks or an earlier move fails. The copy
+  erases only the two blocks that it's given, and is finished before the move commits to any other pair.
+  Making the moves fails only with `:flash_failed`. Only tested: that those two blocks are free, what the
+  copy holds, and that the directory then switches to it.
 - **A file's bytes.** Each position has its own spot, which is inside a block and clear of its pointers.
-  Each step of a seek takes the longest pointer that its block has and that doesn't overshoot. Where
-  the pointers lead is tested.
-- **A directory record** reads back as it was encoded. Its name and its commit's checksum are tested.
+  Each step of a seek takes the longest pointer that its block has and that doesn't overshoot. Only tested:
+  that a write puts each byte in its spot, and where the pointers lead.
+- **A directory record** decodes to what was encoded. Its name and its commit's checksum are only tested.
 
 `stet add` still counts some guards and loops, since it doesn't use the claims that rule them out.
 

@@ -1,5 +1,61 @@
 # Reviews
 
+## 2027-01-07, at 6ed15e3
+This looked where the review below didn't. One small bug, in counting wear. No lost data, wrong contents or
+panic was seen on a chip that keeps its guarantees. The code is the same, so the bug below is still open.
+
+**Tried.**
+- 18,000 random runs of 1,000 calls against the tests' model, with five handles. Blocks had 257 bytes to
+  128 KiB, and units 1 to 2,048, with odd ones such as 3, 33 and 528. About 630,000 calls met a torn write or a
+  failed read. The chip then worked again, and calls made before the remount neither reached it nor saved anything.
+- In two thirds of those runs, the real version from before the wear limit (820de43) took turns with this one,
+  while nothing moved. Each formatted, wrote and recovered for the other, and a read-only mount always agreed.
+- Wear from other kinds of wake: rotating logs, saving through a temporary file, and directories that come and go.
+- 10,000 files or 2,000 subdirectories in one directory, and 5,000 files with blocks of 256 KiB. Each took seconds at most.
+- The demo, and the README's memory figures. The Volumes take 3,784 and 2,400 bytes, as it says. Mounting,
+  saving, renaming and moving stayed within its stack figures, even with a name of 255 bytes.
+
+Unless it says otherwise, each case is on a freshly formatted `Volume<256, 2>`, with 256 blocks of 4,096 bytes,
+a unit of 16 and the default wear limit. A wake mounts and saves 4 bytes to /boots.
+
+### Bug: erases that a power cut follows don't count toward the wear limit
+**Input.** Save /boots. Then alternate a wake that loses power during its commit, by
+`cut_power_after(3, :first_half)`, with a wake that finishes. A failing battery could do that.
+
+**Right answer.** The root moves when block 0 or 1 has had about 100 erases. README.md and NOTES.md say that
+a pair is due "once either of its blocks has been erased that many times since the pair took it", and rule 8
+says "however often I restart". There's plenty of room.
+
+**What it did.** The root moved at the 197th finished wake, however many were cut off in between. By then,
+blocks 0 and 1 had 199 erases each. With nine cut-off wakes to each finished one, they had 991 and 983.
+With no cuts, they had 100 and 101. The harm is small unless cuts are common, since the pair does move in the end.
+
+### For the owner to decide
+README.md or NOTES.md names each of these gaps, and each could hurt a user. They're in addition to the six below.
+
+1. **One bad free block stops all saving, and restarts don't help.** Make the driver fail each erase of block
+   200. 75 wakes succeed, and the next 2,925 all fail with `:flash_failed`, as does saving another file. Each
+   of the 254 free blocks did the same, after a median of 177 wakes. The README says that bad blocks aren't
+   replaced, and the owner accepted that wakes that commit nothing take the same blocks. Together, they send
+   every retry back to the bad block. Saving an empty file got the next wake past it.
+2. **Updating files during a listing can repeat one, or miss one.** Save a, b and c in /d. List /d, and
+   rewrite each file by saving /d/tmp and renaming that onto it. The listing gives a, b, c, a, so a is converted
+   twice. Or save /old, /a and /settings, remove /old, and list the root. If /settings is replaced in that way
+   after the first entry, it's never listed, though it's always there. The notes only say that a renamed entry
+   "may be listed or not".
+3. **One flipped bit in an empty directory keeps a bootloader from its firmware.** Save /firmware, and make
+   /logs. Flip any bit in the first 58 bytes of /logs's log. `mount` and `mount_read_only` both fail with
+   `:corrupt`, though /firmware and the root are whole.
+4. **Idle subdirectories are among the most worn at the default limit too.** On 4,096 blocks, with four empty
+   directories in the root, a million wakes erased each of their blocks 2,526 times. An even share is 498. The README
+   warns of this only at a very low limit. It goes with the first gap below.
+5. **A nearly full chip wears less evenly than the README's worst row,** which has about twice a share. On
+   16,384 blocks with 66,500,000 bytes in /firmware, 78 are free. 10,000 wakes erased one block 1,595 times,
+   where a share is 258.
+
+One cost isn't in the README. Syncing 10,000 records of 32 bytes in turn to open logs in four directories reads
+313 KiB. With five directories it reads 22,168 KiB.
+
 ## 2027-01-07, at e5355bb
 One bug, in wear. No lost data, wrong answer or panic was seen on a chip that keeps its guarantees.
 

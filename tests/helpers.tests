@@ -59,3 +59,20 @@ pub WriteProtection is Flash {
 
   fn erase(self, _block: u32) fails Fault { panic("a write-protected chip is erased") }
 }
+
+// Passes calls on to the chip, but refuses to erase some blocks.
+pub data BadBlocks { unerasable: List<u32> = [] }
+
+pub BadBlocks is Flash {
+  forward read
+
+  fn program(self, block: u32, offset: Size, bytes: [u8]) fails Fault {
+    if @unerasable.has(block) { panic("a block that wasn't erased is programmed") }
+    Flash.program(block, offset, bytes)
+  }
+
+  fn erase(self, block: u32) fails Fault {
+    if @unerasable.has(block) { fail Fault {} }
+    Flash.erase(block)
+  }
+}

@@ -1,9 +1,12 @@
 // The chip refuses to write some of the free blocks. A wake is a new mount and then a save.
 
+import random
 import ../flash { Flash, Geometry }
 import ../ram_flash { RamFlash }
 import ../tinyfs { Volume }
 import ./helpers { BadBlocks, load, pattern }
+import ./layout { free_blocks, has_root_moved }
+import ./rig { tree_on_chip }
 
 const geometry = Geometry { block_size: 4096, block_count: 256, program_size: 16 }
 
@@ -35,5 +38,55 @@ test "a file gets past eight in a row, and takes every good block" {
     expect load(edit volume, "/firmware") == pattern(1_000_000) and volume.stat("/boots") is none
     volume.remove("/firmware")
     expect volume.save("/boots", "1234") succeeds
+  }
+}
+
+// An entry with this name fills a pair by itself.
+const long = "x".repeat(116)
+
+table Call           | blocks_needed: Int {
+  add_file           | 2
+  add_directory      | 2
+  add_and_split      | 3
+  directory_in_split | 4
+  rename_and_split   | 2
+  move_root          | 2
+}
+
+fn Call.make(self, edit volume: Storage) {
+  volume.set_wear_limit(if self == :move_root { 4 } else { none })
+  match self {
+    :add_file => volume.save("/new", pattern(300))
+    :add_directory => volume.make_directory("/new")
+    :add_and_split => volume.save(long, "new")
+    :directory_in_split => volume.make_directory(long)
+    :rename_and_split => volume.rename("/old", long)
+    :move_root => volume.save("/empty", [])
+  }
+}
+
+test "a call fails just when too few of the free blocks are good, and not for space" (seed: u64) {
+  set_time_limit(120s)
+  var rng = random.new(seed)
+  call = each(Call.all)
+  good = rng.below(call.blocks_needed + 1)
+  bad = if call == :move_root { 8 } else { rng.between(1, 8) }
+  shape = Geometry { block_size: 256, block_count: 3 + good + bad }
+  with Flash = RamFlash.new(shape) {
+    Storage.format(shape).save("/old", "old")
+    for _ in 0..rng.between(8, 40) { Storage.mount(shape).save("/empty", []) }
+    before = tree_on_chip(shape)
+
+    with Flash = BadBlocks { unerasable: rng.sample(free_blocks(shape), bad) } {
+      var volume = Storage.mount(shape)
+      if good == call.blocks_needed {
+        call.make(edit volume)
+        expect volume.used_blocks() == 3 + good and has_root_moved(shape) == (call == :move_root)
+      } else {
+        expect call.make(edit volume) fails :flash_failed
+        expect volume.stat("/old") fails :flash_failed
+        expect tree_on_chip(shape) == before
+      }
+    }
   }
 }

@@ -34,6 +34,12 @@ pub fn all_pairs(geometry: Geometry) -> List<Address> {
   pairs.filter(pair => pair != anchor or store.root == anchor)
 }
 
+pub fn free_blocks(geometry: Geometry) -> List<u32> {
+  var store = store_on_chip(geometry), used = Set<u32>()
+  tree.each_block(edit store, block => used.add(block))
+  List.filled_by(geometry.block_count, block => u32(block)).filter(block => not used.has(block))
+}
+
 pub fn pairs_of(geometry: Geometry, path: Str) -> List<Address> {
   var store = store_on_chip(geometry), pairs = List<Address>()
   var pair = store.load(directory.open(edit store, path))

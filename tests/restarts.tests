@@ -5,7 +5,7 @@ import random { Rng }
 import ../flash { Flash, Geometry }
 import ../ram_flash { RamFlash }
 import ../tinyfs { Volume }
-import ./helpers { load, pattern }
+import ./helpers { BadBlocks, load, pattern }
 import ./layout { pairs_of }
 
 const geometry = Geometry { block_size: 4096, block_count: 256, program_size: 16 }
@@ -222,6 +222,26 @@ test "no free block gets three times its share, whichever files each wake saves"
     }
 
     expect_even_wear(shape, counts, free, pinned: busy)
+  }
+}
+
+test "nor does the one that follows a run of blocks that won't erase" (seed: u64) {
+  set_time_limit(120s)
+  var rng = random.new(seed)
+  shape = Geometry { block_size: 256, block_count: rng.between(32, 64) }
+  first = rng.between(2, shape.block_count - 8)
+  with Flash = RamFlash.new(shape) {
+    _ = Storage.format(shape)
+    (counts, free) = (copy Flash.erase_counts, shape.block_count - 10)
+    with Flash = BadBlocks { unerasable: List.filled_by(8, i => u32(first + i)) } {
+      for _ in 0..16 * free {
+        var volume = Storage.mount(shape)
+        volume.set_wear_limit(none)
+        volume.save("/state", "same")
+      }
+    }
+
+    expect_even_wear(shape, counts, free, pinned: ["/"])
   }
 }
 

@@ -21,6 +21,8 @@ None.
 11. Restarting doesn't make a few of my free blocks wear out long before the others, wherever they lie and
     at any buffer size. That's for wakes that commit something, with a tenth of the chip or more free.
 12. A volume that I mount read-only never asks my chip to program or erase anything.
+13. Passing over a bad block never loses synced data or a good block, or programs a byte twice, even if
+    the power then fails.
 
 ## Other rules
 - A new file doesn't exist until it's first synced, so a cut never leaves an empty one in its place.
@@ -37,7 +39,8 @@ None.
 - Writing past the end of a file, or resizing it upward, fills the gap with zeros.
 - A rename replaces a file with a file, or an empty directory with a directory.
 - Removing a file and cutting one short need no free block. A new directory needs two, and so does any
-  call that splits one, so those can be refused while a block or three are free.
+  call that splits one, so those can be refused while a block or three are free, after erasing them.
+- A refused erase of a free block isn't a fault, unless the call gives up or has no other block to try.
 - After any fault of the chip, all that needs the chip fails until the volume is mounted again. The call
   that met the fault may have taken effect, but only as a whole.
 - Rules 1 to 3 are about a chip that keeps what was written. A log that's damaged or misread loses its

@@ -121,8 +121,16 @@ job takes at most about a tenth of a second in memory, so on a real chip the fla
 - Taking the first block after a mount walks the tree once, or often twice if the chip has more blocks
   than a buffer has bits. With less than a tenth of the chip free, it may take more walks.
 
-File contents have no checksum, and bad blocks aren't replaced. If a directory's log decays, that looks
-like a power cut, so it may go back to an earlier state without an error. A chip keeps one block size.
+File contents have no checksum. If a directory's log decays, that looks like a power cut, so it may go
+back to an earlier state without an error. A chip keeps one block size.
+
+## Bad blocks
+- **If a free block won't erase,** the call takes another, for a file, a new directory, a split or a move.
+  It gets past 32 in a row. If it gives up, or only such blocks are free, it fails with `:flash_failed`,
+  and never `:no_space`. A call whose move fails in that way has already taken effect.
+- **Bad blocks aren't remembered.** They count as free, and are tried again when their turn comes.
+- **A block that a directory already has isn't replaced.** If it goes bad, the changes to that directory
+  that need it fail with `:flash_failed`. The same goes for blocks 0 and 1.
 
 ## Wear
 Wear is spread over the free blocks, wherever they lie and however often you restart. A file takes new
@@ -204,10 +212,10 @@ The rest are proved of single steps inside a call. **That a call takes the right
 such as that `sync`, `close` and `save` go on to commit, or that a call makes the moves that it chose.
 
 - **Programming once.** Each block is programmed through a *writer*, which sends the bytes that it was
-  given, in order, skips none and never goes back. A writer starts only on a block that was just erased,
-  or to add to a directory's log that has this mount's number. That number is higher than any that the
-  mount saw. Only tested: that the mount sees every pair, that adding to a log starts at its real end, and
-  that no writer is copied.
+  given, in order, skips none and never goes back. A writer starts only on a block whose erase succeeded,
+  once for each erase, or to add to a directory's log that has this mount's number. That number is higher
+  than any that the mount saw. Only tested: that the mount sees every pair, that adding to a log starts at
+  its real end, and that no writer is copied.
 - **Syncing.** A file is committed only when none of its bytes still wait in its buffer. A file that's
   marked as changed counts as synced only once a whole commit has been sent to the chip. Only tested: the
   marking, that all the file's bytes reached the chip, and what the commit says.
@@ -216,6 +224,8 @@ such as that `sync`, `close` and `save` go on to commit, or that a call makes th
   bitmap was last cleared. The tree is walked after each clearing. It says that there's no space only once
   that search has seen every block marked. Adding bytes to a file erases only the block that the allocator
   has just returned. Only tested: that the marked blocks are just those in use, and how evenly blocks are chosen.
+- **Bad blocks.** Taking a block erases only those that the allocator has just returned, and never fails
+  with `:no_space` once one has refused. Only tested: that it goes on to a good one.
 - **Half a block.** A new entry is offered a pair only if that stays within half a block, and a split only
   if no pair that was read has room. A rename to a new name in the same directory stays in its pair just
   when it fits. These go by a running total of the pair's entries. Only tested: that the total matches the
@@ -225,7 +235,7 @@ such as that `sync`, `close` and `save` go on to commit, or that a call makes th
   never starts a move. Only tested: which pairs a call names, that a header matches the chip's real erases,
   and that the check for room is right.
 - **Moving.** A move is begun for each chosen pair, unless finding blocks or an earlier move fails. The copy
-  erases only the two blocks that it's given, and is finished before the move commits to any other pair.
+  goes to two blocks that were just handed out, and is finished before the move commits to any other pair.
   Making the moves fails only with `:flash_failed`. Only tested: that those two blocks are free, what the
   copy holds, and that the directory then switches to it.
 - **A file's bytes.** Each position has its own spot, which is inside a block and clear of its pointers.
@@ -253,6 +263,8 @@ such as that `sync`, `close` and `save` go on to commit, or that a call makes th
   directories, no free block may get over three times its share of the erases. That's tried for files and
   for moving pairs, with buffers of 1 to 256 bytes. Runs of 10,000 wakes beside large files have limits on
   their erases and reads, and the choice of a first block is tried on chips up to the largest.
+- **Bad blocks.** Random calls meet eight blocks in a row that won't erase, and the power fails during some.
+  Each kind of call is tried with just enough good blocks, and with too few.
 - **Older volumes.** Given its choice of blocks and no limit, sample chips get the very bytes that the version
   without a limit gave them. They then mount and move, even with a rename cut off.
 - **Formats.** After runs of cut-off formats that change the count of blocks or the program size, what

@@ -9,8 +9,8 @@ must only panic explicitly
 
 part volume/directories, volume/files, volume/listing, volume/renaming, volume/wear
 
-import ./core/device { Device, never_writes }
-import ./core/directory { Found, Key, Lookup, Name, Room, Vacancy }
+import ./core/device { Device, Erased, never_writes }
+import ./core/directory { Found, Key, Lookup, Name, Room, Split, Vacancy }
 import ./core/draft { Draft }
 import ./core/errors
 import ./core/log
@@ -20,11 +20,15 @@ import ./core/record { Address, Contents, Identity, Place, Record }
 import ./core/relocation
 import ./core/sample
 import ./core/skip_list { FileSize, SkipList }
-import ./core/store { Store, anchor }
+import ./core/store { NewPair, Store, anchor }
 import ./core/tree
 import ./flash { Flash, Geometry }
 
 pub type Error = errors.Error
+
+// How many free blocks in a row may refuse an erase. Trying them all would take far too long on a
+// large chip that has stopped erasing.
+const max_refusals = 32
 
 // A mounted file system, and all the memory that it uses, apart from some stack.
 //
@@ -145,7 +149,7 @@ fn Volume.unmounted(geometry: Geometry, is_read_only: Bool = false) -> Volume<n,
 // mount as an earlier state of its volume.
 fn Volume.write_empty_root(edit self) {
   old_root = @store.load(anchor) catch :corrupt {
-    return @store.create(anchor, 0, [:next(none)], [])
+    return @store.create(@store.erase_pair(anchor), 0, [:next(none)], [])
   }
 
   @store.clear(old_root)
@@ -212,8 +216,38 @@ fn Volume.why_root_is_unreadable(edit self) -> Error {
   :not_formatted
 }
 
-// `held` has the blocks that this operation was given earlier, and that nothing refers to yet.
-fn Volume.allocate(edit self, held: [u32]) -> u32 {
+// Takes a free block and erases it, passing over any that the chip refuses to erase. `held` has the
+// blocks that this operation was given earlier, and that nothing refers to yet.
+fn Volume.allocate(edit self, held: [u32]) -> Erased {
+  // It erases no block but the one that it has just found free.
+  claim before Flash.erase(block) { last Volume.find_free returned found and block == found }
+  claim if succeeds {
+    last Volume.find_free returned found and result.block == found
+  }
+
+  // Bad blocks are never reported as a lack of space.
+  claim if fails :no_space { Flash.erase never failed }
+
+  var refused = [u32(0); max_refusals], count = 0
+  loop {
+    decreases max_refusals - count
+
+    is_drawn = @lookahead.is_drawing()
+    block = @find_free(held, refused[..count]) catch :no_space {
+      fail if count == 0 { Error.no_space } else { @store.device.fault() }
+    }
+
+    if @store.device.try_erase(block) is some(erased) { return erased }
+    if count == max_refusals { fail @store.device.fault() }
+    refused[count] = block
+    count += 1
+
+    // Otherwise the block after a run of bad ones would get all of their draws.
+    if is_drawn { @lookahead.draw_again() }
+  }
+}
+
+fn Volume.find_free(edit self, held: [u32], refused: [u32]) -> u32 {
   // Whenever the window slides, the tree is walked before a block is handed out.
   claim if succeeds {
     after Lookahead.slide returned _ { tree.each_block returned _ }
@@ -221,6 +255,7 @@ fn Volume.allocate(edit self, held: [u32]) -> u32 {
 
   @lookahead.allocate((edit window) => {
     for block in held { window.mark(block) }
+    for block in refused { window.mark(block) }
     mark_used(edit window, edit @store, @files)
   })
 }
@@ -232,11 +267,11 @@ fn mark_used<n>(edit window: Lookahead<n>, edit store: Store<n>, files: [OpenFil
   }
 }
 
-fn Volume.allocate_pair(edit self, held: [u32]) -> Address {
+fn Volume.allocate_pair(edit self, held: [u32]) -> NewPair {
   require held.size <= 2
 
   first = @allocate(held)
-  var all_held = [first; 3]
+  var all_held = [first.block; 3]
   all_held[..held.size].copy_from(held)
-  Address { first, second: @allocate(all_held) }
+  NewPair { first, second: @allocate(all_held) }
 }

@@ -28,9 +28,9 @@ Chip is Flash {
 fn use_everything() -> Bool {
   claim never allocates
 
-  // Only a writer programs the chip, and a writer only starts after an erase or in an append.
+  // Only a writer programs the chip, and a writer only starts on an erased block or in an append.
   claim never uses Chip.program except [Writer.put, Writer.flush]
-  claim never uses Writer.resume except [Device.erase, Commit.after]
+  claim never uses Writer.resume except [Writer.start, Commit.after]
   claim never uses Commit.after except [Store.commit]
 
   with Flash = Chip {} {

@@ -95,21 +95,31 @@ pub fn Device.read_uncached(edit self, block: u32, offset: Size, edit into: [u8]
   Flash.read(block, offset, edit into) catch _ { fail @fault() }
 }
 
-// Erases a block, and returns the writer that may then fill it.
-pub fn Device.erase(edit self, block: u32) -> Writer<n> {
-  claim if succeeds {
-    Flash.erase(block) returned _ and result.block == block and result.offset() == 0
+// A block that has been erased, and that no writer has had since.
+pub unique type Erased { pub readonly block: u32 }
+
+pub fn Device.erase(edit self, block: u32) -> Erased {
+  claim if succeeds { Flash.erase(block) returned _ and result.block == block }
+
+  @try_erase(block) else fail @fault()
+}
+
+// If the chip refuses, this returns none and the device keeps running. That's only safe for a free
+// block, where it doesn't matter how much was erased.
+pub fn Device.try_erase(edit self, block: u32) -> Erased? {
+  claim if succeeds and result is some(erased) {
+    Flash.erase(block) returned _ and erased.block == block
   }
 
   @prepare_to_change(block)
-  Flash.erase(block) catch _ { fail @fault() }
+  Flash.erase(block) catch _ { return none }
   if @erased_byte is none {
     var sample = [u8(0); sample_size]
     @read_uncached(block, 0, edit sample)
     if sample.all(byte => byte == sample[0]) { @erased_byte = sample[0] }
   }
 
-  Writer.resume(block, 0)
+  Erased { block }
 }
 
 // Whether any of these bytes is plainly not erased. Bytes that look erased may be programmed too.
@@ -143,7 +153,7 @@ fn Device.prepare_to_change(edit self, block: u32) {
   if block == @cached_block { @cached_size = 0 }
 }
 
-fn Device.fault(edit self) -> Error {
+pub fn Device.fault(edit self) -> Error {
   @halt()
   :flash_failed
 }
@@ -155,6 +165,12 @@ pub type Writer<n> {
   buffer: [u8; n],
   buffered: Size = 0,
 } where buffered <= n
+
+pub fn Writer.start(take erased: Erased) -> Writer<n> {
+  claim result.block == erased.block and result.offset() == 0
+
+  Writer.resume(erased.block, 0)
+}
 
 // The caller has to know that the block is still erased from this offset on.
 pub fn Writer.resume(block: u32, offset: Size) -> Writer<n> {

@@ -8,7 +8,7 @@ type Piece { bytes: List<u8>, is_flushed: Bool }
 
 test "pieces of any size read back, with padding after each flush" (pieces: List<Piece>) {
   var device = Device<16>.new(geometry), expected = List<u8>()
-  var writer = device.erase(2)
+  var writer = Writer<16>.start(device.erase(2))
   for piece in pieces {
     bytes = piece.bytes.first_items(256 - expected.size)
     writer.put(edit device, bytes)
@@ -27,7 +27,7 @@ test "pieces of any size read back, with padding after each flush" (pieces: List
 
 test "neighboring reads share one call of the chip, until their block changes" {
   var device = Device<16>.new(geometry), byte = [u8(0); 1]
-  var writer = device.erase(1)
+  var writer = Writer<16>.start(device.erase(1))
   reads = Flash.usage.reads
   for offset in 0..16 { device.read(1, offset, edit byte) }
   expect Flash.usage.reads - reads == 1
@@ -64,7 +64,8 @@ test "after a fault the device stays stopped, even if the chip recovers" {
 
 test "a read-only device refuses to erase or program, and goes on reading" {
   var writable = Device<16>.new(geometry), byte = [u8(0); 1]
-  var writer = writable.erase(1), device = Device<16>.new(geometry, is_read_only: true)
+  var writer = Writer<16>.start(writable.erase(1))
+  var device = Device<16>.new(geometry, is_read_only: true)
   before = Flash.usage
   expect device.erase(1) fails :read_only
   writer.put(edit device, [7])

@@ -5,7 +5,7 @@ import ../flash { BlockSize }
 import ./errors { Error }
 import ./log { Pair }
 import ./record { Address, Contents, Place, Record }
-import ./store { Store }
+import ./store { NewPair, Store }
 
 const max_name_size = 255
 
@@ -33,14 +33,17 @@ pub type Lookup = present(Found) | absent(Vacancy)
 // A name in a directory, whether or not it has an entry.
 pub data Key { directory: Address, name: [u8] } where name.size <= max_name_size
 
-// The place that's been chosen for a new entry. If its pair is new too, it's to follow `after`.
-pub data Room { place: Place, after: Address? }
+// The place that's been chosen for a new entry, whose pair may be new too.
+pub unique type Room { pub place: Place, pub split: Split? = none }
+
+// A pair that's to follow the last of a chain.
+pub unique type Split { pub after: Address, pub blocks: NewPair }
 
 // The pair of the directory as it is now that `insert` commits to.
-pub fn Room.written_pair(self) -> Address { @after else @place.pair }
+pub fn Room.written_pair(self) -> Address { @split?.after else @place.pair }
 
 pub fn Room.new_blocks(self) -> u8 {
-  if @after is none { 0 } else { 2 }
+  if @split is none { 0 } else { 2 }
 }
 
 // Whether compacted entries may take this many bytes of a block. Each takes twelve and its name.
@@ -155,15 +158,15 @@ fn check_order(pair: Pair, next: Pair) {
 }
 
 // Adds an entry. One commit makes it appear, even if the directory splits.
-pub fn insert<n>(edit store: Store<n>, room: Room, contents: Contents, name: [u8]) {
+pub fn insert<n>(edit store: Store<n>, edit room: Room, contents: Contents, name: [u8]) {
   require name.size <= max_name_size
 
   Place { pair, id, .. } = room.place
   add = [Record.add(id, contents, u8(name.size))]
-  last = room.after else return store.commit(pair, add, name)
+  Split { after: last, blocks } = room.split.take() else return store.commit(pair, add, name)
 
   ordinal = store.load(last).header.ordinal.checked_add(1) else fail Error.corrupt
-  store.create(pair, ordinal, add, name)
+  store.create(blocks, ordinal, add, name)
   store.commit(last, [:next(pair)])
 }
 

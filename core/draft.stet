@@ -3,7 +3,7 @@
 // A draft is a new *front*, followed by whatever of an older list, the *base*, lies beyond it. The
 // front only grows at its end. Once it covers the base it's a whole version, and becomes the base.
 
-import ./device { Device, Writer, never_writes }
+import ./device { Device, Erased, Writer, never_writes }
 import ./skip_list { FileSize, SkipList, Spot }
 
 pub type Draft<n> {
@@ -122,7 +122,7 @@ pub spec fn Draft.room(self, block_size: Int) -> Int {
   if @writer is some(writer) { block_size - writer.offset() } else { 0 }
 }
 
-pub fn Draft.add_block(edit self, edit device: Device<n>, free_block: u32) {
+pub fn Draft.add_block(edit self, edit device: Device<n>, take erased: Erased) {
   require @needs_block()
   proved require @fits(device.geometry.block_size)
 
@@ -130,7 +130,7 @@ pub fn Draft.add_block(edit self, edit device: Device<n>, free_block: u32) {
   claim if old device.is_read_only { never_writes() }
   claim if succeeds { @room(device.geometry.block_size) > 0 }
 
-  var writer = device.erase(free_block)
+  var writer = Writer<n>.start(erased)
   @full.link_next(edit device, edit writer)
   @writer = writer
   @extent = Extent {}

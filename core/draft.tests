@@ -9,7 +9,11 @@ with Flash = RamFlash.new(geometry)
 fn extend(edit draft: Draft<16>, edit device: Device<16>, bytes: [u8]) {
   var rest = bytes
   while not rest.is_empty() {
-    if draft.needs_block() { draft.add_block(edit device, u32(Flash.usage.erases)) }
+    if draft.needs_block() {
+      erased = device.erase(u32(Flash.usage.erases))
+      draft.add_block(edit device, erased)
+    }
+
     rest = rest[draft.put(edit device, rest)..]
   }
 }

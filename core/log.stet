@@ -2,7 +2,7 @@
 // is there, so it takes effect all at once or not at all.
 
 import crc
-import ./device { Device, Writer }
+import ./device { Device, Erased, Writer }
 import ./errors { Error }
 import ./record { Address, Contents, FoundHeader, Header, Identity, Move, Place, Record }
 
@@ -229,17 +229,17 @@ pub fn Commit.can_finish(self, block_size: Int) -> Bool {
   @writer.offset() + @name_bytes_due + record.checksum_size <= block_size
 }
 
-// Erases one block of a pair, and begins its log.
+// Begins the log in one block of a pair.
 pub fn Commit.first(
   edit device: Device<n>,
   address: Address,
-  block: u32,
+  take erased: Erased,
   header: Header,
 ) -> Commit<n> {
   bytes = header.encode(device.geometry)
-  var writer = device.erase(block)
+  var writer = Writer<n>.start(erased)
   writer.put(edit device, bytes)
-  pair = Pair { address, block, header, checksum: record.header_checksum(bytes) }
+  pair = Pair { address, block: writer.block, header, checksum: record.header_checksum(bytes) }
   Commit { pair, writer }
 }
 

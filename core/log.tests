@@ -12,7 +12,8 @@ fn file(size: Int) -> Contents { :file(SkipList { head: 9, size }) }
 // Starts a log that has one file, "a", of the given size.
 fn start(edit device: Device<8>, block: u32, revision: u32, size: Int) -> Pair {
   header = Header { revision, epoch: 1, ordinal: 0 }
-  var commit = Commit<8>.first(edit device, address, block, header)
+  erased = device.erase(block)
+  var commit = Commit<8>.first(edit device, address, erased, header)
   commit.put(edit device, :add(0, file(size), 1), true)
   commit.put_name(edit device, "a")
   commit.finish(edit device)

@@ -19,8 +19,9 @@ pub type Lookahead<n> {
   // The window's first `next` blocks have already been considered.
   next: Size = 0,
 
-  // Until the first block has been chosen, the marks go to this as well.
+  // While a block is being drawn at random, the marks go to this as well.
   sample: Sample? = none,
+  seed: u32 = 0,
 
   // The blocks that have been marked since the window last slid, and those that were handed out.
   marked: ProofOnly<List<u32>> = proof_only([]),
@@ -43,7 +44,7 @@ spec fn wrapped(block: Int, block_count: Int) -> Int {
 pub fn Lookahead.new(block_count: BlockCount, seed: u32) -> Lookahead<n> {
   require n > 0
 
-  Lookahead { ..Lookahead<n>.at(block_count, seed), sample: Sample.new(block_count, seed) }
+  Lookahead { ..Lookahead<n>.at(block_count, seed), sample: Sample.new(block_count, seed), seed }
 }
 
 // Begins with the first free block from this one on. For a random `start`, that would favor the
@@ -52,6 +53,17 @@ pub fn Lookahead.at(block_count: BlockCount, start: u32) -> Lookahead<n> {
   require n > 0
 
   Lookahead { block_count, start: Int(start) % block_count, is_used: [0; n] }
+}
+
+// Whether the next block will be drawn at random, and not taken in turn.
+pub fn Lookahead.is_drawing(self) -> Bool { @sample is not none }
+
+// Has the next block drawn at random, as after a mount. If the sample has no free block, the search
+// goes on from where it was.
+pub fn Lookahead.draw_again(edit self) {
+  @seed = sample.mix(@seed, u32.max_value())
+  @sample = Sample.new(@block_count, @seed)
+  (@start, @size, @next) = (@block_at(@next), 0, 0)
 }
 
 // `mark_all` has to mark every block that's in use, including those handed out earlier that the

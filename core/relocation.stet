@@ -11,16 +11,17 @@
 import ./errors { Error }
 import ./log { Pair }
 import ./record { Address, Place }
-import ./store { Store, anchor }
+import ./store { NewPair, Store, anchor }
 import ./tree
 
 // If this fails, the tree may not be fit to walk until it's mounted again.
-pub fn relocate<n>(edit store: Store<n>, pair: Pair, to: Address) {
+pub fn relocate<n>(edit store: Store<n>, pair: Pair, take blocks: NewPair) {
   // No other pair is changed until the copy is whole.
-  claim before Store.commit { Store.duplicate(_, pair, to) returned _ }
-  claim before Store.clear { Store.duplicate(_, pair, to) returned _ }
+  claim before Store.commit { Store.duplicate(_, pair, blocks) returned _ }
+  claim before Store.clear { Store.duplicate(_, pair, blocks) returned _ }
 
-  store.duplicate(pair, to)
+  to = blocks.address()
+  store.duplicate(pair, blocks)
   redirect(edit store, pair, to)
   tree.walk(edit store, mend_parent, (edit _, _) => {})
 }

@@ -39,12 +39,17 @@ fn free_pair(edit store: Store<64>) -> Address {
   Address { first: free[0], second: free[1] }
 }
 
+fn relocate_to(edit store: Store<64>, pair: Pair, to: Address) {
+  blocks = store.erase_pair(to)
+  relocate(edit store, pair, blocks)
+}
+
 test "a relocated pair leaves the tree as it was, and has no more need of its old blocks" {
   var store = sample()
   (before, used) = (tree_on_chip(geometry), Small.mount(geometry).used_blocks())
   pair = all_pairs(edit store)[each(1..8)]
   to = free_pair(edit store)
-  relocate(edit store, pair, to)
+  relocate_to(edit store, pair, to)
 
   for block in [pair.address.first, pair.address.second] { _ = store.device.erase(block) }
   expect all_pairs(edit store).any(found => found.address == to)
@@ -56,7 +61,7 @@ test "the root takes two more blocks the first time that it's relocated, and no 
   (before, used) = (tree_on_chip(geometry), Small.mount(geometry).used_blocks())
   for _ in 0..4 {
     (root, to) = (store.load(store.root), free_pair(edit store))
-    relocate(edit store, root, to)
+    relocate_to(edit store, root, to)
     expect store.root == to and store.load(anchor).entry_count == 0
     expect tree_on_chip(geometry) == before and Small.mount(geometry).used_blocks() == used + 2
   }
@@ -72,7 +77,7 @@ test "a mount finishes a relocation that was cut off, or finds that it hadn't ha
     before = tree_on_chip(geometry)
     (pair, to) = (all_pairs(edit store)[index], free_pair(edit store))
     Flash.cut_power_after(writes, tear)
-    relocate(edit store, pair, to) catch :flash_failed {}
+    relocate_to(edit store, pair, to) catch :flash_failed {}
     is_finished = Flash.has_power()
     Flash.restore_power()
     expect tree_on_chip(geometry) == before
@@ -87,7 +92,7 @@ test "a read-only mount sees a cut-off relocation as an ordinary mount would lea
     var store = sample()
     (pair, to) = (all_pairs(edit store)[index], free_pair(edit store))
     Flash.cut_power_after(writes, tear)
-    relocate(edit store, pair, to) catch :flash_failed {}
+    relocate_to(edit store, pair, to) catch :flash_failed {}
     is_finished = Flash.has_power()
     Flash.restore_power()
 
@@ -101,7 +106,7 @@ test "a read-only mount sees a cut-off relocation as an ordinary mount would lea
 // Relocates a directory's first pair and tells no subdirectory, as if their logs had since decayed.
 fn leave_behind(edit store: Store<64>, path: Str, to: Address) {
   pair = store.load(directory.open(edit store, path))
-  store.duplicate(pair, to)
+  store.duplicate(pair, store.erase_pair(to))
   redirect(edit store, pair, to)
 }
 
@@ -130,7 +135,7 @@ test "a directory with two entries isn't taken for one that a relocation left be
   var store = sample()
   (child, head) = (directory.open(edit store, "/d/a"), directory.open(edit store, "/{long}"))
   (pair, to) = (store.load(head), free_pair(edit store))
-  relocate(edit store, pair, to)
+  relocate_to(edit store, pair, to)
   store.commit(to, [:add(0, :directory(child), 1)], "a")
 
   programs = Flash.usage.programs
@@ -144,7 +149,7 @@ fn relocate_directory(edit volume: Small, path: Str) -> Address {
   var store = Store<64>.new(Device.new(geometry))
   (head, to) = (directory.open(edit store, path), free_pair(edit store))
   pair = store.load(head)
-  relocate(edit store, pair, to)
+  relocate_to(edit store, pair, to)
   volume.remount()
   head
 }

@@ -59,7 +59,7 @@ fn block_for(index: Int) -> u32 { u32(index * 7 % geometry.block_count) }
 fn build(edit device: Device<16>, blocks: Int) -> SkipList {
   var list = SkipList {}
   for index in 0..blocks {
-    var writer = device.erase(block_for(index))
+    var writer = Writer<16>.start(device.erase(block_for(index)))
     list.link_next(edit device, edit writer)
     list = SkipList { head: writer.block, size: list.size + 256 - writer.offset() }
     writer.flush(edit device)

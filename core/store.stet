@@ -2,7 +2,7 @@
 // otherwise the pair is compacted into its other block, with the change folded in.
 
 import ../flash { Flash }
-import ./device { Device, never_writes }
+import ./device { Device, Erased, never_writes }
 import ./errors { Error }
 import ./log { Commit, Entry, Pair, Search }
 import ./record { Address, Header, Record }
@@ -27,6 +27,12 @@ type Window {
 
 // A change to a pair that's taken as made, though it isn't on the flash.
 pub data Assumed { pair: Address, change: Record }
+
+// The blocks for a new pair. The second is erased too, or what it held could pass for a later
+// revision.
+pub unique type NewPair { pub first: Erased, pub second: Erased }
+
+pub fn NewPair.address(self) -> Address { Address { first: @first.block, second: @second.block } }
 
 pub type Store<n> {
   pub device: Device<n>,
@@ -128,31 +134,36 @@ pub fn Store.free_id(edit self, pair: Pair) -> u16 {
   u16.of(pair.id_limit) else fail Error.corrupt
 }
 
-// Starts a pair in two free blocks. If one of the records adds an entry, `name` is its name.
-pub fn Store.create(edit self, address: Address, ordinal: u32, records: [Record], name: [u8]) {
+// For a pair that has to be at this very address.
+pub fn Store.erase_pair(edit self, address: Address) -> NewPair {
+  second = @device.erase(address.second)
+  NewPair { first: @device.erase(address.first), second }
+}
+
+// Starts a pair. If one of the records adds an entry, `name` is its name.
+pub fn Store.create(edit self, take blocks: NewPair, ordinal: u32, records: [Record], name: [u8]) {
   require not records.is_empty() and is_name_for(records, name)
 
   claim if old @device.is_read_only { never_writes() }
 
-  var commit = @begin_pair(address, ordinal)
+  var commit = @begin_pair(blocks, ordinal)
   @put_all(edit commit, records, name)
   @finish(edit commit)
 }
 
-// Starts a pair in two free blocks with all that another has, and leaves that one as it is.
-pub fn Store.duplicate(edit self, pair: Pair, address: Address) {
-  claim before Flash.erase(block) { block == address.first or block == address.second }
+// Starts a pair with all that another has, and leaves that one as it is.
+pub fn Store.duplicate(edit self, pair: Pair, take blocks: NewPair) {
+  claim Flash.erase never called
   claim if succeeds { Commit.finish returned _ }
 
-  var commit = @begin_pair(address, pair.header.ordinal)
+  var commit = @begin_pair(blocks, pair.header.ordinal)
   @write_compacted(edit commit, pair, [:former(pair.address), :identity(pair.identity())], [])
 }
 
-fn Store.begin_pair(edit self, address: Address, ordinal: u32) -> Commit<n> {
-  // Whatever the second block held before mustn't pass for a later revision.
-  _ = @device.erase(address.second)
+fn Store.begin_pair(edit self, take blocks: NewPair, ordinal: u32) -> Commit<n> {
+  address = blocks.address()
   header = Header { revision: 0, epoch: @epoch, ordinal }
-  Commit<n>.first(edit @device, address, address.first, header)
+  Commit<n>.first(edit @device, address, take blocks.first, header)
 }
 
 // Applies the changes to a pair, all or none. If one adds an entry, `name` is its name.
@@ -283,13 +294,8 @@ fn Store.begin_next_revision(edit self, pair: Pair, revision: u32, ordinal: u32)
   claim before Flash.erase(block) { is_spare(block, pair) }
 
   Address { first, second } = pair.address
-  header = Header { revision, epoch: @epoch, ordinal }
-  Commit<n>.first(
-    edit @device,
-    pair.address,
-    if pair.block == first { second } else { first },
-    header,
-  )
+  erased = @device.erase(if pair.block == first { second } else { first })
+  Commit<n>.first(edit @device, pair.address, erased, Header { revision, epoch: @epoch, ordinal })
 }
 
 fn Store.copy_name(edit self, edit commit: Commit<n>, pair: Pair, entry: Entry) {

@@ -19,7 +19,7 @@ fn mount(epoch: u32) -> Store<16> {
 // Returns a store whose pair has one file, "a", of size 0.
 fn with_one_file() -> Store<16> {
   var store = mount(1)
-  store.create(address, 0, [:add(0, file(0), 1)], "a")
+  store.create(store.erase_pair(address), 0, [:add(0, file(0), 1)], "a")
   store
 }
 
@@ -87,7 +87,7 @@ test "a new pair ignores what its blocks held before" {
   var store = with_one_file()
   store = mount(2)
   store.commit(address, [:update(0, file(1))])
-  store.create(address, 0, [:add(0, file(5), 1)], "b")
+  store.create(store.erase_pair(address), 0, [:add(0, file(5), 1)], "b")
   expect contents_of("a") is none and contents_of("b") == file(5)
 }
 
@@ -117,8 +117,8 @@ test "a half-full root that has moved fits in the smallest block, with a rename 
   smallest = Geometry { ..geometry, block_size: 256 }
   var store = Store<16>.new(Device.new(smallest))
   name = "x".repeat(116)
-  store.create(anchor, 0, [:next(anchor), :add(0, file(1), 116)], name)
-  store.duplicate(store.load(anchor), address)
+  store.create(store.erase_pair(anchor), 0, [:next(anchor), :add(0, file(1), 116)], name)
+  store.duplicate(store.load(anchor), store.erase_pair(address))
 
   place = Place { directory: address, pair: address, id: 0 }
   store.commit(address, [:move(Move { source: place, target: place })])

@@ -49,17 +49,18 @@ pub fn SpaceAudit.attempt<n>(edit self, edit rig: Rig<n>, model: Model, action: 
   if outcome != :refused(:no_space) { return outcome }
 
   geometry = rig.volume.geometry()
+  erases = spy.blocks_erased.size
   taken.extend(spy.blocks_erased)
   for handle in 0..handle_count { taken.add_all(@blocks_of(edit rig, handle)) }
   spy = Spy {}
   _ = with Flash = edit spy { tree_on_chip(geometry) }
   taken.add_all(spy.blocks_read)
 
-  // A pair's blocks are found before any of them is erased, so too few of those may be left over.
+  // Each block is erased as it's found, so none may be left over.
   splits = model.new_path(action) is some(path) and must_split(rig, path)
   pairs = Int(splits) + Int(action is :make_directory(_))
   writes_contents = action is :save(_, _) | :on_file(_, :write(_) | :resize(_) | :sync | :close)
-  expect geometry.block_count - taken.size < max(2 * pairs, Int(writes_contents))
+  expect taken.size == geometry.block_count and (writes_contents or erases < 2 * pairs)
   outcome
 }
 

@@ -36,13 +36,14 @@ pub fn Volume.make_directory(edit self, path: Str) fails Error uses Flash {
   @check_not_being_written(key)
 
   // Until its entry is committed nothing refers to the new pair, so a cut leaves its blocks free.
-  room = @make_room(key.directory, vacancy)
-  address = @allocate_pair([room.place.pair.first, room.place.pair.second])
+  var room = @make_room(key.directory, vacancy)
+  blocks = @allocate_pair([room.place.pair.first, room.place.pair.second])
   planned = @plan_moves(just(room.written_pair()), held: room.new_blocks() + 2)
+  address = blocks.address()
   identity = Identity { origin: address, generation: @generation }
   records = [Record.parent(room.place), :identity(identity)]
-  @store.create(address, 0, if @generation == 0 { records[..1] } else { records[..] }, [])
-  directory.insert(edit @store, room, :directory(address), key.name)
+  @store.create(blocks, 0, if @generation == 0 { records[..1] } else { records[..] }, [])
+  directory.insert(edit @store, edit room, :directory(address), key.name)
   @make_moves(planned)
 }
 
@@ -72,15 +73,17 @@ fn Volume.check_disposable(edit self, contents: Contents) {
   if @files.any(open => open.mode != :read and open.directory == address) { fail Error.busy }
 }
 
-// Chooses a place for a new entry, but writes nothing yet.
+// Chooses a place for a new entry, but commits nothing yet.
 fn Volume.make_room(edit self, head: Address, vacancy: Vacancy) -> Room {
   match vacancy {
     :inside(pair) => {
       id = @store.free_id(@store.load(pair))
-      Room { place: Place { directory: head, pair, id }, after: none }
+      Room { place: Place { directory: head, pair, id } }
     }
     :after(last) => {
-      Room { place: Place { directory: head, pair: @allocate_pair([]), id: 0 }, after: last }
+      blocks = @allocate_pair([])
+      place = Place { directory: head, pair: blocks.address(), id: 0 }
+      Room { place, split: Split { after: last, blocks } }
     }
   }
 }

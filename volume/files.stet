@@ -236,9 +236,9 @@ fn Volume.add_entry(edit self, head: Address, name: Name, contents: Contents) ->
   // The name was free when the file was opened, and has been refused to others since.
   key = Key { directory: head, name: name.bytes() }
   :absent(vacancy) = directory.lookup(edit @store, key) else fail Error.corrupt
-  room = @make_room(head, vacancy)
+  var room = @make_room(head, vacancy)
   planned = @plan_moves(just(room.written_pair()), held: room.new_blocks())
-  directory.insert(edit @store, room, contents, key.name)
+  directory.insert(edit @store, edit room, contents, key.name)
   (room.place, planned)
 }
 
@@ -299,15 +299,15 @@ fn Volume.extend_front(edit self, slot: Size, bytes: [u8]) {
   claim if (old self).is_read_only() { never_writes() }
 
   // It erases no block but the one that the allocator has just given it.
-  claim before Flash.erase(block) { last Volume.allocate returned given and block == given }
+  claim before Flash.erase(block) { last Volume.find_free returned given and block == given }
 
   var done = 0
   while done < bytes.size {
     decreases (bytes.size - done, Int(not @files[slot].draft.needs_block()))
 
     if @files[slot].draft.needs_block() {
-      block = @allocate([])
-      @files[slot].draft.add_block(edit @store.device, block)
+      erased = @allocate([])
+      @files[slot].draft.add_block(edit @store.device, erased)
     }
 
     done += @files[slot].draft.put(edit @store.device, bytes[done..])

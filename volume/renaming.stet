@@ -92,11 +92,11 @@ fn Volume.rename_between_pairs(edit self, source: Found, key: Key, target: Looku
       planned
     }
     :absent(vacancy) => {
-      room = @make_room(key.directory, vacancy)
+      var room = @make_room(key.directory, vacancy)
       written = moves.written_pairs(edit @store, source, room.written_pair())
       planned = @plan_moves(written, held: room.new_blocks())
-      @move(source, room.place, (edit store) => {
-        directory.insert(edit store, room, source.contents, key.name)
+      @move(source, copy room.place, (edit store) => {
+        directory.insert(edit store, edit room, source.contents, key.name)
       })
 
       planned

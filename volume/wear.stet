@@ -100,7 +100,8 @@ fn Volume.make_moves(edit self, planned: Pairs) {
 
   // A pair is copied only if it was planned, and only to blocks that were just handed out.
   claim before Volume.relocate(_, moved, target) {
-    planned.has(moved) and last Volume.allocate_pair returned given and target == given
+    planned.has(moved)
+      and any Volume.allocate_pair returned given { target.address() == given.address() }
   }
 
   // None is left out, unless the allocator failed.
@@ -127,11 +128,11 @@ fn Volume.make_moves(edit self, planned: Pairs) {
   }
 }
 
-fn Volume.relocate(edit self, from: Address, to: Address) {
+fn Volume.relocate(edit self, from: Address, take blocks: NewPair) {
   claim if (old self).is_read_only() { never_writes() }
 
-  pair = @store.load(from)
-  relocation.relocate(edit @store, pair, to)
+  (pair, to) = (@store.load(from), blocks.address())
+  relocation.relocate(edit @store, pair, blocks)
   @generation = relocation.generation_after(@generation, @store.load(to))
   @removals += 1
   for edit open in @files { open.follow(from, to) }

@@ -3,7 +3,7 @@
 import random
 import ../flash { Flash, Geometry }
 import ../ram_flash { RamFlash }
-import ../tinyfs { Volume }
+import ../tinyfs { Error, Volume }
 import ./helpers { BadBlocks, load, pattern }
 import ./layout { free_blocks, has_root_moved }
 import ./rig { tree_on_chip }
@@ -88,5 +88,35 @@ test "a call fails just when too few of the free blocks are good, and not for sp
         expect tree_on_chip(shape) == before
       }
     }
+  }
+}
+
+// Whether the call succeeds within this many tries, with a remount after each fault.
+fn succeeds_within(tries: Size, edit volume: Storage, call: fn(edit Storage) fails Error) -> Bool {
+  for _ in 0..tries {
+    call(edit volume) catch :flash_failed {
+      volume.remount()
+      continue
+    }
+
+    return true
+  }
+
+  false
+}
+
+test "every wake gets past a block that won't program, if it remounts and tries again" {
+  set_time_limit(120s)
+  with Flash = BadBlocks { unprogrammable: [200] } {
+    var volume = Storage.format(geometry)
+    for wake in 1..=3000 {
+      volume = Storage.mount(geometry)
+      volume.set_wear_limit(none)
+      expect succeeds_within(5, edit volume, (edit tried) => {
+        tried.save("/boots", u32(wake).le_bytes())
+      })
+    }
+
+    expect load(edit volume, "/boots") == u32(3000).le_bytes()
   }
 }

@@ -60,14 +60,15 @@ pub WriteProtection is Flash {
   fn erase(self, _block: u32) fails Fault { panic("a write-protected chip is erased") }
 }
 
-// Passes calls on to the chip, but refuses to erase some blocks.
-pub data BadBlocks { unerasable: List<u32> = [] }
+// Passes calls on to the chip, but refuses to erase some blocks, and to program others.
+pub data BadBlocks { unerasable: List<u32> = [], unprogrammable: List<u32> = [] }
 
 pub BadBlocks is Flash {
   forward read
 
   fn program(self, block: u32, offset: Size, bytes: [u8]) fails Fault {
     if @unerasable.has(block) { panic("a block that wasn't erased is programmed") }
+    if @unprogrammable.has(block) { fail Fault {} }
     Flash.program(block, offset, bytes)
   }
 

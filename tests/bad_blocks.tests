@@ -1,6 +1,6 @@
 // The chip refuses to write some of the free blocks. A wake is a new mount and then a save.
 
-import random
+import random { Rng }
 import ../flash { Flash, Geometry }
 import ../ram_flash { RamFlash }
 import ../tinyfs { Error, Volume }
@@ -65,6 +65,13 @@ fn Call.make(self, edit volume: Storage) {
   }
 }
 
+// Leaves the root due to move at a limit of 4, and the allocator at any of the free blocks.
+fn used_a_little(shape: Geometry, edit rng: Rng) -> Storage {
+  Storage.format(shape).save("/old", "old")
+  for _ in 0..rng.between(8, 40) { Storage.mount(shape).save("/empty", []) }
+  Storage.mount(shape)
+}
+
 test "a call fails just when too few of the free blocks are good, and not for space" (seed: u64) {
   set_time_limit(120s)
   var rng = random.new(seed)
@@ -73,12 +80,10 @@ test "a call fails just when too few of the free blocks are good, and not for sp
   bad = if call == :move_root { 8 } else { rng.between(1, 8) }
   shape = Geometry { block_size: 256, block_count: 3 + good + bad }
   with Flash = RamFlash.new(shape) {
-    Storage.format(shape).save("/old", "old")
-    for _ in 0..rng.between(8, 40) { Storage.mount(shape).save("/empty", []) }
+    var volume = used_a_little(shape, edit rng)
     before = tree_on_chip(shape)
 
     with Flash = BadBlocks { unerasable: rng.sample(free_blocks(shape), bad) } {
-      var volume = Storage.mount(shape)
       if good == call.blocks_needed {
         call.make(edit volume)
         expect volume.used_blocks() == 3 + good and has_root_moved(shape) == (call == :move_root)
@@ -118,5 +123,36 @@ test "every wake gets past a block that won't program, if it remounts and tries 
     }
 
     expect load(edit volume, "/boots") == u32(3000).le_bytes()
+  }
+}
+
+test "no call's retries keep taking the blocks that won't program" (seed: u64) {
+  set_time_limit(120s)
+  var rng = random.new(seed)
+  (call, shape) = (each(Call.all), Geometry { block_size: 256, block_count: rng.between(40, 60) })
+  with Flash = RamFlash.new(shape) {
+    var volume = used_a_little(shape, edit rng)
+    with Flash = BadBlocks { unprogrammable: rng.sample(free_blocks(shape), 4) } {
+      expect succeeds_within(20, edit volume, (edit tried) => call.make(edit tried))
+    }
+  }
+}
+
+test "nor do those of a file that needs up to all of the good blocks" (seed: u64) {
+  set_time_limit(120s)
+  var rng = random.new(seed)
+  shape = Geometry { block_size: 256, block_count: rng.between(20, 300) }
+  with Flash = RamFlash.new(shape) {
+    var volume = used_a_little(shape, edit rng)
+    free = free_blocks(shape)
+    contents = pattern(248 * rng.between(1, free.size - 1))
+    with Flash = BadBlocks { unprogrammable: rng.sample(free, 1) } {
+      expect succeeds_within(2, edit volume, (edit tried) => tried.save("/large", contents))
+    }
+
+    expect load(edit volume, "/large") == contents
+    if rng.chance(0.5) { volume.remount() }
+    volume.remove("/large")
+    expect volume.save("/large", pattern(248 * free.size)) succeeds
   }
 }

@@ -41,6 +41,7 @@ None.
 - Removing a file and cutting one short need no free block. A new directory needs two, and so does any
   call that splits one, so those can be refused while a block or three are free, after erasing them.
 - A refused erase of a free block isn't a fault, unless the call gives up or has no other block to try.
+- After a refused program and a `remount`, that block misses one turn, but is still taken if it's needed.
 - After any fault of the chip, all that needs the chip fails until the volume is mounted again. The call
   that met the fault may have taken effect, but only as a whole.
 - Rules 1 to 3 are about a chip that keeps what was written. A log that's damaged or misread loses its

@@ -128,9 +128,14 @@ back to an earlier state without an error. A chip keeps one block size.
 - **If a free block won't erase,** the call takes another, for a file, a new directory, a split or a move.
   It gets past 32 in a row. If it gives up, or only such blocks are free, it fails with `:flash_failed`,
   and never `:no_space`. A call whose move fails in that way has already taken effect.
-- **Bad blocks aren't remembered.** They count as free, and are tried again when their turn comes.
-- **A block that a directory already has isn't replaced.** If it goes bad, the changes to that directory
-  that need it fail with `:flash_failed`. The same goes for blocks 0 and 1.
+- **If a free block won't program,** the call fails with `:flash_failed`. **Call `remount` on the same Volume,
+  and try again.** That starts from another block at random, and the one that failed misses a turn. A new
+  `mount` knows nothing of the fault, and may take the same block again.
+- **Bad blocks aren't remembered** beyond that. They count as free, and are tried again when their turn
+  comes. So a file that's too large to fit between several blocks that won't program may keep failing.
+- **A block that a directory already has isn't replaced,** and nor are blocks 0 and 1. If it's bad, the changes
+  that need it keep failing with `:flash_failed`. A new or moved pair only erases its second block at first, so
+  it can take one that won't program.
 
 ## Wear
 Wear is spread over the free blocks, wherever they lie and however often you restart. A file takes new
@@ -174,7 +179,7 @@ changes. A pair gives each of its blocks 100 erases before it moves on, so chanc
 - **With less than a tenth of the chip free, wear may be less even,** as in the last row. A mount chooses
   among a sample of up to 256 blocks, and if none of those is free, it favors a block that follows a long
   run of used ones. On a chip of 256 blocks or fewer, the sample has them all.
-- **Wakes that commit nothing take the same blocks,** since the choice comes from what has been committed.
+- **Wakes that commit nothing take the same blocks,** since a new `mount` chooses by what has been committed.
   That matters if every wake writes a file and then discards it, or loses power before the sync.
 - **Erases.** A move erases its two new blocks. It also commits to the pair that leads to it, and to each
   subdirectory in it, or to all of the directory's if it's the first pair. Each commit may take an erase.
@@ -264,7 +269,8 @@ such as that `sync`, `close` and `save` go on to commit, or that a call makes th
   for moving pairs, with buffers of 1 to 256 bytes. Runs of 10,000 wakes beside large files have limits on
   their erases and reads, and the choice of a first block is tried on chips up to the largest.
 - **Bad blocks.** Random calls meet eight blocks in a row that won't erase, and the power fails during some.
-  Each kind of call is tried with just enough good blocks, and with too few.
+  Each kind of call is tried with just enough good blocks, and with too few, and is retried among blocks
+  that won't program.
 - **Older volumes.** Given its choice of blocks and no limit, sample chips get the very bytes that the version
   without a limit gave them. They then mount and move, even with a rename cut off.
 - **Formats.** After runs of cut-off formats that change the count of blocks or the program size, what

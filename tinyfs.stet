@@ -52,6 +52,10 @@ pub unique type Volume<n, max_open> {
   // Whether the tree alone is known to leave no room for a move. That spares each sync on a full
   // volume a walk, and has to be forgotten after any commit that may shrink the tree.
   is_crowded: Bool = false,
+
+  // The last block that refused a program, which misses one turn so that a retry gets past it. It
+  // may be a good block, if the power had failed.
+  suspect: u32? = none,
 }
   claim every open in @files { open.draft.fits(@store.device.geometry.block_size) }
 
@@ -112,6 +116,7 @@ pub fn Volume.remount(edit self) fails Error uses Flash {
   claim terminates
   claim never uses Store.duplicate  // It never starts a move.
 
+  @suspect = @store.device.failed_block else @suspect
   @store = Store.new(Device.new(@geometry(), @is_read_only()))
   for edit open in @files { open = OpenFile.unused() }
   @removals += 1
@@ -183,14 +188,15 @@ fn Volume.start(edit self) {
   @lookahead = Lookahead.new(@geometry().block_count, seed)
 }
 
-// Returns the latest epoch of any pair, and a number that's different after each commit. On the
-// way, it finishes any relocation that was cut off, unless the volume is read-only.
+// Returns the latest epoch of any pair, and a number that's different after each commit, and at
+// each remount. On the way, it finishes any relocation that was cut off, unless the volume is
+// read-only.
 fn Volume.survey(edit self) -> (u32, u32) {
   claim if succeeds {
     every note_epoch(_, pair) returned _ { pair.header.epoch <= result.0 }
   }
 
-  var last_epoch = store.no_epoch, seed = u32(0), generation = @generation
+  var last_epoch = store.no_epoch, seed = @lookahead.seed, generation = @generation
   tree.walk(edit @store, relocation.mend_parent, (edit _, pair) => {
     note_epoch(edit last_epoch, pair)
     seed = sample.mix(seed, pair.checksum)  // With XOR, what two pairs share would cancel out.
@@ -230,11 +236,16 @@ fn Volume.allocate(edit self, held: [u32]) -> Erased {
 
   var refused = [u32(0); max_refusals], count = 0
   loop {
-    decreases max_refusals - count
+    decreases (max_refusals - count, Int(@suspect is not none))
 
     is_drawn = @lookahead.is_drawing()
     block = @find_free(held, refused[..count]) catch :no_space {
       fail if count == 0 { Error.no_space } else { @store.device.fault() }
+    }
+
+    if block == @suspect {
+      @suspect = none
+      continue
     }
 
     if @store.device.try_erase(block) is some(erased) { return erased }

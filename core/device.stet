@@ -16,6 +16,9 @@ pub type Device<n> {
   cached_size: Size = 0,
   is_halted: Bool = false,
 
+  // The block that the chip refused to program, if that's why the device halted.
+  pub readonly failed_block: u32? = none,
+
   // What an erase leaves in each byte, once that's been seen. On some chips there's no one value.
   erased_byte: u8? = none,
 } where n > 0 and n % geometry.program_size == 0 and cached_size <= n
@@ -143,7 +146,10 @@ fn Device.program(edit self, block: u32, offset: Size, bytes: [u8]) {
   claim Flash.program never failed or @is_halted
 
   @prepare_to_change(block)
-  Flash.program(block, offset, bytes) catch _ { fail @fault() }
+  Flash.program(block, offset, bytes) catch _ {
+    @failed_block = block
+    fail @fault()
+  }
 }
 
 fn Device.prepare_to_change(edit self, block: u32) {

@@ -21,7 +21,7 @@ pub type Lookahead<n> {
 
   // While a block is being drawn at random, the marks go to this as well.
   sample: Sample? = none,
-  seed: u32 = 0,
+  pub readonly seed: u32 = 0,
 
   // The blocks that have been marked since the window last slid, and those that were handed out.
   marked: ProofOnly<List<u32>> = proof_only([]),

@@ -23,6 +23,8 @@ None.
 12. A volume that I mount read-only never asks my chip to program or erase anything.
 13. Passing over a bad block never loses synced data or a good block, or programs a byte twice, even if
     the power then fails.
+14. Damage in one subdirectory doesn't stop me from reading, read-only, the files outside it, unless a
+    cut-off rename involves that directory.
 
 ## Other rules
 - A new file doesn't exist until it's first synced, so a cut never leaves an empty one in its place.
@@ -49,9 +51,10 @@ None.
   if damage gives a block two owners, or on a chip whose erased bytes don't all read alike.
 - Torn bytes have to read the same every time until they're erased.
 - Decay needn't be told from a cut. One flipped bit can silently take a directory back to an earlier state
-  or to blocks that it has left, be copied under a good checksum, or make the whole volume `:corrupt`.
+  or to blocks that it has left, be copied under a good checksum, or make an ordinary mount `:corrupt`.
 - If decay leaves two directories with outdated links to their parents, one inside the other, a read-only
-  mount is `:corrupt` until an ordinary one has mended them. Power cuts alone can't cause that.
+  `used_blocks` is `:corrupt` until an ordinary mount has mended them. Power cuts alone can't cause that.
+- To a read-only mount, a directory whose link to its parent is wrong is damaged, and can't be entered.
 - An open file or a listing is used only with the Volume that it came from. `remount` keeps the Volume.
 - A chip keeps one block size. If it doesn't, a cut can let the old size find a stale root.
 - A split moves no older entries. The entry that would overfill half a block starts the new pair.

@@ -77,8 +77,12 @@ fn read_settings(edit buffer: [u8]) -> Size {
 - `save`, `make_directory`, `remove`, `rename`, and `open` in any mode but `:read` fail with `:read_only`,
   before any other failure. Open files and listings carry on.
 - `remount` stays read-only. To write, call `mount`. The wear limit can be set, but has no effect.
-- One kind of damage that `mount` repairs is `:corrupt` here: two directories, one inside the other, that
-  both still link to where their parents were before a move. Power cuts alone can't cause that.
+- **It mounts even if directories below the root are damaged,** where `mount` fails with `:corrupt`. Whatever
+  can be reached without the damaged part reads as usual. A call that needs that part fails with `:corrupt`,
+  as `used_blocks` does, and later calls still work. The mount itself is `:corrupt` if the root is damaged,
+  and may be if a cut-off rename involves the damaged directory.
+- One kind of damage that `mount` repairs makes `used_blocks` `:corrupt` here: two directories, one inside the
+  other, that both still link to where their parents were before a move. Power cuts alone can't cause that.
 
 ## How it works
 - **A directory** is a chain of block pairs. Changes are appended to one block of a pair, each with a
@@ -261,6 +265,8 @@ such as that `sync`, `close` and `save` go on to commit, or that a call makes th
 - **Read-only mounts.** After a cut at each write of those calls, and of their recovery, one has to give the
   same tree, order of listing and count of blocks as the ordinary mount that follows. They're also compared
   with the model, and tried on damaged and older chips, behind a driver that panics at any write.
+- **Damaged subdirectories.** Bits are flipped in each subdirectory of random trees, and a read-only mount has
+  to read all that's outside it. When one pair of a chain is lost, just the calls that need it have to fail.
 - **Wear.** With plenty of room, random calls have to move just the due pairs that they write to, going by
   the chip's own counts. The root is tried with seven and with eight blocks to spare. The tests of
   listings, results, space and damage below also run with a limit of 4.

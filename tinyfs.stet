@@ -95,7 +95,8 @@ pub fn Volume.mount(geometry: Geometry) -> Volume<n, max_open> fails Error uses 
 
 // Like `mount`, but the volume never programs or erases the chip. A call that would change it fails
 // with `:read_only`, before any other failure. If a rename or a pair's move was cut off, it answers
-// as `mount` would, and leaves the chip for that to finish.
+// as `mount` would, and leaves the chip for that to finish. If only directories below the root are
+// damaged, it succeeds, and the calls that need them fail with `:corrupt`.
 pub fn Volume.mount_read_only(geometry: Geometry) -> Volume<n, max_open> fails Error uses Flash {
   require n > 0 and n % geometry.program_size == 0
 
@@ -171,9 +172,11 @@ fn Volume.has_other_geometry(edit self) -> Bool {
 }
 
 fn Volume.start(edit self) {
-  // No pair that the walk found has this mount's epoch, so none is appended to until it's erased.
+  // No pair that the walk found has this mount's epoch, if it has one, so none is appended to until
+  // it's erased.
   claim if succeeds {
-    every note_epoch(_, pair) returned _ { pair.header.epoch < @store.epoch }
+    @store.epoch == store.no_epoch
+      or every note_epoch(_, pair) returned _ { pair.header.epoch < @store.epoch }
   }
 
   if @has_other_geometry() { fail Error.wrong_geometry }
@@ -181,11 +184,24 @@ fn Volume.start(edit self) {
   @store.root = first.root else anchor
   if @is_read_only() { moves.assume_finished(edit @store) } else { moves.finish(edit @store) }
 
-  (last_epoch, seed) = @survey()
+  {
+    (last_epoch, seed) = @survey()
 
-  // Each epoch took an erase, so no real chip lasts until they run out.
-  @store.epoch = last_epoch.checked_add(1) else fail Error.corrupt
-  @lookahead = Lookahead.new(@geometry().block_count, seed)
+    // Each epoch took an erase, so no real chip lasts until they run out.
+    @store.epoch = last_epoch.checked_add(1) else fail Error.corrupt
+    @lookahead = Lookahead.new(@geometry().block_count, seed)
+  } catch :corrupt {
+    // Only writing needs the whole tree.
+    if not @is_read_only() { fail Error.corrupt }
+    @check_root()
+    (@store.is_damaged, @store.epoch) = (true, store.no_epoch)
+  }
+}
+
+// Reads each of the root's pairs. If one had a parent, a path could lead back into it.
+fn Volume.check_root(edit self) {
+  stray = directory.find_pair(edit @store, @store.root, pair => pair.parent is not none)
+  if stray is not none { fail Error.corrupt }
 }
 
 // Returns the latest epoch of any pair, and a number that's different after each commit, and at

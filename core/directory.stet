@@ -5,6 +5,7 @@ import ../flash { BlockSize }
 import ./errors { Error }
 import ./log { Pair }
 import ./record { Address, Contents, Place, Record }
+import ./relocation
 import ./store { NewPair, Store }
 
 const max_name_size = 255
@@ -96,6 +97,12 @@ fn check_name(name: Str, block_size: BlockSize) {
 fn enter<n>(edit store: Store<n>, key: Key) -> Address {
   :present(found) = lookup(edit store, key) else fail Error.not_found
   :directory(address) = found.contents else fail Error.not_a_directory
+
+  // A damaged entry may lead to blocks that another directory has since taken.
+  if store.is_damaged {
+    relocation.check_left_behind(edit store, address, found.place)
+  }
+
   address
 }
 

@@ -53,7 +53,7 @@ pub fn mend_parent<n>(edit store: Store<n>, child: Address, place: Place) {
   store.commit(child, [:parent(place)])
 }
 
-// Checks that a directory records where `place` was before step 2. Any other wrong place means
+// Checks that a directory records `place`, or where that was before step 2. Any other place means
 // damage.
 pub fn check_left_behind<n>(edit store: Store<n>, child: Address, place: Place) {
   recorded = store.load(child).parent else fail Error.corrupt

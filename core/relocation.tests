@@ -110,7 +110,7 @@ fn leave_behind(edit store: Store<64>, path: Str, to: Address) {
   redirect(edit store, pair, to)
 }
 
-test "it reads directories that two relocations left behind, unless one is inside the other" {
+test "it reads directories that two relocations left behind, but can't walk one inside the other" {
   var volume = Small.format(geometry)
   for path in ["/d", "/d/a", "/d/a/x", "/d/a/x/y", "/e", "/e/b"] { volume.make_directory(path) }
   before = view_of(edit volume)
@@ -122,7 +122,9 @@ test "it reads directories that two relocations left behind, unless one is insid
   other = if is_nested { "/d/a/x" } else { "/e" }
   leave_behind(edit store, other, Address { first: free[2], second: free[3] })
   if is_nested {
-    expect Small.mount_read_only(geometry) fails :corrupt
+    var reader = Small.mount_read_only(geometry)
+    for path in before.paths { expect reader.list(path) succeeds }
+    expect reader.used_blocks() fails :corrupt
   } else {
     expect read_only_view(geometry) == before
   }
@@ -139,7 +141,11 @@ test "a directory with two entries isn't taken for one that a relocation left be
   store.commit(to, [:add(0, :directory(child), 1)], "a")
 
   programs = Flash.usage.programs
-  expect Small.mount_read_only(geometry) fails :corrupt
+  var reader = Small.mount_read_only(geometry)
+  expect reader.stat("/{long}/a/f") fails :corrupt
+  expect reader.list("/{long}/a") fails :corrupt
+  expect reader.used_blocks() fails :corrupt
+  expect reader.stat("/d/a/f") == :file(6)
   expect Small.mount(geometry) fails :corrupt
   expect Flash.usage.programs == programs
 }

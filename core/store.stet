@@ -48,6 +48,9 @@ pub type Store<n> {
 
   // The rest of a rename that was cut off, if the device is read-only and so can't finish it.
   assumed: [Assumed?; 2] = [none; 2],
+
+  // Whether a read-only mount's walk stopped at damage, and so didn't check every directory's link.
+  pub is_damaged: Bool = false,
 }
 
 pub fn Store.new(take device: Device<n>) -> Store<n> {

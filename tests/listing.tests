@@ -3,6 +3,7 @@
 import random { Rng }
 import ../flash { Flash, Geometry }
 import ../ram_flash { RamFlash }
+import ../tinyfs { Volume }
 import ./model { Action, Model }
 import ./rig { Rig, predict }
 
@@ -94,5 +95,50 @@ test "so it does while pairs keep moving" (seed: u64) {
     with Flash = RamFlash.new(shape) {
       list_during_changes(Rig<256>.new(shape, limit: 4), edit rng)
     }
+  }
+}
+
+const large_geometry = Geometry { block_size: 4096, block_count: 256, program_size: 16 }
+
+// Lists a directory, and after each entry replaces the file that `target` gives for it, if any.
+fn list_while_replacing(
+  edit volume: Volume<256, 2>,
+  directory: Str,
+  temporary: Str,
+  target: fn(Int, Str) -> Text?,
+) -> List<Text> {
+  var listing = volume.list(directory), seen = List<Text>()
+  while volume.next_entry(edit listing) is some(entry) {
+    if target(seen.size, entry.name()) is some(path) {
+      volume.save(temporary, "new")
+      volume.rename(temporary, path)
+    }
+
+    seen.push(entry.name())
+  }
+
+  seen.sorted()
+}
+
+test "files that are each replaced as they're listed are listed once" {
+  with Flash = RamFlash.new(large_geometry) {
+    var volume = Volume<256, 2>.format(large_geometry)
+    volume.make_directory("/d")
+    for name in ["a", "b", "c"] { volume.save("/d/{name}", "old") }
+    seen = list_while_replacing(edit volume, "/d", each("/d/tmp", "/tmp"), (_, name) => "/d/{name}")
+    expect seen == ["a", "b", "c"]
+  }
+}
+
+test "a file that's replaced before its turn is still listed" {
+  with Flash = RamFlash.new(large_geometry) {
+    var volume = Volume<256, 2>.format(large_geometry)
+    for path in ["/old", "/a", "/settings"] { volume.save(path, "old") }
+    volume.remove("/old")
+    seen = list_while_replacing(edit volume, "/", "/tmp", (index, _) => {
+      if index == 0 { "/settings" } else { none }
+    })
+
+    expect seen == ["a", "settings"]
   }
 }

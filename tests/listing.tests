@@ -47,7 +47,7 @@ fn list_during_changes<n>(take fresh: Rig<n>, edit rng: Rng) {
   }
 
   var listing = rig.volume.list(listed), now_at: Text? = listed
-  var untouched = paths, seen = List<Text>()
+  var lasting = paths, seen = List<Text>()
   loop {
     for _ in 0..rng.below(12) {
       action = some_action(edit rng)
@@ -59,7 +59,9 @@ fn list_during_changes<n>(take fresh: Rig<n>, edit rng: Rng) {
       expect outcome == predict(edit model, action)
       if outcome is :done(_) {
         if now_at is some(at) { now_at = follow(at, action) }
-        untouched.retain(path => follow(path, action) == path)
+
+        // A file's name lasts for as long as any file is there.
+        lasting.retain(path => model.tree.get(path) is some(:file(_)))
       }
     }
 
@@ -74,10 +76,10 @@ fn list_during_changes<n>(take fresh: Rig<n>, edit rng: Rng) {
     seen.push(found)
   }
 
-  expect untouched.all(path => seen.count(other => other == path) == 1)
+  expect lasting.all(path => seen.count(other => other == path) == 1)
 }
 
-test "a listing has each untouched entry once, or fails if its directory has gone" (seed: u64) {
+test "a listing has each lasting name once, or fails if its directory has gone" (seed: u64) {
   set_time_limit(120s)
   var rng = random.new(seed)
   for _ in 0..10 {

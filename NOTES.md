@@ -25,6 +25,7 @@ None.
     the power then fails.
 14. Damage in one subdirectory doesn't stop me from reading, read-only, the files outside it, unless a
     cut-off rename involves that directory.
+15. A file's name that's there throughout my listing is given exactly once, even if a rename replaces the file.
 
 ## Other rules
 - A new file doesn't exist until it's first synced, so a cut never leaves an empty one in its place.
@@ -36,7 +37,8 @@ None.
   byte for byte.
 - A name has at most 255 bytes, and at most half a block less 12.
 - A block has from 256 bytes to 1 MiB, and a file is smaller than 4 GiB. Those come from the format.
-- Listings are in no special order. An entry that's added or renamed during one may be listed or not.
+- Listings are in no special order. A name that comes or goes during one may be listed or not, and a
+  directory that a rename replaces counts as having gone and come.
   A listing fails with `:not_found` if its directory has been renamed, even if another has taken its path.
 - Writing past the end of a file, or resizing it upward, fills the gap with zeros.
 - A rename replaces a file with a file, or an empty directory with a directory.

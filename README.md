@@ -55,6 +55,9 @@ file's bytes. On such a chip, hold the power up until a write that has begun is 
 If a call on an open file fails, the file is closed and its unsynced changes are forgotten, so half an
 update is never saved. core/errors.stet lists the failures.
 
+The volume may be changed during a listing. A file's name that's there throughout is given exactly once,
+even if a rename replaces the file. Names that come or go meanwhile may be listed or not.
+
 Use a File or a Listing only with the Volume that it came from. To recover from a fault, call `remount`,
 which closes the old Files. With a new Volume from `mount`, an old File could reach a different file.
 
@@ -283,7 +286,7 @@ such as that `sync`, `close` and `save` go on to commit, or that a call makes th
   mounts has to be the whole old volume or empty. After a whole format, only its geometry mounts.
 - **No byte is programmed twice.** RamFlash panics if one is, even after a cut that left no trace, or
   after a bit of the root's log has flipped or been misread.
-- **Listings** are compared with the model while random calls change the tree.
+- **Listings** are compared with the model while random calls change the tree, and replace the listed files.
 - **Results.** Random calls with several open files are compared with a plain model, on chips of many
   shapes. Afterward one file has to be able to fill every block, which shows that none was lost.
 - **Space.** When one of those calls is refused for space, the test counts the blocks that it takes to

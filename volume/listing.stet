@@ -23,8 +23,8 @@ pub type Entry { pub readonly kind: Kind, stored_name: Name }
 pub fn Entry.name(self) -> Str { @stored_name.bytes().utf8() else never }
 
 // Begins a listing, in no special order, for `next_entry` to go through. The volume may be changed
-// along the way. Entries that are added or renamed meanwhile may or may not be listed, but all the
-// others are listed once.
+// along the way. A name that's there throughout is listed once, even if a rename replaces its file.
+// Names that come or go meanwhile, or whose directories are replaced, may or may not be listed.
 pub fn Volume.list(edit self, path: Str) -> Listing fails Error uses Flash {
   from path
 

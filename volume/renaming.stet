@@ -38,7 +38,7 @@ fn Volume.check_replaceable(edit self, target: Contents, source: Contents) {
   }
 }
 
-// If the entry can keep its place, one commit renames it. Returns whether that was so.
+// If the entry can stay in its pair, one commit renames it. Returns whether that was so.
 fn Volume.rename_within_pair(edit self, source: Found, key: Key, target: Lookup) -> Bool {
   spec block_size = old @store.device.geometry.block_size
 
@@ -67,7 +67,15 @@ fn Volume.rename_within_pair(edit self, source: Found, key: Key, target: Lookup)
   match target {
     :present(found) => {
       if found.place.pair != pair { return false }
-      @store.commit(pair, [remove, :remove(found.place.id, found.name_size), add], key.name)
+      match source.contents {
+        // The name keeps its id, by which a listing knows whether it has been given.
+        :file(_) => @store.commit(pair, [remove, :update(found.place.id, source.contents)])
+
+        // A directory records its entry's id, so it has to keep its own.
+        :directory(_) => {
+          @store.commit(pair, [remove, :remove(found.place.id, found.name_size), add], key.name)
+        }
+      }
     }
     :absent(_) => {
       others = @store.load(pair).entry_bytes - record.entry_size(source.name_size)

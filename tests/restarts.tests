@@ -245,6 +245,38 @@ test "nor does the one that follows a run of blocks that won't erase" (seed: u64
   }
 }
 
+// The ways in which a busy pair comes to have new blocks.
+type Renewal = move | new_directory | split
+
+// Each round takes a new pair, and wears it as much as a limit of 10 allows.
+fn Renewal.round(self, edit volume: Storage) {
+  path: Text = match self {
+    :move => "/f"
+    :new_directory => "/d/f"
+    :split => "x".repeat(116)
+  }
+
+  if self == :new_directory { volume.make_directory("/d") }
+  for _ in 0..18 { volume.save(path, "same") }
+  if self != :move { volume.remove(path) }
+  if self == :new_directory { volume.remove("/d") }
+}
+
+test "nor does any without restarts, whatever the count of free blocks" {
+  set_time_limit(120s)
+  (renewal, free) = (each(Renewal.all), each(16..64))
+  shape = Geometry { block_size: 256, block_count: free + 2, program_size: 256 }
+  with Flash = RamFlash.new(shape) {
+    var volume = Storage.format(shape)
+    volume.set_wear_limit(if renewal == :move { 10 } else { none })
+    volume.save("/empty", [])
+    counts = copy Flash.erase_counts
+    for _ in 0..2 * free { renewal.round(edit volume) }
+
+    expect_even_wear(shape, counts, free, pinned: if renewal == :move { [] } else { ["/"] })
+  }
+}
+
 // Leaves out the blocks of the `pinned` directories, which are written but don't move.
 fn expect_even_wear(shape: Geometry, counts: [Int], free: Int, pinned: [Text]) {
   var erases = List.filled_by(counts.size, block => Flash.erase_counts[block] - counts[block])

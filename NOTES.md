@@ -20,6 +20,7 @@ None.
 10. Moving uses no heap, and the same memory however large, wide or deep the volume is.
 11. Restarting doesn't make a few of my free blocks wear out long before the others, wherever they lie and
     at any buffer size. That's for wakes that commit something, with a tenth of the chip or more free.
+    Wear is about as even if I never restart, whatever the count of free blocks.
 12. A volume that I mount read-only never asks my chip to program or erase anything.
 13. Passing over a bad block never loses synced data or a good block, or programs a byte twice, even if
     the power then fails.

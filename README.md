@@ -95,7 +95,8 @@ fn read_settings(edit buffer: [u8]) -> Size {
   blocks beside the old, and one commit switches to them (core/skip_list.stet, core/draft.stet).
 - **Free blocks** are found by walking the tree through a bitmap of one buffer's size. The walk needs
   no stack (core/lookahead.stet, core/tree.stet). They're taken in turn round the chip, from one that
-  each mount chooses at random when it first needs a block (core/sample.stet).
+  each mount chooses at random when it first needs a block (core/sample.stet). After each lap, the next
+  new pair chooses again, so that a regular job can't keep giving a busy directory the same blocks.
 - **A worn pair** is copied to free blocks, and one commit switches to the copy. Its subdirectories are
   then told, by the next mount if the power fails first. Once the root has moved, blocks 0 and 1 are an
   *anchor* that only says where it is (core/relocation.stet, volume/wear.stet).
@@ -115,7 +116,7 @@ job takes at most about a tenth of a second in memory, so on a real chip the fla
 | Write an 8 MiB file | 8 | 8,226 | 2,058 |
 | Read 16 bytes of it at 10,000 places | 2,691 | 0 | 0 |
 | Append and sync 10,000 records of 32 bytes | 320 | 472 | 118 |
-| Create 1,000 small files in one directory | 32,254 | 141 | 1,019 |
+| Create 1,000 small files in one directory | 32,288 | 141 | 1,019 |
 | Mount all that | 32 | 0 | 0 |
 
 - A directory takes at least two blocks, and a file that isn't empty at least one.
@@ -126,7 +127,8 @@ job takes at most about a tenth of a second in memory, so on a real chip the fla
   line up if a unit is a power of two, and at most a sixteenth of a block.
 - Finding a name reads through its directory.
 - Taking the first block after a mount walks the tree once, or often twice if the chip has more blocks
-  than a buffer has bits. With less than a tenth of the chip free, it may take more walks.
+  than a buffer has bits. With less than a tenth of the chip free, it may take more walks. Choosing again
+  for a new pair costs the same.
 
 File contents have no checksum. If a directory's log decays, that looks like a power cut, so it may go
 back to an earlier state without an error. A chip keeps one block size.
@@ -145,9 +147,9 @@ back to an earlier state without an error. A chip keeps one block size.
   it can take one that won't program.
 
 ## Wear
-Wear is spread over the free blocks, wherever they lie and however often you restart. A file takes new
-ones when it changes, and a directory's pair moves when it reaches the **wear limit**. What never changes
-stays where it is.
+Wear is spread over the free blocks, wherever they lie and however many there are, whether you restart
+often or never. A file takes new ones when it changes, and a directory's pair moves when it reaches the
+**wear limit**. What never changes stays where it is.
 
 `volume.set_wear_limit(500)` takes a whole number of 4 or more. With `none`, nothing moves. The limit
 isn't stored on the chip, so it's 100 after each `mount` or `format`, but `remount` keeps it.
@@ -277,6 +279,8 @@ such as that `sync`, `close` and `save` go on to commit, or that a call makes th
   directories, no free block may get over three times its share of the erases. That's tried for files and
   for moving pairs, with buffers of 1 to 256 bytes. Runs of 10,000 wakes beside large files have limits on
   their erases and reads, and the choice of a first block is tried on chips up to the largest.
+- **No restarts.** The same limit of three times a share holds for moves, new directories and splits, on each
+  count of free blocks from 16 to 63. test/long_runs.stet has limits for runs of up to a million saves.
 - **Bad blocks.** Random calls meet eight blocks in a row that won't erase, and the power fails during some.
   Each kind of call is tried with just enough good blocks, and with too few, and is retried among blocks
   that won't program.

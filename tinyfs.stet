@@ -297,6 +297,10 @@ fn mark_used<n>(edit window: Lookahead<n>, edit store: Store<n>, files: [OpenFil
 fn Volume.allocate_pair(edit self, held: [u32]) -> NewPair {
   require held.size <= 2
 
+  // A busy pair wears its blocks far more than a file does. If they were always taken in turn, a
+  // regular job could give it the same ones lap after lap. A draw takes a walk, so one a lap will
+  // do.
+  if @lookahead.has_lapped() { @lookahead.draw_again() }
   first = @allocate(held)
   var all_held = [first.block; 3]
   all_held[..held.size].copy_from(held)

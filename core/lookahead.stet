@@ -23,6 +23,9 @@ pub type Lookahead<n> {
   sample: Sample? = none,
   pub readonly seed: u32 = 0,
 
+  // How far the window has slid since the last draw, up to a whole lap.
+  traveled: Size = 0,
+
   // The blocks that have been marked since the window last slid, and those that were handed out.
   marked: ProofOnly<List<u32>> = proof_only([]),
   given: ProofOnly<List<u32>> = proof_only([]),
@@ -58,12 +61,15 @@ pub fn Lookahead.at(block_count: BlockCount, start: u32) -> Lookahead<n> {
 // Whether the next block will be drawn at random, and not taken in turn.
 pub fn Lookahead.is_drawing(self) -> Bool { @sample is not none }
 
+// Whether the window has been round the whole volume since the last draw.
+pub fn Lookahead.has_lapped(self) -> Bool { @traveled == @block_count }
+
 // Has the next block drawn at random, as after a mount. If the sample has no free block, the search
 // goes on from where it was.
 pub fn Lookahead.draw_again(edit self) {
   @seed = sample.mix(@seed, u32.max_value())
   @sample = Sample.new(@block_count, @seed)
-  (@start, @size, @next) = (@block_at(@next), 0, 0)
+  (@start, @size, @next, @traveled) = (@block_at(@next), 0, 0, 0)
 }
 
 // `mark_all` has to mark every block that's in use, including those handed out earlier that the
@@ -180,6 +186,7 @@ pub fn Lookahead.mark(edit self, block: u32) {
 
 fn Lookahead.slide(edit self) {
   @start = @block_at(@size)
+  @traveled = min(@traveled + @size, @block_count)
   (@size, @next) = (min(8 * n, @block_count), min(8 * n, @block_count))
   @is_used.fill(0)
   (@marked, @given) = (proof_only([]), proof_only([]))

@@ -76,6 +76,8 @@ None.
   stored on the chip. With none, nothing moves.
 - A pair is due once either of its blocks has been erased that many times since the pair took it, counting
   the erase that took it. A format starts the root's count again. An older volume's erases count too.
+- An erase counts only if the commit after it is finished. So when cuts are common, a pair's blocks wear
+  past the limit before it moves: ten times as far, if nine in ten of those commits are cut off.
 - Given room, a due pair moves at the end of the next call that writes to it. A write that only records
   another pair's move counts as wear, but doesn't set off a move.
 - There's room if eight blocks are free once the call has taken all that it needs, and before its commit

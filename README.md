@@ -158,6 +158,11 @@ A pair is due once either of its blocks has been erased that many times since th
 at the end of the next call that writes to it, if eight blocks are free besides those that the call needs.
 Otherwise the call goes ahead, and the pair stays due. Open files and listings carry on.
 
+**An erase counts only if the commit after it is finished,** since the chip may keep no trace of one that a
+power cut follows. So when cuts are common, a pair wears past the limit before it moves. If nine wakes in ten
+lose power as they erase the root's block, a limit of 100 moves it after about 1,000 erases. Set a lower limit
+if you expect that, as with a failing battery.
+
 These erases are from bench/wear.stet, for 10,000 wakes on 256 blocks of 4 KiB. Each wake mounts and
 makes one call.
 
@@ -273,8 +278,8 @@ such as that `sync`, `close` and `save` go on to commit, or that a call makes th
 - **Damaged subdirectories.** Bits are flipped in each subdirectory of random trees, and a read-only mount has
   to read all that's outside it. When one pair of a chain is lost, just the calls that need it have to fail.
 - **Wear.** With plenty of room, random calls have to move just the due pairs that they write to, going by
-  the chip's own counts. The root is tried with seven and with eight blocks to spare. The tests of
-  listings, results, space and damage below also run with a limit of 4.
+  the chip's own counts. The root is tried with seven and with eight blocks to spare, and with nine wakes in
+  ten cut off. The tests of listings, results, space and damage below also run with a limit of 4.
 - **Restarts.** On random layouts with a tenth or more free, and with wakes that save to any set of
   directories, no free block may get over three times its share of the erases. That's tried for files and
   for moving pairs, with buffers of 1 to 256 bytes. Runs of 10,000 wakes beside large files have limits on

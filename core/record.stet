@@ -219,7 +219,8 @@ fn load_place(bytes: [u8; max_record_size], at: Size) -> Place {
 pub data Header { revision: u32, epoch: u32, ordinal: u32 }
 
 // How many times the more worn of a pair's blocks has been erased since the pair took it. Taking
-// them erased both, and each compaction erases the other one in turn.
+// them erased both, and each compaction erases the other one in turn. One that's cut off doesn't
+// count, since it may leave no trace.
 pub fn Header.erases(self) -> Int { 1 + (Int(@revision % revision_span) + 1) / 2 }
 
 // A revision that's later than this one, and from which erases are counted afresh.

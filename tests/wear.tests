@@ -2,7 +2,7 @@
 
 import random
 import ../flash { Flash, Geometry }
-import ../ram_flash { RamFlash }
+import ../ram_flash { RamFlash, Tear }
 import ../tinyfs { Volume }
 import ./helpers { load, read_rest }
 import ./layout { has_root_moved, pairs_of }
@@ -49,6 +49,31 @@ test "with no limit, the root stays where it is" {
   }
 
   expect Flash.erase_counts[..2] == [5001, 5001] and Storage.mount(geometry).used_blocks() == 3
+}
+
+test "an erase counts only if the commit after it is finished" {
+  set_time_limit(120s)
+  (cuts, tear) = (each(0, 9), each(Tear.all))
+  Storage.format(geometry).save("/boots", u32(0).le_bytes())
+  var finished = 0
+  while not has_root_moved(geometry) and finished < 200 {
+    for _ in 0..cuts {
+      // The file takes an erase and a program, and then the root's block is erased.
+      before = Flash.erase_counts[..2].sum()
+      Flash.cut_power_after(2, tear)
+      expect Storage.mount(geometry).save("/boots", "lost") fails :flash_failed
+      Flash.restore_power()
+      expect Flash.erase_counts[..2].sum() == before + 1
+    }
+
+    finished += 1
+    Storage.mount(geometry).save("/boots", u32(finished).le_bytes())
+  }
+
+  // Each finished save erases the root's blocks in turn. After the format and the first save, 196
+  // of them bring one to 100 erases, and the next moves it.
+  var volume = Storage.mount(geometry)
+  expect finished == 197 and load(edit volume, "/boots") == u32(finished).le_bytes()
 }
 
 test "a counter in a directory with a parent and subdirectories wears no block much" {

@@ -6,7 +6,8 @@
 
 part of tinyfs
 
-// How many times a pair may erase either of its blocks before it's due to move.
+// How many times a pair may erase either of its blocks before it's due to move. An erase counts
+// only if the commit after it is finished.
 pub type WearLimit = Int where it >= 4
 
 const default_wear_limit = 100

@@ -288,7 +288,7 @@ such as that `sync`, `close` and `save` go on to commit, or that a call makes th
   count of free blocks from 16 to 63. test/long_runs.stet has limits for runs of up to a million saves.
 - **Bad blocks.** Random calls meet eight blocks in a row that won't erase, and the power fails during some.
   Each kind of call is tried with just enough good blocks, and with too few, and is retried among blocks
-  that won't program.
+  that won't program. test/long_runs.stet makes 3,000 wakes beside each block of a chip in turn.
 - **Older volumes.** Given its choice of blocks and no limit, sample chips get the very bytes that the version
   without a limit gave them. They then mount and move, even with a rename cut off.
 - **Formats.** After runs of cut-off formats that change the count of blocks or the program size, what

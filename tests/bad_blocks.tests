@@ -1,7 +1,7 @@
 // The chip refuses to write some of the free blocks. A wake is a new mount and then a save.
 
 import random { Rng }
-import ../flash { Flash, Geometry }
+import ../flash { Fault, Flash, Geometry }
 import ../ram_flash { RamFlash }
 import ../tinyfs { Error, Volume }
 import ./helpers { BadBlocks, load, pattern }
@@ -38,6 +38,38 @@ test "a file gets past eight in a row, and takes every good block" {
     expect load(edit volume, "/firmware") == pattern(1_000_000) and volume.stat("/boots") is none
     volume.remove("/firmware")
     expect volume.save("/boots", "1234") succeeds
+  }
+}
+
+test "a call gets past 32 in a row, and soon gives up if the chip has stopped erasing" {
+  set_time_limit(120s)
+  var volume = Storage.format(geometry)
+  volume.save("/firmware", pattern(900_000))
+  free = free_blocks(geometry)
+  expect free.size == 33
+  volume.remount()
+  good = free[each(0..33)]
+  with Flash = BadBlocks { unerasable: free.filter(block => block != good) } {
+    expect volume.save("/boots", "1234") succeeds
+  }
+
+  volume.remove("/firmware")
+  var dead = DeadChip {}
+  with Flash = edit dead { expect volume.save("/boots", "5678") fails :flash_failed }
+  expect dead.refusals == 33
+  volume.remount()
+  expect load(edit volume, "/boots") == "1234".bytes
+}
+
+// Refuses every erase.
+type DeadChip { refusals: Int = 0 }
+
+DeadChip is Flash {
+  forward read, program
+
+  fn erase(edit self, _block: u32) fails Fault {
+    @refusals += 1
+    fail Fault {}
   }
 }
 

@@ -1,7 +1,9 @@
 # Notes
 
 ## Open questions
-None.
+- Does a retry after a refused program have to get past the block even with a new `mount`? It's taken to
+  mean `remount` on the same Volume. The failure leaves no trace on the chip, so a new `mount` chooses the
+  same block, and a device that only restarts after `:flash_failed` can still be stuck.
 
 ## Rules that must always hold
 1. After a power cut, each of my files holds what I last synced, or the whole update that I was

@@ -104,8 +104,8 @@ fn read_settings(edit buffer: [u8]) -> Size {
   (core/moves.stet). In a subdirectory that wasn't told of a move, its walk remembers the way out.
 
 ## What it costs
-On x86-64, a `Volume<256, 2>` takes 3.7 KiB and a `Volume<64, 1>` 2.3 KiB. Saving and renaming files on
-the first took 4.5 KiB of stack, and 5.9 KiB when a pair moved. Stet has no target for a 32-bit processor
+On x86-64, a `Volume<256, 2>` takes 3.7 KiB and a `Volume<64, 1>` 2.4 KiB. Saving and renaming files on
+the first took 4.6 KiB of stack, and 5.9 KiB when a pair moved. Stet has no target for a 32-bit processor
 yet, so it has only run on a desktop.
 
 These are from bench/main.stet, for a 16 MiB chip with the block, program and buffer sizes above. Each
@@ -147,9 +147,9 @@ back to an earlier state without an error. A chip keeps one block size.
   it can take one that won't program.
 
 ## Wear
-Wear is spread over the free blocks, wherever they lie and however many there are, whether you restart
-often or never. A file takes new ones when it changes, and a directory's pair moves when it reaches the
-**wear limit**. What never changes stays where it is.
+Wear is spread over the free blocks, wherever they lie, whether you restart often or never. A file takes new
+ones when it changes, and a directory's pair moves when it reaches the **wear limit**. What never changes
+stays where it is.
 
 `volume.set_wear_limit(500)` takes a whole number of 4 or more. With `none`, nothing moves. The limit
 isn't stored on the chip, so it's 100 after each `mount` or `format`, but `remount` keeps it.
@@ -254,7 +254,7 @@ such as that `sync`, `close` and `save` go on to commit, or that a call makes th
   never starts a move. Only tested: which pairs a call names, that a header matches the chip's real erases,
   and that the check for room is right.
 - **Moving.** A move is begun for each chosen pair, unless finding blocks or an earlier move fails. The copy
-  goes to two blocks that were just handed out, and is finished before the move commits to any other pair.
+  is given two newly taken blocks, erases no others, and is finished before the move commits to any other pair.
   Making the moves fails only with `:flash_failed`. Only tested: that those two blocks are free, what the
   copy holds, and that the directory then switches to it.
 - **A file's bytes.** Each position has its own spot, which is inside a block and clear of its pointers.

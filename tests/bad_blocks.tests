@@ -2,10 +2,10 @@
 
 import random { Rng }
 import ../flash { Fault, Flash, Geometry }
-import ../ram_flash { RamFlash }
+import ../ram_flash { RamFlash, Tear }
 import ../tinyfs { Error, Volume }
 import ./helpers { BadBlocks, load, pattern }
-import ./layout { free_blocks, has_root_moved }
+import ./layout { free_blocks, has_root_moved, log_block, pairs_of }
 import ./rig { tree_on_chip }
 
 const geometry = Geometry { block_size: 4096, block_count: 256, program_size: 16 }
@@ -186,5 +186,77 @@ test "nor do those of a file that needs up to all of the good blocks" (seed: u64
     if rng.chance(0.5) { volume.remount() }
     volume.remove("/large")
     expect volume.save("/large", pattern(248 * free.size)) succeeds
+  }
+}
+
+test "a removal whose move finds only bad blocks fails, though it has taken effect" {
+  shape = Geometry { ..geometry, block_count: 11 }
+  with Flash = RamFlash.new(shape) {
+    with Flash = BadBlocks { unerasable: blocks(3, 8) } {
+      var volume = Storage.format(shape)
+      volume.save("/a", "old")
+      for _ in 0..10 {
+        volume = Storage.mount(shape)
+        volume.save("/b", [])
+      }
+
+      volume.set_wear_limit(4)
+      expect volume.remove("/b") fails :flash_failed
+      expect volume.stat("/a") fails :flash_failed
+
+      volume.remount()
+      expect tree_on_chip(shape).keys() == ["/a"]
+      expect load(edit volume, "/a") == "old".bytes and volume.used_blocks() == 3
+    }
+  }
+}
+
+fn expect_saves_to_keep_failing(edit volume: Storage, path: Str) {
+  for _ in 0..3 {
+    expect volume.save(path, "new") fails :flash_failed
+    volume.remount()
+    expect load(edit volume, path) == "old".bytes
+  }
+}
+
+test "if blocks 0 and 1 won't erase, saves and formats fail and the files stay as they were" {
+  Storage.format(geometry).save("/a", "old")
+  with Flash = BadBlocks { unerasable: [0, 1] } {
+    var volume = Storage.mount(geometry)
+    expect_saves_to_keep_failing(edit volume, "/a")
+    expect Storage.format(geometry) fails :flash_failed
+
+    volume = Storage.mount(geometry)
+    expect load(edit volume, "/a") == "old".bytes
+  }
+}
+
+test "a directory's spare block that won't program stops its own changes, and no others" {
+  var volume = Storage.format(geometry)
+  volume.make_directory("/d")
+  pair = pairs_of(geometry, "/d")[0]
+  spare = if log_block(geometry, "/d") == pair.first { pair.second } else { pair.first }
+  with Flash = BadBlocks { unprogrammable: [spare] } {
+    volume.save("/d/a", "old")
+    volume = Storage.mount(geometry)
+    expect_saves_to_keep_failing(edit volume, "/d/a")
+    expect volume.save("/a", "new") succeeds
+  }
+}
+
+test "a block whose program failed is taken again at once if it's the only one free" {
+  shape = Geometry { ..geometry, block_count: 3 }
+  with Flash = RamFlash.new(shape) {
+    var volume = Storage.format(shape)
+    programs = Flash.usage.programs
+    Flash.cut_power_after(1, each(Tear.all))  // The first write is the block's erase.
+    expect volume.save("/a", "new") fails :flash_failed
+    expect Flash.usage.programs == programs + 1
+    Flash.restore_power()
+
+    volume.remount()
+    expect volume.stat("/a") is none
+    volume.save("/a", "new")
+    expect load(edit volume, "/a") == "new".bytes and volume.used_blocks() == 3
   }
 }

@@ -6,7 +6,7 @@ import ../flash { Flash, Geometry }
 import ../ram_flash { RamFlash, Tear }
 import ../tinyfs { Volume }
 import ./helpers { WriteProtection, load, pattern }
-import ./layout { pairs_of, store_on_chip }
+import ./layout { log_block, pairs_of, store_on_chip }
 import ./model { Model, Node }
 import ./rig { Rig, predict, read_only_view }
 
@@ -44,6 +44,38 @@ test "a flipped bit in an empty directory doesn't keep a bootloader from its fir
 
     Flash.damage(log_start + bit / 8, u8(1) << (bit % 8))
   }
+}
+
+test "a cut-off rename reads as it will be settled, while another directory is damaged and after" {
+  tear = each(Tear.all)
+  var writes = 0, is_finished = false
+  while not is_finished {
+    var volume = Storage.format(geometry)
+    for path in ["/in", "/out", "/logs"] { volume.make_directory(path) }
+    volume.save("/in/f", "old")
+    log_start = Int(log_block(geometry, "/logs")) * geometry.block_size
+    Flash.cut_power_after(writes, tear)
+    volume.rename("/in/f", "/out/f") catch :flash_failed {}
+    is_finished = Flash.has_power()
+    Flash.restore_power()
+
+    Flash.damage(log_start, 1)
+    volume = with Flash = WriteProtection {} { Storage.mount_read_only(geometry) }
+    found = ["/in/f", "/out/f"].filter(path => volume.stat(path) is not none)
+    expect found.size == 1 and load(edit volume, found[0]) == "old".bytes
+    expect volume.used_blocks() fails :corrupt
+
+    Flash.damage(log_start, 1)
+    with Flash = WriteProtection {} { volume.remount() }
+    expect volume.is_read_only() and volume.used_blocks() == 9
+    expect names_in(edit volume, "/logs") == ([], true)
+
+    volume = Storage.mount(geometry)
+    expect ["/in/f", "/out/f"].filter(path => volume.stat(path) is not none) == found
+    writes += 1
+  }
+
+  expect writes > 4
 }
 
 const small_geometry = Geometry { block_size: 256, block_count: 200, program_size: 64 }

@@ -49,6 +49,11 @@ pub fn pairs_of(geometry: Geometry, path: Str) -> List<Address> {
   }
 }
 
+// Returns the block that has the log of a directory's first pair.
+pub fn log_block(geometry: Geometry, path: Str) -> u32 {
+  store_on_chip(geometry).load(pairs_of(geometry, path)[0]).block
+}
+
 // Returns the size of the compacted entries in each of a directory's pairs.
 pub fn pair_sizes(geometry: Geometry, path: Str) -> List<Int> {
   var store = store_on_chip(geometry)

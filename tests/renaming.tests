@@ -1,7 +1,7 @@
 import ../flash { Flash, Geometry }
 import ../ram_flash { RamFlash }
 import ../tinyfs { Volume }
-import ./helpers { load, pattern }
+import ./helpers { load, pattern, read_rest }
 
 const geometry = Geometry { block_size: 256, block_count: 40, program_size: 4 }
 
@@ -39,6 +39,21 @@ test "a directory moves with all that's in it, even a file that's being written"
   volume = Small.mount(geometry)
   expect volume.stat("d") is none and load(edit volume, "{to}/sub/c") == pattern(300, 9)
   expect volume.used_blocks() == used - freed
+}
+
+test "a reader keeps a file that a rename has replaced, while the free blocks are reused" {
+  shape = Geometry { block_size: 4096, block_count: 256, program_size: 16 }
+  with Flash = RamFlash.new(shape) {
+    var volume = Volume<256, 2>.format(shape)
+    volume.save("/a", "old")
+    volume.save("/tmp", "new")
+    reader = volume.open("/a", :read)
+    volume.rename("/tmp", "/a")
+    expect volume.used_blocks() == 3
+
+    for count in 0..600 { volume.save("/boots", u32(count).le_bytes()) }
+    expect read_rest(edit volume, reader) == "old".bytes and load(edit volume, "/a") == "new".bytes
+  }
 }
 
 test "a longer name that doesn't fit its pair splits the directory" {

@@ -101,7 +101,7 @@ fn read_settings(edit buffer: [u8]) -> Size {
   then told, by the next mount if the power fails first. Once the root has moved, blocks 0 and 1 are an
   *anchor* that only says where it is (core/relocation.stet, volume/wear.stet).
 - **A read-only mount** keeps the rest of a cut-off rename in memory, which is two changes at most
-  (core/moves.stet). In a subdirectory that wasn't told of a move, its walk remembers the way out.
+  (core/renames.stet). In a subdirectory that wasn't told of a move, its walk remembers the way out.
 
 ## What it costs
 On x86-64, a `Volume<256, 2>` takes 3.7 KiB and a `Volume<64, 1>` 2.4 KiB. Saving and renaming files on

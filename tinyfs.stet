@@ -15,7 +15,7 @@ import ./core/draft { Draft }
 import ./core/errors
 import ./core/log
 import ./core/lookahead { Lookahead }
-import ./core/moves
+import ./core/renames
 import ./core/record { Address, Contents, Identity, Place, Record }
 import ./core/relocation
 import ./core/sample
@@ -182,7 +182,7 @@ fn Volume.start(edit self) {
   if @has_other_geometry() { fail Error.wrong_geometry }
   first = @store.load(anchor) catch :corrupt { fail @why_root_is_unreadable() }
   @store.root = first.root else anchor
-  if @is_read_only() { moves.assume_finished(edit @store) } else { moves.finish(edit @store) }
+  if @is_read_only() { renames.assume_finished(edit @store) } else { renames.finish(edit @store) }
 
   {
     (last_epoch, seed) = @survey()

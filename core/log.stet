@@ -4,7 +4,7 @@
 import crc
 import ./device { Device, Erased, Writer }
 import ./errors { Error }
-import ./record { Address, Contents, FoundHeader, Header, Identity, Move, Place, Record }
+import ./record { Address, Contents, FoundHeader, Header, Identity, Rename, Place, Record }
 
 // A record changes the total by less than 300, and a block has fewer than 2^18 records.
 type ByteTotal = Int where -(1 << 40) <= it <= 1 << 40
@@ -24,7 +24,7 @@ pub data Pair {
   may_have_directories: Bool = false,
   next: Address? = none,
   parent: Place? = none,
-  move: Move? = none,
+  rename: Rename? = none,
   former: Address? = none,
   root: Address? = none,
   recorded_identity: Identity? = none,
@@ -60,7 +60,7 @@ pub fn Pair.apply(edit self, change: Record) {
     }
     :next(next) => @next = next
     :parent(place) => @parent = place
-    :move(move) => @move = move
+    :rename(rename) => @rename = rename
     :former(address) => @former = address
     :root(address) => @root = address
     :identity(identity) => @recorded_identity = identity
@@ -175,7 +175,7 @@ pub fn read_name<n>(edit device: Device<n>, pair: Pair, entry: Entry, at: Size, 
 pub fn id_of(change: Record) -> u16? {
   match change {
     :add(id, _, _) | :update(id, _) | :remove(id, _) => id
-    :next(_) | :parent(_) | :move(_) | :former(_) | :root(_) | :identity(_) => none
+    :next(_) | :parent(_) | :rename(_) | :former(_) | :root(_) | :identity(_) => none
   }
 }
 
@@ -184,7 +184,7 @@ fn changed_entry(before: Entry?, change: Record, name_at: u32) -> Entry? {
     :add(id, contents, name_size) => Entry { id, contents, name_at, name_size }
     :update(_, contents) => Entry { ..(try before), contents }
     :remove(_, _) => none
-    :next(_) | :parent(_) | :move(_) | :former(_) | :root(_) | :identity(_) => before
+    :next(_) | :parent(_) | :rename(_) | :former(_) | :root(_) | :identity(_) => before
   }
 }
 

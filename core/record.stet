@@ -39,7 +39,7 @@ pub data Identity { origin: Address, generation: u32 }
 pub data Place { directory: Address, pair: Address, id: u16 }
 
 // A rename from one pair to another.
-pub data Move { source: Place, target: Place }
+pub data Rename { source: Place, target: Place }
 
 pub type Contents = file(SkipList) | directory(Address)
 
@@ -49,7 +49,7 @@ pub type Record =
   | remove(u16, u8)
   | next(Address?)      // The directory's next pair.
   | parent(Place)       // In a directory's first pair, the entry that refers to it.
-  | move(Move?)         // In the root's first pair, a rename that's under way.
+  | rename(Rename?)     // In the root's first pair, a rename that's under way.
   | former(Address)     // In a pair that has been relocated, where it was last.
   | root(Address)       // In the anchor, where the root has gone.
   | identity(Identity)  // Left out of a pair of generation 0 that's still where it was made.
@@ -64,8 +64,8 @@ table Kind         | code: u8 | fields_size: Size {
   next             | 6        | 8
   no_next          | 7        | 0
   parent           | 8        | 18
-  move             | 9        | 36
-  no_move          | 10       | 0
+  rename           | 9        | 36
+  no_rename        | 10       | 0
   former           | 11       | 8
   root             | 12       | 8
   identity         | 13       | 12
@@ -89,7 +89,7 @@ fn Record.kind(self) -> Kind {
     :remove(_, _) => :remove
     :next(next) => if next is none { :no_next } else { :next }
     :parent(_) => :parent
-    :move(move) => if move is none { :no_move } else { :move }
+    :rename(rename) => if rename is none { :no_rename } else { :rename }
     :former(_) => :former
     :root(_) => :root
     :identity(_) => :identity
@@ -136,7 +136,7 @@ pub fn Record.encode(self, is_last: Bool) -> Encoded {
     }
     :next(next) => if next is some(address) { store_address(edit bytes, 4, address) }
     :parent(place) => store_place(edit bytes, 4, place)
-    :move(move) => if move is some(Move { source, target }) {
+    :rename(rename) => if rename is some(Rename { source, target }) {
       store_place(edit bytes, 4, source)
       store_place(edit bytes, 22, target)
     }
@@ -164,8 +164,8 @@ pub fn decode(bytes: [u8; max_record_size]) -> Record? {
     :next => :next(address)
     :no_next => :next(none)
     :parent => :parent(load_place(bytes, 4))
-    :move => :move(Move { source: load_place(bytes, 4), target: load_place(bytes, 22) })
-    :no_move => :move(none)
+    :rename => :rename(Rename { source: load_place(bytes, 4), target: load_place(bytes, 22) })
+    :no_rename => :rename(none)
     :former => :former(address)
     :root => :root(address)
     :identity => :identity(Identity { origin: address, generation: bytes.load_le32(12) })

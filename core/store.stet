@@ -272,7 +272,7 @@ fn Store.write_compacted(
   }
 
   if changed.parent is some(place) { commit.put(edit @device, :parent(place), false) }
-  if changed.move is some(move) { commit.put(edit @device, :move(move), false) }
+  if changed.rename is some(rename) { commit.put(edit @device, :rename(rename), false) }
   if changed.former is some(address) { commit.put(edit @device, :former(address), false) }
   if changed.root is some(address) { commit.put(edit @device, :root(address), false) }
   if changed.recorded_identity is some(identity) {

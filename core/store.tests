@@ -1,6 +1,6 @@
 import ../flash { Flash, Geometry }
 import ../ram_flash { RamFlash, Tear }
-import ./record { Contents, Move, Place }
+import ./record { Contents, Rename, Place }
 import ./skip_list { SkipList }
 
 const geometry = Geometry { block_size: 2048, block_count: 4, program_size: 16 }
@@ -48,7 +48,7 @@ test "compaction keeps the live entries and the links, and drops the rest" {
   store.commit(address, [
     :next(address),
     :parent(place),
-    :move(Move { source: place, target: place }),
+    :rename(Rename { source: place, target: place }),
   ])
   for id in 1..70 {
     store.commit(address, [:add(u16(id), file(id), 2)], id.zero_pad(2))
@@ -61,7 +61,7 @@ test "compaction keeps the live entries and the links, and drops the rest" {
   store.commit(address, [:remove(2, 2), :add(2, file(99), 2), :update(3, file(98))], "zz")
   after = mount(3).load(address)
   expect after.block != before.block and after.entry_bytes == before.entry_bytes
-  expect (after.next, after.parent, after.move) == (before.next, before.parent, before.move)
+  expect (after.next, after.parent, after.rename) == (before.next, before.parent, before.rename)
   expect contents_of("zz") == file(99) and contents_of("02") is none
   expect contents_of("03") == file(98)
   for id in 4..70 {
@@ -121,6 +121,6 @@ test "a half-full root that has moved fits in the smallest block, with a rename 
   store.duplicate(store.load(anchor), store.erase_pair(address))
 
   place = Place { directory: address, pair: address, id: 0 }
-  store.commit(address, [:move(Move { source: place, target: place })])
+  store.commit(address, [:rename(Rename { source: place, target: place })])
   expect store.search(address, name).found?.contents == file(1)
 }

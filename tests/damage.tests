@@ -2,7 +2,7 @@
 
 import random { Rng }
 import ../core/device { Device }
-import ../core/record { Address, Contents, Identity, Move, Place, Record }
+import ../core/record { Address, Contents, Identity, Rename, Place, Record }
 import ../core/skip_list { SkipList }
 import ../core/store { Store, anchor }
 import ../core/tree
@@ -101,7 +101,8 @@ fn some_record(edit rng: Rng, shape: Geometry) -> Record {
     6 => :former(some_pair(edit rng, shape))
     7 => :root(some_pair(edit rng, shape))
     8 => :identity(Identity { origin: some_pair(edit rng, shape), generation: u32(size) })
-    else => :move(Move { source: some_place(edit rng, shape), target: some_place(edit rng, shape) })
+    else =>
+      :rename(Rename { source: some_place(edit rng, shape), target: some_place(edit rng, shape) })
   }
 }
 
@@ -210,7 +211,7 @@ test "a file that points off the chip is reported, and can be removed" {
   expect volume.save("b", "x") succeeds
 }
 
-test "such a file can be removed from a pair that's due to move" {
+test "such a file can be removed from a pair that's due to rename" {
   var volume = Volume<4, 1>.format(geometry)
   for _ in 0..10 { forge(anchor, :next(none)) }
   forge(anchor, :add(0, :file(SkipList { head: 24, size: 1000 }), 1))

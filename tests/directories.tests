@@ -136,10 +136,10 @@ test "a listing isn't misled when its pair's blocks are reused" {
   var volume = with_three_pairs()
   var listing = volume.list("/")
   for _ in 0..10 { _ = volume.next_entry(edit listing) }
-  is_moved = each(false, true)
+  is_renamed = each(false, true)
   for i in 8..16 {
     name = i.zero_pad(4)
-    if is_moved { volume.rename(name, "0001/{name}") } else { volume.remove(name) }
+    if is_renamed { volume.rename(name, "0001/{name}") } else { volume.remove(name) }
   }
 
   for _ in 0..200 { volume.save("0000/x", "overwrites a free block") }

@@ -98,8 +98,8 @@ fn random_chip(edit rng: Rng) -> RamFlash {
 
 fn is_in_cut_off_rename(directory: Address) -> Bool {
   var store = store_on_chip(small_geometry)
-  move = store.load(store.root).move else return false
-  move.source.directory == directory or move.target.directory == directory
+  rename = store.load(store.root).rename else return false
+  rename.source.directory == directory or rename.target.directory == directory
 }
 
 // Returns the names that a listing gives, up to its end or to the damage, and whether it ended.

@@ -46,7 +46,7 @@ fn parent(path: Str) -> Str { path[..path.find_last('/') else 0] }
 
 fn is_under(path: Str, directory: Str) -> Bool { path.starts_with("{directory}/") }
 
-fn moved(path: Str, from: Str, to: Str) -> Text {
+fn renamed(path: Str, from: Str, to: Str) -> Text {
   if path == from or is_under(path, from) { "{to}{path[from.size..]}" } else { path }
 }
 
@@ -131,8 +131,8 @@ fn Model.rename(edit self, from: Str, to: Str) {
 
   @check_empty(to)
   _ = @tree.swap_remove(to)
-  @tree = Map.of_pairs(@tree.map((path, node) => (moved(path, from, to), node)))
-  for _, edit open in @handles { open.path = moved(open.path, from, to) }
+  @tree = Map.of_pairs(@tree.map((path, node) => (renamed(path, from, to), node)))
+  for _, edit open in @handles { open.path = renamed(open.path, from, to) }
 }
 
 fn Model.open(self, path: Str, mode: Mode) -> Handle {

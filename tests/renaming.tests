@@ -16,7 +16,7 @@ fn sample() -> Small {
   volume
 }
 
-test "a file moves, and frees any that it replaces" {
+test "a file is renamed, and frees any that it replaces" {
   var volume = sample()
   (to, freed) = each(("z", 0), ("b", 2), ("e/z", 0), ("e/f", 2))
   used = volume.used_blocks()
@@ -27,7 +27,7 @@ test "a file moves, and frees any that it replaces" {
   expect volume.used_blocks() == used - freed
 }
 
-test "a directory moves with all that's in it, even a file that's being written" {
+test "a directory is renamed with all that's in it, even a file that's being written" {
   var volume = sample()
   (to, freed) = each(("z", 0), ("empty", 2), ("e/z", 0))
   used = volume.used_blocks()

@@ -6,7 +6,7 @@ import ../tinyfs { Volume }
 import ./layout { pair_sizes }
 
 type Small = Volume<8, 2>
-type Way = save | make_directory | rename_in_place | move_in
+type Way = save | make_directory | rename_in_place | rename_from_outside
 
 test "an entry joins a pair if it fills half a block exactly, and splits it at one byte more" {
   geometry = Geometry { block_size: each(256, 257, 512), block_count: 16 }
@@ -26,7 +26,7 @@ test "an entry joins a pair if it fills half a block exactly, and splits it at o
       :save => volume.save(path, [])
       :make_directory => volume.make_directory(path)
       :rename_in_place => volume.rename("d/old", path)
-      :move_in => volume.rename("outside", path)
+      :rename_from_outside => volume.rename("outside", path)
     }
 
     expected: List<Int> = if excess == 0 { [16 + entry_size] } else { [16, entry_size] }

@@ -179,7 +179,7 @@ fn Volume.write_slot(edit self, slot: Size, bytes: [u8]) {
   open.position = position + bytes.size
   open.is_changed = true
 
-  @move_front_to(slot, position)
+  @end_front_at(slot, position)
   @extend_front(slot, bytes)
 }
 
@@ -196,7 +196,7 @@ fn Volume.resize_slot(edit self, slot: Size, size: Size) {
   if size < open.draft.size() {
     open.draft.shrink(edit @store.device, size)
   } else {
-    @move_front_to(slot, size)
+    @end_front_at(slot, size)
   }
 }
 
@@ -243,7 +243,7 @@ fn Volume.add_entry(edit self, head: Address, name: Name, contents: Contents) ->
 }
 
 // Makes the draft's front end at this position, without changing the bytes that the file has.
-fn Volume.move_front_to(edit self, slot: Size, position: FileSize) {
+fn Volume.end_front_at(edit self, slot: Size, position: FileSize) {
   require slot < max_open
 
   claim if (old self).is_read_only() { never_writes() }

@@ -1,7 +1,7 @@
 part of tinyfs
 
-// Renames or moves a file or a directory, all at once. A file replaces any file at `to`, and a
-// directory replaces any empty directory.
+// Renames a file or a directory all at once, even into another directory. A file replaces any file
+// at `to`, and a directory replaces any empty directory.
 pub fn Volume.rename(edit self, from: Str, to: Str) fails Error uses Flash {
   claim terminates
   claim if (old self).is_read_only() { fails :read_only and identical(self, old self) }
@@ -10,9 +10,9 @@ pub fn Volume.rename(edit self, from: Str, to: Str) fails Error uses Flash {
   old_key = directory.resolve(edit @store, from) else fail :invalid_path
   :present(source) = directory.lookup(edit @store, old_key) else fail :not_found
 
-  // A directory that was moved into itself would be cut off from the root.
-  moved = if source.contents is :directory(address) { some(address) } else { none }
-  key = directory.resolve(edit @store, to, outside: moved) else fail :invalid_path
+  // A directory that was put inside itself would be cut off from the root.
+  renamed = if source.contents is :directory(address) { some(address) } else { none }
+  key = directory.resolve(edit @store, to, outside: renamed) else fail :invalid_path
   target = directory.lookup(edit @store, key)
   if target is :present(found) and found == source { return }
 
@@ -92,8 +92,8 @@ fn Volume.rename_within_pair(edit self, source: Found, key: Key, target: Lookup)
 fn Volume.rename_between_pairs(edit self, source: Found, key: Key, target: Lookup) -> Pairs {
   match target {
     :present(found) => {
-      planned = @plan_moves(moves.written_pairs(edit @store, source, found.place.pair))
-      @move(source, found.place, (edit store) => {
+      planned = @plan_moves(renames.written_pairs(edit @store, source, found.place.pair))
+      @commit_rename(source, found.place, (edit store) => {
         store.commit(found.place.pair, [:update(found.place.id, source.contents)])
       })
 
@@ -101,9 +101,9 @@ fn Volume.rename_between_pairs(edit self, source: Found, key: Key, target: Looku
     }
     :absent(vacancy) => {
       var room = @make_room(key.directory, vacancy)
-      written = moves.written_pairs(edit @store, source, room.written_pair())
+      written = renames.written_pairs(edit @store, source, room.written_pair())
       planned = @plan_moves(written, held: room.new_blocks())
-      @move(source, copy room.place, (edit store) => {
+      @commit_rename(source, copy room.place, (edit store) => {
         directory.insert(edit store, edit room, source.contents, key.name)
       })
 
@@ -112,16 +112,16 @@ fn Volume.rename_between_pairs(edit self, source: Found, key: Key, target: Looku
   }
 }
 
-fn Volume.move(
+fn Volume.commit_rename(
   edit self,
   source: Found,
   target: Place,
   fill_target: fn(edit Store<n>) fails Error,
 ) {
   {
-    moves.begin(edit @store, source.place, target)
+    renames.begin(edit @store, source.place, target)
     fill_target(edit @store)
-    moves.finish(edit @store)
+    renames.finish(edit @store)
   } catch e {
     // The entry may be in both places, until a mount settles it.
     @store.device.halt()

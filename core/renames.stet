@@ -1,8 +1,8 @@
-// Moves an entry from one pair to another. That takes several commits, so the move is first noted
-// in the root, where the next mount will find it if the power fails:
+// Renames an entry from one pair into another. That takes several commits, so the rename is first
+// noted in the root, where the next mount will find it if the power fails:
 //
 //   1. The root notes the source's and the target's places.
-//   2. The target gets the source's contents. From here on, the move counts as having happened.
+//   2. The target gets the source's contents. From here on, the rename counts as having happened.
 //   3. If it's a directory, it's told its new parent.
 //   4. The source is deleted.
 //   5. The root's note is cleared.
@@ -10,53 +10,53 @@
 // No block is allocated while the note is there, since the tree can't be walked then.
 
 import ./directory { Found }
-import ./record { Address, Move, Place }
+import ./record { Address, Rename, Place }
 import ./store { Assumed, Store }
 
 // The pairs that the steps will commit to, if step 2 commits to `target`. Some may be the same.
 pub fn written_pairs<n>(edit store: Store<n>, source: Found, target: Address) -> [Address?; 4] {
-  moved = if source.contents is :directory(address) { some(address) } else { none }
-  [store.root, target, moved, directory.deletion(edit store, source).0]
+  renamed = if source.contents is :directory(address) { some(address) } else { none }
+  [store.root, target, renamed, directory.deletion(edit store, source).0]
 }
 
 // Takes step 1. The caller takes step 2, and then calls `finish`.
 pub fn begin<n>(edit store: Store<n>, source: Place, target: Place) {
-  store.commit(store.root, [:move(Move { source, target })])
+  store.commit(store.root, [:rename(Rename { source, target })])
 }
 
-// Completes the move that's under way, if there is one, or calls it off if step 2 wasn't taken.
+// Completes the rename that's under way, if there is one, or calls it off if step 2 wasn't taken.
 // It's safe to cut this off and call it again.
 pub fn finish<n>(edit store: Store<n>) {
-  move = store.load(store.root).move else return
-  if leftover_source(edit store, move) is some(source) {
-    if source.contents is :directory(moved) { store.commit(moved, [:parent(move.target)]) }
+  rename = store.load(store.root).rename else return
+  if leftover_source(edit store, rename) is some(source) {
+    if source.contents is :directory(renamed) { store.commit(renamed, [:parent(rename.target)]) }
     (pair, change) = directory.deletion(edit store, source)
     store.commit(pair, [change])
   }
 
-  store.commit(store.root, [:move(none)])
+  store.commit(store.root, [:rename(none)])
 }
 
 // Makes the store read as it would after `finish`, without writing anything.
 pub fn assume_finished<n>(edit store: Store<n>) {
-  move = store.load(store.root).move else return
-  source = leftover_source(edit store, move) else return
+  rename = store.load(store.root).rename else return
+  source = leftover_source(edit store, rename) else return
   (pair, change) = directory.deletion(edit store, source)
   var changes = [some(Assumed { pair, change }), none]
-  if source.contents is :directory(moved) {
-    changes[1] = Assumed { pair: moved, change: :parent(move.target) }
+  if source.contents is :directory(renamed) {
+    changes[1] = Assumed { pair: renamed, change: :parent(rename.target) }
   }
 
   store.assume(changes)
 }
 
 // Returns the source's entry if step 2 has been taken, and step 4 hasn't.
-fn leftover_source<n>(edit store: Store<n>, move: Move) -> Found? {
-  source = try find(edit store, move.source)
+fn leftover_source<n>(edit store: Store<n>, rename: Rename) -> Found? {
+  source = try find(edit store, rename.source)
 
   // Two entries only have the same contents otherwise if both are empty files, and then step 2 has
   // nothing to do.
-  if find(edit store, move.target)?.contents == source.contents { source } else { none }
+  if find(edit store, rename.target)?.contents == source.contents { source } else { none }
 }
 
 // The target's pair may not have joined its directory yet, and the source's may have left.

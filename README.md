@@ -99,7 +99,7 @@ fn read_settings(edit buffer: [u8]) -> Size {
   new pair chooses again, so that a regular job can't keep giving a busy directory the same blocks.
 - **A worn pair** is copied to free blocks, and one commit switches to the copy. Its subdirectories are
   then told, by the next mount if the power fails first. Once the root has moved, blocks 0 and 1 are an
-  *anchor* that only says where it is (core/relocation.stet, volume/wear.stet).
+  *anchor* that only says where it is (core/moves.stet, volume/wear.stet).
 - **A read-only mount** keeps the rest of a cut-off rename in memory, which is two changes at most
   (core/renames.stet). In a subdirectory that wasn't told of a move, its walk remembers the way out.
 

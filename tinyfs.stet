@@ -17,7 +17,7 @@ import ./core/log
 import ./core/lookahead { Lookahead }
 import ./core/renames
 import ./core/record { Address, Contents, Identity, Place, Record }
-import ./core/relocation
+import ./core/moves
 import ./core/sample
 import ./core/skip_list { FileSize, SkipList }
 import ./core/store { NewPair, Store, anchor }
@@ -47,7 +47,7 @@ pub unique type Volume<n, max_open> {
 
   // A new directory gets this generation, which is later than that of any pair that has moved.
   generation: u32 = 0,
-  erase_limit: WearLimit? = default_wear_limit,
+  wear_limit: WearLimit? = default_wear_limit,
 
   // Whether the tree alone is known to leave no room for a move. That spares each sync on a full
   // volume a walk, and has to be forgotten after any commit that may shrink the tree.
@@ -205,7 +205,7 @@ fn Volume.check_root(edit self) {
 }
 
 // Returns the latest epoch of any pair, and a number that's different after each commit, and at
-// each remount. On the way, it finishes any relocation that was cut off, unless the volume is
+// each remount. On the way, it finishes any move that was cut off, unless the volume is
 // read-only.
 fn Volume.survey(edit self) -> (u32, u32) {
   claim if succeeds {
@@ -213,10 +213,10 @@ fn Volume.survey(edit self) -> (u32, u32) {
   }
 
   var last_epoch = store.no_epoch, seed = @lookahead.seed, generation = @generation
-  tree.walk(edit @store, relocation.mend_parent, (edit _, pair) => {
+  tree.walk(edit @store, moves.mend_parent, (edit _, pair) => {
     note_epoch(edit last_epoch, pair)
     seed = sample.mix(seed, pair.checksum)  // With XOR, what two pairs share would cancel out.
-    generation = relocation.generation_after(generation, pair)
+    generation = moves.generation_after(generation, pair)
   })
 
   @generation = generation

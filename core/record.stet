@@ -35,7 +35,7 @@ pub data Address { first: u32, second: u32 }
 // may be made there once it has left, and that one has a later generation.
 pub data Identity { origin: Address, generation: u32 }
 
-// Where an entry is. It stays there until it's removed or renamed, or a pair is relocated.
+// Where an entry is. It stays there until it's removed or renamed, or a pair moves.
 pub data Place { directory: Address, pair: Address, id: u16 }
 
 // A rename from one pair to another.
@@ -50,7 +50,7 @@ pub type Record =
   | next(Address?)      // The directory's next pair.
   | parent(Place)       // In a directory's first pair, the entry that refers to it.
   | rename(Rename?)     // In the root's first pair, a rename that's under way.
-  | former(Address)     // In a pair that has been relocated, where it was last.
+  | former(Address)     // In a pair that has moved, where it was last.
   | root(Address)       // In the anchor, where the root has gone.
   | identity(Identity)  // Left out of a pair of generation 0 that's still where it was made.
 

@@ -10,7 +10,7 @@ import ./record { Address, Header, Record }
 // A block with this epoch is never appended to.
 pub const no_epoch: u32 = 0
 
-// A mount starts from this pair. It's the root's first pair until that's relocated, and from then
+// A mount starts from this pair. It's the root's first pair until that moves, and from then
 // on it only says where the root is.
 pub const anchor = Address { first: 0, second: 1 }
 

@@ -4,7 +4,7 @@
 import ./errors { Error }
 import ./log { Pair }
 import ./record { Address, Place }
-import ./relocation
+import ./moves
 import ./store { Store, anchor }
 
 // Visits the anchor and each pair of each directory, once each.
@@ -14,7 +14,7 @@ pub fn each_pair<n>(edit store: Store<n>, visit: fn(edit Store<n>, Pair) fails E
 
 // The same, but if a directory doesn't record the place of its entry, `mend` is given the two, and
 // has to put that right or fail. A read-only store can't be mended, so there the walk remembers the
-// place instead, if a relocation left the directory behind.
+// place instead, if a move left the directory behind.
 pub fn walk<n>(
   edit store: Store<n>,
   mend: fn(edit Store<n>, Address, Place) fails Error,
@@ -34,7 +34,7 @@ pub fn walk<n>(
 
 data Position { directory: Address, pair: Address, way_out: WayOut? = none }
 
-// The true place of a directory that the walk is inside, and that records another. A relocation
+// The true place of a directory that the walk is inside, and that records another. A move
 // only leaves siblings behind, so there's never more than one to remember.
 data WayOut { directory: Address, place: Place }
 
@@ -52,7 +52,7 @@ fn next_position<n>(
       place = Place { directory: at.directory, pair: at.pair, id }
       if store.load(child).parent != place {
         if store.device.is_read_only {
-          relocation.check_left_behind(edit store, child, place)
+          moves.check_left_behind(edit store, child, place)
           if at.way_out is not none { fail Error.corrupt }
           at.way_out = WayOut { directory: child, place }
         } else {

@@ -24,9 +24,9 @@ fn just(pair: Address) -> Pairs { [pair, none, none, none] }
 
 // With none, nothing moves. The limit is 100 after `mount` or `format`, and `remount` keeps it.
 // On a read-only volume it has no effect.
-pub fn Volume.set_wear_limit(edit self, limit: WearLimit?) { @erase_limit = limit }
+pub fn Volume.set_wear_limit(edit self, limit: WearLimit?) { @wear_limit = limit }
 
-pub fn Volume.wear_limit(self) -> WearLimit? { @erase_limit }
+pub fn Volume.wear_limit(self) -> WearLimit? { @wear_limit }
 
 // Returns those of the pairs that are to move, once each. The call has been given `held` blocks
 // that nothing refers to yet.
@@ -75,14 +75,14 @@ fn Volume.due_pairs(edit self, written: Pairs) -> Pairs {
 
 fn Volume.is_due(edit self, address: Address) -> Bool {
   claim if succeeds {
-    if old @erase_limit is some(most) {
+    if old @wear_limit is some(most) {
       last Store.load(_, address) returned pair and result == (pair.header.erases() >= most)
     } else {
       not result
     }
   }
 
-  @erase_limit is some(limit) and @store.load(address).header.erases() >= limit
+  @wear_limit is some(limit) and @store.load(address).header.erases() >= limit
 }
 
 fn Volume.has_room(edit self, held: u8) -> Bool {
@@ -100,7 +100,7 @@ fn Volume.make_moves(edit self, planned: Pairs) {
   claim succeeds or fails :flash_failed
 
   // A pair is copied only if it was planned, and only to blocks that were just handed out.
-  claim before Volume.relocate(_, moved, target) {
+  claim before Volume.move_pair(_, moved, target) {
     planned.has(moved)
       and any Volume.allocate_pair returned given { target.address() == given.address() }
   }
@@ -108,7 +108,7 @@ fn Volume.make_moves(edit self, planned: Pairs) {
   // None is left out, unless the allocator failed.
   claim if succeeds and Volume.allocate_pair never failed {
     every pair in planned {
-      if pair is some(address) { Volume.relocate(_, address) returned _ }
+      if pair is some(address) { Volume.move_pair(_, address) returned _ }
     }
   }
 
@@ -121,7 +121,7 @@ fn Volume.make_moves(edit self, planned: Pairs) {
       return
     }
 
-    @relocate(address, to) catch _ {
+    @move_pair(address, to) catch _ {
       // The call has taken effect, and only a mount can settle the move, as after any fault.
       @store.device.halt()
       fail Error.flash_failed
@@ -129,12 +129,12 @@ fn Volume.make_moves(edit self, planned: Pairs) {
   }
 }
 
-fn Volume.relocate(edit self, from: Address, take blocks: NewPair) {
+fn Volume.move_pair(edit self, from: Address, take blocks: NewPair) {
   claim if (old self).is_read_only() { never_writes() }
 
   (pair, to) = (@store.load(from), blocks.address())
-  relocation.relocate(edit @store, pair, blocks)
-  @generation = relocation.generation_after(@generation, @store.load(to))
+  moves.move_pair(edit @store, pair, blocks)
+  @generation = moves.generation_after(@generation, @store.load(to))
   @removals += 1
   for edit open in @files { open.follow(from, to) }
 }

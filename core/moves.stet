@@ -15,7 +15,7 @@ import ./store { NewPair, Store, anchor }
 import ./tree
 
 // If this fails, the tree may not be fit to walk until it's mounted again.
-pub fn relocate<n>(edit store: Store<n>, pair: Pair, take blocks: NewPair) {
+pub fn move_pair<n>(edit store: Store<n>, pair: Pair, take blocks: NewPair) {
   // No other pair is changed until the copy is whole.
   claim before Store.commit { Store.duplicate(_, pair, blocks) returned _ }
   claim before Store.clear { Store.duplicate(_, pair, blocks) returned _ }

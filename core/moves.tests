@@ -39,29 +39,29 @@ fn free_pair(edit store: Store<64>) -> Address {
   Address { first: free[0], second: free[1] }
 }
 
-fn relocate_to(edit store: Store<64>, pair: Pair, to: Address) {
+fn move_to(edit store: Store<64>, pair: Pair, to: Address) {
   blocks = store.erase_pair(to)
-  relocate(edit store, pair, blocks)
+  move_pair(edit store, pair, blocks)
 }
 
-test "a relocated pair leaves the tree as it was, and has no more need of its old blocks" {
+test "a moved pair leaves the tree as it was, and has no more need of its old blocks" {
   var store = sample()
   (before, used) = (tree_on_chip(geometry), Small.mount(geometry).used_blocks())
   pair = all_pairs(edit store)[each(1..8)]
   to = free_pair(edit store)
-  relocate_to(edit store, pair, to)
+  move_to(edit store, pair, to)
 
   for block in [pair.address.first, pair.address.second] { _ = store.device.erase(block) }
   expect all_pairs(edit store).any(found => found.address == to)
   expect tree_on_chip(geometry) == before and Small.mount(geometry).used_blocks() == used
 }
 
-test "the root takes two more blocks the first time that it's relocated, and no more later" {
+test "the root takes two more blocks the first time that it moves, and no more later" {
   var store = sample()
   (before, used) = (tree_on_chip(geometry), Small.mount(geometry).used_blocks())
   for _ in 0..4 {
     (root, to) = (store.load(store.root), free_pair(edit store))
-    relocate_to(edit store, root, to)
+    move_to(edit store, root, to)
     expect store.root == to and store.load(anchor).entry_count == 0
     expect tree_on_chip(geometry) == before and Small.mount(geometry).used_blocks() == used + 2
   }
@@ -69,7 +69,7 @@ test "the root takes two more blocks the first time that it's relocated, and no 
   expect Small.format(geometry).used_blocks() == 2 and tree_on_chip(geometry).is_empty()
 }
 
-test "a mount finishes a relocation that was cut off, or finds that it hadn't happened" {
+test "a mount finishes a move that was cut off, or finds that it hadn't happened" {
   (index, tear) = (each(0..8), each(Tear.all))
   var writes = 0, is_finished = false
   while not is_finished {
@@ -77,7 +77,7 @@ test "a mount finishes a relocation that was cut off, or finds that it hadn't ha
     before = tree_on_chip(geometry)
     (pair, to) = (all_pairs(edit store)[index], free_pair(edit store))
     Flash.cut_power_after(writes, tear)
-    relocate_to(edit store, pair, to) catch :flash_failed {}
+    move_to(edit store, pair, to) catch :flash_failed {}
     is_finished = Flash.has_power()
     Flash.restore_power()
     expect tree_on_chip(geometry) == before
@@ -85,14 +85,14 @@ test "a mount finishes a relocation that was cut off, or finds that it hadn't ha
   }
 }
 
-test "a read-only mount sees a cut-off relocation as an ordinary mount would leave it" {
+test "a read-only mount sees a cut-off move as an ordinary mount would leave it" {
   (index, tear) = (each(0..8), each(Tear.all))
   var writes = 0, is_finished = false
   while not is_finished {
     var store = sample()
     (pair, to) = (all_pairs(edit store)[index], free_pair(edit store))
     Flash.cut_power_after(writes, tear)
-    relocate_to(edit store, pair, to) catch :flash_failed {}
+    move_to(edit store, pair, to) catch :flash_failed {}
     is_finished = Flash.has_power()
     Flash.restore_power()
 
@@ -103,14 +103,14 @@ test "a read-only mount sees a cut-off relocation as an ordinary mount would lea
   }
 }
 
-// Relocates a directory's first pair and tells no subdirectory, as if their logs had since decayed.
+// Moves a directory's first pair and tells no subdirectory, as if their logs had since decayed.
 fn leave_behind(edit store: Store<64>, path: Str, to: Address) {
   pair = store.load(directory.open(edit store, path))
   store.duplicate(pair, store.erase_pair(to))
   redirect(edit store, pair, to)
 }
 
-test "it reads directories that two relocations left behind, but can't walk one inside the other" {
+test "a read-only mount reads directories that two moves left behind, but can't walk nested ones" {
   var volume = Small.format(geometry)
   for path in ["/d", "/d/a", "/d/a/x", "/d/a/x/y", "/e", "/e/b"] { volume.make_directory(path) }
   before = view_of(edit volume)
@@ -133,11 +133,11 @@ test "it reads directories that two relocations left behind, but can't walk one 
   expect view_of(edit volume) == before
 }
 
-test "a directory with two entries isn't taken for one that a relocation left behind" {
+test "a directory with two entries isn't taken for one that a move left behind" {
   var store = sample()
   (child, head) = (directory.open(edit store, "/d/a"), directory.open(edit store, "/{long}"))
   (pair, to) = (store.load(head), free_pair(edit store))
-  relocate_to(edit store, pair, to)
+  move_to(edit store, pair, to)
   store.commit(to, [:add(0, :directory(child), 1)], "a")
 
   programs = Flash.usage.programs
@@ -150,23 +150,23 @@ test "a directory with two entries isn't taken for one that a relocation left be
   expect Flash.usage.programs == programs
 }
 
-// Relocates a directory's first pair behind a volume's back, and returns where it was.
-fn relocate_directory(edit volume: Small, path: Str) -> Address {
+// Moves a directory's first pair behind a volume's back, and returns where it was.
+fn move_directory(edit volume: Small, path: Str) -> Address {
   var store = Store<64>.new(Device.new(geometry))
   (head, to) = (directory.open(edit store, path), free_pair(edit store))
   pair = store.load(head)
-  relocate_to(edit store, pair, to)
+  move_to(edit store, pair, to)
   volume.remount()
   head
 }
 
-test "a listing knows its relocated directory from one that has its old path and its old blocks" {
+test "a listing knows its moved directory from one that has its old path and its old blocks" {
   var volume = Small.format(geometry)
   volume.make_directory("/d")
   for round in 0..3 {
     volume.save("/d/f", [])
     var listing = volume.list("/d")
-    origin = relocate_directory(edit volume, "/d")
+    origin = move_directory(edit volume, "/d")
     var early = copy listing
     expect volume.next_entry(edit early)?.name() == "f"
 

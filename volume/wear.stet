@@ -99,10 +99,14 @@ fn Volume.make_moves(edit self, planned: Pairs) {
   // The call has taken effect by now, so nothing but a fault may make it fail.
   claim succeeds or fails :flash_failed
 
-  // A pair is copied only if it was planned, and only to blocks that were just handed out.
+  // A pair is copied only if it was planned, and only to blocks that were just handed out. `last`
+  // can't name a unique result, so this says that any other blocks were followed by later ones.
   claim before Volume.move_pair(_, moved, target) {
     planned.has(moved)
-      and any Volume.allocate_pair returned given { target.address() == given.address() }
+      and last Volume.allocate_pair returned _
+      and after Volume.allocate_pair returned given {
+        target.address() == given.address() or Volume.allocate_pair called
+      }
   }
 
   // None is left out, unless the allocator failed.

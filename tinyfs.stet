@@ -49,10 +49,6 @@ pub unique type Volume<n, max_open> {
   // Whether the tree alone is known to leave no room for a move. That spares each sync on a full
   // volume a walk, and has to be forgotten after any commit that may shrink the tree.
   is_crowded: Bool = false,
-
-  // The last block that refused a program, which misses one turn so that a retry gets past it. It
-  // may be a good block, if the power had failed.
-  suspect: u32? = none,
 }
   claim every open in @files { open.draft.fits(@store.device.geometry.block_size) }
 
@@ -114,8 +110,7 @@ pub fn Volume.remount(edit self) fails Error uses Flash {
   claim terminates
   claim never uses Store.duplicate  // It never starts a move.
 
-  @suspect = @store.device.failed_block else @suspect
-  @store = Store.new(Device.new(@geometry(), @is_read_only()))
+  @store = Store.new(@store.device.restarted())
   for edit open in @files { open = OpenFile.unused() }
   @removals += 1
   @is_crowded = false

@@ -16,8 +16,8 @@ pub type Device<n> {
   cached_size: Size = 0,
   is_halted: Bool = false,
 
-  // The block that the chip refused to program, if that's why the device halted.
-  pub readonly failed_block: u32? = none,
+  // The block that the chip last refused to program. It may be a good one, if the power had failed.
+  pub readonly suspect: u32? = none,
 
   // What an erase leaves in each byte, once that's been seen. On some chips there's no one value.
   erased_byte: u8? = none,
@@ -28,6 +28,13 @@ pub fn Device.new(geometry: Geometry, is_read_only: Bool = false) -> Device<n> {
 
   Device { geometry, is_read_only, cache: [0; n] }
 }
+
+// The same device as a new mount finds it, except that it still knows its suspect.
+pub fn Device.restarted(self) -> Device<n> {
+  Device { ..Device<n>.new(@geometry, @is_read_only), suspect: @suspect }
+}
+
+pub fn Device.forget_suspect(edit self) { @suspect = none }
 
 // Whether the call that claims this has left the chip alone.
 pub spec fn never_writes() -> Bool { Flash.program never called and Flash.erase never called }
@@ -147,7 +154,7 @@ fn Device.program(edit self, block: u32, offset: Size, bytes: [u8]) {
 
   @prepare_to_change(block)
   Flash.program(block, offset, bytes) catch _ {
-    @failed_block = block
+    @suspect = block
     fail @fault()
   }
 }

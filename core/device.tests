@@ -62,6 +62,17 @@ test "after a fault the device stays stopped, even if the chip recovers" {
   expect device.read(0, 0, edit byte) fails :flash_failed
 }
 
+test "a restarted device runs again, and still suspects the block that refused a program" {
+  var device = Device<16>.new(geometry)
+  var writer = Writer<16>.start(device.erase(2))
+  Flash.cut_power_after(0, :unchanged)
+  expect writer.put(edit device, [u8(7); 16]) fails :flash_failed
+  Flash.restore_power()
+
+  device = device.restarted()
+  expect device.suspect == 2 and device.erase(1) succeeds
+}
+
 test "a read-only device refuses to erase or program, and goes on reading" {
   var writable = Device<16>.new(geometry), byte = [u8(0); 1]
   var writer = Writer<16>.start(writable.erase(1))

@@ -6,6 +6,9 @@ part of tinyfs
 // large chip that has stopped erasing.
 const max_refusals = 32
 
+// A free block that hasn't been erased yet, and whether it was drawn at random or came in turn.
+data Candidate { block: u32, is_drawn: Bool }
+
 // Takes a free block and erases it, passing over any that the chip refuses to erase. `held` has the
 // blocks that this operation was given earlier, and that nothing refers to yet.
 fn Volume.allocate(edit self, held: [u32]) -> Erased {
@@ -18,28 +21,31 @@ fn Volume.allocate(edit self, held: [u32]) -> Erased {
   // Bad blocks are never reported as a lack of space.
   claim if fails :no_space { Flash.erase never failed }
 
-  var refused = [u32(0); max_refusals], count = 0
-  loop {
-    decreases (max_refusals - count, Int(@suspect is not none))
-
-    is_drawn = @lookahead.is_drawing()
-    block = @find_free(held, refused[..count]) catch :no_space {
-      fail if count == 0 { Error.no_space } else { @store.device.fault() }
-    }
-
-    if block == @suspect {
-      @suspect = none
-      continue
-    }
-
-    if @store.device.try_erase(block) is some(erased) { return erased }
-    if count == max_refusals { fail @store.device.fault() }
-    refused[count] = block
-    count += 1
-
-    // Otherwise the block after a run of bad ones would get all of their draws.
-    if is_drawn { @lookahead.draw_again() }
+  var candidate = @find_candidate(held, []), refused = [u32(0); max_refusals]
+  for count in 0..max_refusals {
+    if @store.device.try_erase(candidate.block) is some(erased) { return erased }
+    refused[count] = candidate.block
+    candidate = @find_replacement(candidate, held, refused[..count + 1])
   }
+
+  @store.device.erase(candidate.block)  // If this one is refused too, that's a fault.
+}
+
+// Finds another block in place of one that wouldn't erase.
+fn Volume.find_replacement(edit self, bad: Candidate, held: [u32], refused: [u32]) -> Candidate {
+  // Otherwise the block after a run of bad ones would get all of their draws.
+  if bad.is_drawn { @lookahead.draw_again() }
+  @find_candidate(held, refused) catch :no_space { fail @store.device.fault() }
+}
+
+// The block that last refused a program misses one turn, so that a retry gets past it. If no other
+// is free, the search comes round to it again.
+fn Volume.find_candidate(edit self, held: [u32], refused: [u32]) -> Candidate {
+  is_drawn = @lookahead.is_drawing()
+  block = @find_free(held, refused)
+  if block != @store.device.suspect { return Candidate { block, is_drawn } }
+  @store.device.forget_suspect()
+  Candidate { block: @find_free(held, refused), is_drawn: false }
 }
 
 fn Volume.find_free(edit self, held: [u32], refused: [u32]) -> u32 {
@@ -70,7 +76,10 @@ fn Volume.allocate_pair(edit self, held: [u32]) -> NewPair {
   // do.
   if @lookahead.has_lapped() { @lookahead.draw_again() }
   first = @allocate(held)
-  var all_held = [first.block; 3]
+
+  // Nothing refers to the first block yet, so it's held too while the second is found.
+  var all_held = [u32(0); 3]
   all_held[..held.size].copy_from(held)
-  NewPair { first, second: @allocate(all_held) }
+  all_held[held.size] = first.block
+  NewPair { first, second: @allocate(all_held[..held.size + 1]) }
 }

@@ -7,8 +7,8 @@ pub module
 // Whatever the chip returns, no index, sum or contract fails here or in core/.
 must only panic explicitly
 
-part volume/allocation, volume/directories, volume/files, volume/formatting, volume/listing
-part volume/recovery, volume/renaming, volume/wear
+part volume/allocation, volume/changes, volume/directories, volume/files, volume/formatting
+part volume/listing, volume/recovery, volume/renaming, volume/wear
 
 import ./core/device { Device, Erased, never_writes }
 import ./core/directory { Found, Key, Lookup, Name, Room, Split, Vacancy }
@@ -39,15 +39,15 @@ pub unique type Volume<n, max_open> {
   // Each File gets a new number, so that one that's been closed can't reach its slot's next user.
   last_serial: Int = unused_serial,
 
-  // Counts the changes that may have taken a pair away from under a listing.
-  removals: Int = 0,
+  // Goes up at each change that may have taken a pair away from under a listing.
+  layout_version: Int = 0,
 
   // A new directory gets this generation, which is later than that of any pair that has moved.
   generation: u32 = 0,
   wear_limit: WearLimit? = default_wear_limit,
 
   // Whether the tree alone is known to leave no room for a move. That spares each sync on a full
-  // volume a walk, and has to be forgotten after any commit that may shrink the tree.
+  // volume a walk. volume/changes.stet says when it's forgotten.
   is_crowded: Bool = false,
 }
   claim every open in @files { open.draft.fits(@store.device.geometry.block_size) }
@@ -112,8 +112,7 @@ pub fn Volume.remount(edit self) fails Error uses Flash {
 
   @store = Store.new(@store.device.restarted())
   for edit open in @files { open = OpenFile.unused() }
-  @removals += 1
-  @is_crowded = false
+  @forget_after(:remount)
   @start() catch e {
     @store.device.halt()
     fail e

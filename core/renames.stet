@@ -1,5 +1,6 @@
-// Renames an entry from one pair into another. That takes several commits, so the rename is first
-// noted in the root, where the next mount will find it if the power fails:
+// The commits of a rename. If the entry stays in its pair, one is enough. Otherwise it takes
+// several, so the rename is first noted in the root, where the next mount will find it if the power
+// fails:
 //
 //   1. The root notes the source's and the target's places.
 //   2. The target gets the source's contents. From here on, the rename counts as having happened.
@@ -9,9 +10,54 @@
 //
 // No block is allocated while the note is there, since the tree can't be walked then.
 
-import ./directory { Found }
-import ./record { Address, Rename, Place }
+import ./directory { Found, Key, Lookup }
+import ./log
+import ./record { Address, Record, Rename, Place }
 import ./store { Assumed, Store }
+
+// Whether the entry can take the name `key` and stay in its pair. `target` is what has that name.
+pub fn stays_in_pair<n>(edit store: Store<n>, source: Found, key: Key, target: Lookup) -> Bool {
+  spec block_size = old store.device.geometry.block_size
+
+  // With a new name, it stays just when that's in its directory and wouldn't overfill the pair.
+  claim if succeeds and target is :absent(_) {
+    last Store.load(_, source.place.pair) returned loaded
+      and result
+        == (key.directory == source.place.directory
+          and directory.is_within_half(
+            loaded.entry_bytes - source.name_size + key.name.size,
+            block_size,
+          ))
+  }
+
+  if target is :present(found) { return found.place.pair == source.place.pair }
+  others = store.load(source.place.pair).entry_bytes - record.entry_size(source.name_size)
+  key.directory == source.place.directory
+    and directory.has_room(others, key.name.size, store.device.geometry.block_size)
+}
+
+// Renames an entry that stays in its pair.
+pub fn commit_within_pair<n>(edit store: Store<n>, source: Found, key: Key, target: Lookup) {
+  // A new name grows the pair by just what `stays_in_pair` allowed for.
+  claim before Store.commit(_, address, changes, _) {
+    address == source.place.pair
+      and (target is :present(_)
+        or changes.sum(change => log.growth(change)) == key.name.size - source.name_size)
+  }
+
+  Place { pair, id, .. } = source.place
+  remove = Record.remove(id, source.name_size)
+  add = Record.add(id, source.contents, u8(key.name.size))
+  :present(found) = target else return store.commit(pair, [remove, add], key.name)
+  match source.contents {
+    // The name keeps its id, by which a listing knows whether it has been given.
+    :file(_) => store.commit(pair, [remove, :update(found.place.id, source.contents)])
+
+    // A directory records its entry's id, so it has to keep its own.
+    :directory(_) =>
+      store.commit(pair, [remove, :remove(found.place.id, found.name_size), add], key.name)
+  }
+}
 
 // The pairs that the steps will commit to, if step 2 commits to `target`. Some may be the same.
 pub fn written_pairs<n>(edit store: Store<n>, source: Found, target: Address) -> [Address?; 4] {

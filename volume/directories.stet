@@ -38,13 +38,13 @@ pub fn Volume.make_directory(edit self, path: Str) fails Error uses Flash {
   // Until its entry is committed nothing refers to the new pair, so a cut leaves its blocks free.
   var room = @make_room(key.directory, vacancy)
   blocks = @allocate_pair([room.place.pair.first, room.place.pair.second])
-  planned = @plan_moves(just(room.written_pair()), held: room.new_blocks() + 2)
+  change = @begin_change(:growth, just(room.written_pair()), held: room.new_blocks() + 2)
   address = blocks.address()
   identity = Identity { origin: address, generation: @generation }
   records = [Record.parent(room.place), :identity(identity)]
   @store.create(blocks, 0, if @generation == 0 { records[..1] } else { records[..] }, [])
   directory.insert(edit @store, edit room, :directory(address), key.name)
-  @make_moves(planned)
+  @end_change(change)
 }
 
 // Removes a file or an empty directory. This works even if the volume is full.
@@ -57,12 +57,10 @@ pub fn Volume.remove(edit self, path: Str) fails Error uses Flash {
   :present(found) = directory.lookup(edit @store, key) else fail :not_found
   @check_not_being_written(key)
   @check_disposable(found.contents)
-  @removals += 1
-  (pair, change) = directory.deletion(edit @store, found)
-  planned = @plan_moves(just(pair))
-  @store.commit(pair, [change])
-  @is_crowded = false
-  @make_moves(planned)
+  (pair, deletion) = directory.deletion(edit @store, found)
+  change = @begin_change(:removal, just(pair))
+  @store.commit(pair, [deletion])
+  @end_change(change)
 }
 
 fn Volume.check_disposable(edit self, contents: Contents) {

@@ -115,7 +115,8 @@ pub fn Volume.resize(edit self, file: File, size: Size) fails Error uses Flash {
 pub fn Volume.sync(edit self, file: File) fails Error uses Flash {
   claim terminates
 
-  @make_moves(@sync_slot(@slot_of(file))) catch e { fail @abandon(file, e) }
+  change = (@sync_slot(@slot_of(file)) catch e { fail @abandon(file, e) }) else return
+  @end_change(change) catch e { fail @abandon(file, e) }
 }
 
 // Syncs the file and closes it.
@@ -200,8 +201,8 @@ fn Volume.resize_slot(edit self, slot: Size, size: Size) {
   }
 }
 
-// Returns the pairs that are then to move.
-fn Volume.sync_slot(edit self, slot: Size) -> Pairs {
+// Returns the change for the caller to end, if there was anything to commit.
+fn Volume.sync_slot(edit self, slot: Size) -> Change? {
   require slot < max_open
 
   claim if (old self).is_read_only() { never_writes() }
@@ -210,36 +211,43 @@ fn Volume.sync_slot(edit self, slot: Size) -> Pairs {
   claim before Store.commit { last Volume.settle(_, slot) returned _ }
   claim if succeeds and old @files[slot].is_changed { Store.commit returned _ }
 
-  if not @files[slot].is_changed { return no_pairs }
+  if not @files[slot].is_changed { return none }
   @settle(slot)
 
   // The file's blocks are all on the flash by now, and one commit switches to them.
-  contents = Contents.file(@files[slot].draft.base)
-  var planned = no_pairs
-  if @files[slot].place is some(place) {
-    planned = @plan_moves(just(place.pair))
-    @store.commit(place.pair, [:update(place.id, contents)])
+  list = @files[slot].draft.base
+  change = if @files[slot].place is some(place) {
+    @update_entry(place, list, @files[slot].synced_size)
   } else {
-    (@files[slot].place, planned) = @add_entry(@files[slot].directory, @files[slot].name, contents)
+    (place, added) = @add_entry(@files[slot].directory, @files[slot].name, list)
+    @files[slot].place = place
+    added
   }
 
-  size = @files[slot].draft.base.size
-  if size < @files[slot].synced_size { @is_crowded = false }
-  @files[slot].synced_size = size
+  @files[slot].synced_size = list.size
   @files[slot].is_changed = false
-  planned
+  change
 }
 
-fn Volume.add_entry(edit self, head: Address, name: Name, contents: Contents) -> (Place, Pairs) {
+fn Volume.update_entry(edit self, place: Place, list: SkipList, old_size: FileSize) -> Change {
+  claim if (old self).is_read_only() { never_writes() }
+
+  kind: ChangeKind = if list.size < old_size { :shorter_file } else { :growth }
+  change = @begin_change(kind, just(place.pair))
+  @store.commit(place.pair, [:update(place.id, :file(list))])
+  change
+}
+
+fn Volume.add_entry(edit self, head: Address, name: Name, list: SkipList) -> (Place, Change) {
   claim if (old self).is_read_only() { never_writes() }
 
   // The name was free when the file was opened, and has been refused to others since.
   key = Key { directory: head, name: name.bytes() }
   :absent(vacancy) = directory.lookup(edit @store, key) else fail Error.corrupt
   var room = @make_room(head, vacancy)
-  planned = @plan_moves(just(room.written_pair()), held: room.new_blocks())
-  directory.insert(edit @store, edit room, contents, key.name)
-  (room.place, planned)
+  change = @begin_change(:growth, just(room.written_pair()), held: room.new_blocks())
+  directory.insert(edit @store, edit room, :file(list), key.name)
+  (room.place, change)
 }
 
 // Makes the draft's front end at this position, without changing the bytes that the file has.

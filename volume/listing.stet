@@ -12,9 +12,9 @@ pub type Listing {
   ordinal: u32 = 0,
   id: Size = 0,
 
-  // Where that pair is. It can be trusted until the volume's count of removals changes.
+  // Where that pair is. It can be trusted until the volume's layout version changes.
   pair: Address,
-  removals: Int,
+  layout_version: Int,
 }
 
 pub type Entry { pub readonly kind: Kind, stored_name: Name }
@@ -31,7 +31,8 @@ pub fn Volume.list(edit self, path: Str) -> Listing fails Error uses Flash {
   claim terminates
 
   head = directory.open(edit @store, path)
-  Listing { path, identity: @store.load(head).identity(), pair: head, removals: @removals }
+  identity = @store.load(head).identity()
+  Listing { path, identity, pair: head, layout_version: @layout_version }
 }
 
 // Returns none at the end. It fails with `:not_found` if the directory is no longer at its path.
@@ -45,7 +46,7 @@ pub fn Volume.next_entry(edit self, edit listing: Listing) -> Entry? fails Error
 
     if pair.header.ordinal != listing.ordinal { listing.id = 0 }
     (listing.pair, listing.ordinal) = (pair.address, pair.header.ordinal)
-    listing.removals = @removals
+    listing.layout_version = @layout_version
     if @store.entry_from(pair, listing.id) is some(entry) {
       listing.id = Int(entry.id) + 1
       return @read_entry(pair, entry)
@@ -56,7 +57,7 @@ pub fn Volume.next_entry(edit self, edit listing: Listing) -> Entry? fails Error
 }
 
 fn Volume.current_pair(edit self, listing: Listing) -> log.Pair? {
-  if listing.removals == @removals { return @store.load(listing.pair) }
+  if listing.layout_version == @layout_version { return @store.load(listing.pair) }
   head = directory.open(edit @store, listing.path) catch :not_a_directory { fail Error.not_found }
   if @store.load(head).identity() != listing.identity { fail Error.not_found }
   directory.find_pair(edit @store, head, pair => pair.header.ordinal >= listing.ordinal)

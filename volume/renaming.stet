@@ -20,14 +20,7 @@ pub fn Volume.rename(edit self, from: Str, to: Str) fails Error uses Flash {
   @check_not_being_written(key)
   if target is :present(found) { @check_replaceable(found.contents, source.contents) }
 
-  @removals += 1
-  var planned = @plan_moves(just(source.place.pair))
-  if not @rename_within_pair(source, key, target) {
-    planned = @rename_between_pairs(source, key, target)
-  }
-
-  @is_crowded = false
-  @make_moves(planned)
+  @end_change(@rename_entry(source, key, target))
 }
 
 fn Volume.check_replaceable(edit self, target: Contents, source: Contents) {
@@ -38,81 +31,52 @@ fn Volume.check_replaceable(edit self, target: Contents, source: Contents) {
   }
 }
 
-// If the entry can stay in its pair, one commit renames it. Returns whether that was so.
-fn Volume.rename_within_pair(edit self, source: Found, key: Key, target: Lookup) -> Bool {
-  spec block_size = old @store.device.geometry.block_size
+// Returns the change for the caller to end.
+fn Volume.rename_entry(edit self, source: Found, key: Key, target: Lookup) -> Change {
+  claim if (old self).is_read_only() { never_writes() }
 
-  // A new name never takes the pair past half a block.
-  claim before Store.commit(_, address, changes, _) {
-    if target is :absent(_) {
-      last Store.load(_, address) returned loaded
-        and directory.is_within_half(
-          loaded.entry_bytes + changes.sum(change => log.growth(change)),
-          block_size,
-        )
-    }
+  // The entry is renamed within its pair just when it can stay there.
+  claim before renames.commit_within_pair(_, found, new_key, replaced) {
+    last renames.stays_in_pair(_, found, new_key, replaced) returned true
   }
 
-  // If it stays in its directory, the entry leaves its pair only if the new name would overfill it.
-  claim if succeeds and target is :absent(_) and key.directory == source.place.directory {
-    any Store.load(_, address) returned loaded {
-      renamed_size = loaded.entry_bytes - source.name_size + key.name.size
-      address == source.place.pair and result == directory.is_within_half(renamed_size, block_size)
-    }
+  claim before Volume.rename_between_pairs {
+    last renames.stays_in_pair(_, source, key, target) returned false
   }
 
-  Place { directory: head, pair, id } = source.place
-  remove = Record.remove(id, source.name_size)
-  add = Record.add(id, source.contents, u8(key.name.size))
-  match target {
-    :present(found) => {
-      if found.place.pair != pair { return false }
-      match source.contents {
-        // The name keeps its id, by which a listing knows whether it has been given.
-        :file(_) => @store.commit(pair, [remove, :update(found.place.id, source.contents)])
-
-        // A directory records its entry's id, so it has to keep its own.
-        :directory(_) => {
-          @store.commit(pair, [remove, :remove(found.place.id, found.name_size), add], key.name)
-        }
-      }
-    }
-    :absent(_) => {
-      others = @store.load(pair).entry_bytes - record.entry_size(source.name_size)
-      fits = directory.has_room(others, key.name.size, @geometry().block_size)
-      if key.directory != head or not fits { return false }
-      @store.commit(pair, [remove, add], key.name)
-    }
+  if not renames.stays_in_pair(edit @store, source, key, target) {
+    return @rename_between_pairs(source, key, target)
   }
 
-  true
+  change = @begin_change(:rename, just(source.place.pair))
+  renames.commit_within_pair(edit @store, source, key, target)
+  change
 }
 
-// Returns the pairs that are then to move.
-fn Volume.rename_between_pairs(edit self, source: Found, key: Key, target: Lookup) -> Pairs {
+fn Volume.rename_between_pairs(edit self, source: Found, key: Key, target: Lookup) -> Change {
   match target {
     :present(found) => {
-      planned = @plan_moves(renames.written_pairs(edit @store, source, found.place.pair))
-      @commit_rename(source, found.place, (edit store) => {
+      change = @begin_change(:rename, renames.written_pairs(edit @store, source, found.place.pair))
+      @commit_between_pairs(source, found.place, (edit store) => {
         store.commit(found.place.pair, [:update(found.place.id, source.contents)])
       })
 
-      planned
+      change
     }
     :absent(vacancy) => {
       var room = @make_room(key.directory, vacancy)
       written = renames.written_pairs(edit @store, source, room.written_pair())
-      planned = @plan_moves(written, held: room.new_blocks())
-      @commit_rename(source, copy room.place, (edit store) => {
+      change = @begin_change(:rename, written, held: room.new_blocks())
+      @commit_between_pairs(source, copy room.place, (edit store) => {
         directory.insert(edit store, edit room, source.contents, key.name)
       })
 
-      planned
+      change
     }
   }
 }
 
-fn Volume.commit_rename(
+fn Volume.commit_between_pairs(
   edit self,
   source: Found,
   target: Place,

@@ -1,8 +1,5 @@
-// Decides when a directory's pair moves to other blocks.
-//
-// A call that writes to pairs asks `plan_moves` just before its commits, and calls `make_moves`
-// after them. So a move never takes a block that the call needs, or changes an address that it's
-// using.
+// Decides when a directory's pair moves to other blocks. volume/changes.stet says where that comes
+// in a call.
 
 part of tinyfs
 
@@ -30,7 +27,7 @@ pub fn Volume.wear_limit(self) -> WearLimit? { @wear_limit }
 
 // Returns those of the pairs that are to move, once each. The call has been given `held` blocks
 // that nothing refers to yet.
-fn Volume.plan_moves(edit self, written: Pairs, held: u8 = 0) -> Pairs {
+fn Volume.plan_moves(edit self, written: Pairs, held: u8) -> Pairs {
   claim never uses Lookahead.allocate  // So it can't fail for lack of space.
 
   // Pairs are chosen only if there's room, and then all the due ones are.
@@ -139,7 +136,7 @@ fn Volume.move_pair(edit self, from: Address, take blocks: NewPair) {
   (pair, to) = (@store.load(from), blocks.address())
   moves.move_pair(edit @store, pair, blocks)
   @generation = moves.generation_after(@generation, @store.load(to))
-  @removals += 1
+  @forget_after(:move)
   for edit open in @files { open.follow(from, to) }
 }
 

@@ -14,6 +14,7 @@ import ./core/device { Device, Erased, never_writes }
 import ./core/directory { Found, Key, Lookup, Name, Room, Split, Vacancy }
 import ./core/draft { Draft }
 import ./core/errors
+import ./core/links
 import ./core/log
 import ./core/lookahead { Lookahead }
 import ./core/renames
@@ -110,7 +111,6 @@ pub fn Volume.remount(edit self) fails Error uses Flash {
   claim terminates
   claim never uses Store.duplicate  // It never starts a move.
 
-  @store = Store.new(@store.device.restarted())
   for edit open in @files { open = OpenFile.unused() }
   @forget_after(:remount)
   @start() catch e {

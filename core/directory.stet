@@ -3,9 +3,9 @@
 
 import ../flash { BlockSize }
 import ./errors { Error }
+import ./links
 import ./log { Pair }
 import ./record { Address, Contents, Place, Record }
-import ./moves
 import ./store { NewPair, Store }
 
 const max_name_size = 255
@@ -99,7 +99,7 @@ fn enter<n>(edit store: Store<n>, key: Key) -> Address {
   :directory(address) = found.contents else fail Error.not_a_directory
 
   // A damaged entry may lead to blocks that another directory has since taken.
-  if store.is_damaged { moves.check_left_behind(edit store, address, found.place) }
+  if store.has_unchecked_links { links.check(edit store, address, found.place) }
 
   address
 }

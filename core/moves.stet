@@ -3,14 +3,15 @@
 //   1. The pair is copied to free blocks. The copy records its former address.
 //   2. The one record that leads to the pair is pointed at the copy. From here on, the pair counts as
 //      having moved, and its old blocks are free.
-//   3. Each subdirectory whose place names the former address is told its new place.
+//   3. Each subdirectory whose link names the former address has it mended.
 //
 // Nothing notes that this is under way, since such a note would wear a pair of its own. A mount
 // walks the whole tree anyway, and takes step 3 for any subdirectory that still needs it.
 
 import ./errors { Error }
+import ./links
 import ./log { Pair }
-import ./record { Address, Place }
+import ./record { Address }
 import ./store { NewPair, Store, anchor }
 import ./tree
 
@@ -23,7 +24,7 @@ pub fn move_pair<n>(edit store: Store<n>, pair: Pair, take blocks: NewPair) {
   to = blocks.address()
   store.duplicate(pair, blocks)
   redirect(edit store, pair, to)
-  tree.walk(edit store, mend_parent, (edit _, _) => {})
+  tree.walk(edit store, links.mend, (edit _, _) => {})
 }
 
 fn redirect<n>(edit store: Store<n>, pair: Pair, to: Address) {
@@ -45,26 +46,6 @@ fn redirect<n>(edit store: Store<n>, pair: Pair, to: Address) {
 fn redirect_root<n>(edit store: Store<n>, root: Pair, to: Address) {
   if root.address == anchor { store.clear(root, to) } else { store.commit(anchor, [:root(to)]) }
   store.root = to
-}
-
-// Takes step 3 for a directory whose entry is at `place`.
-pub fn mend_parent<n>(edit store: Store<n>, child: Address, place: Place) {
-  check_left_behind(edit store, child, place)
-  store.commit(child, [:parent(place)])
-}
-
-// Checks that a directory records `place`, or where that was before step 2. Any other place means
-// damage.
-pub fn check_left_behind<n>(edit store: Store<n>, child: Address, place: Place) {
-  recorded = store.load(child).parent else fail Error.corrupt
-  is_left_behind = recorded.id == place.id
-    and is_or_was_at(store.load(place.pair), recorded.pair)
-    and is_or_was_at(store.load(place.directory), recorded.directory)
-  if not is_left_behind { fail Error.corrupt }
-}
-
-fn is_or_was_at(pair: Pair, address: Address) -> Bool {
-  pair.address == address or pair.former == address
 }
 
 // The generation for new directories, given that this pair is on the volume. It stays 0 until

@@ -50,7 +50,7 @@ pub type Store<n> {
   assumed: [Assumed?; 2] = [none; 2],
 
   // Whether a read-only mount's walk stopped at damage, and so didn't check every directory's link.
-  pub is_damaged: Bool = false,
+  pub has_unchecked_links: Bool = false,
 }
 
 pub fn Store.new(take device: Device<n>) -> Store<n> {

@@ -2,22 +2,28 @@
 // back out of it, and needs no stack however deep the tree is.
 
 import ./errors { Error }
+import ./links { Outcome }
 import ./log { Pair }
 import ./record { Address, Place }
-import ./moves
 import ./store { Store, anchor }
 
 // Visits the anchor and each pair of each directory, once each.
 pub fn each_pair<n>(edit store: Store<n>, visit: fn(edit Store<n>, Pair) fails Error) {
-  walk(edit store, (edit _, _, _) => fail Error.corrupt, visit)
+  walk(edit store, leave_if_read_only, visit)
 }
 
-// The same, but if a directory doesn't record the place of its entry, `mend` is given the two, and
-// has to put that right or fail. A read-only store can't be mended, so there the walk remembers the
-// place instead, if a move left the directory behind.
+// An ordinary mount mends every link, so only a read-only one can still have any left behind.
+fn leave_if_read_only<n>(edit store: Store<n>, child: Address, place: Place) -> Outcome {
+  if not store.device.is_read_only { fail Error.corrupt }
+  links.leave(edit store, child, place)
+}
+
+// Like `each_pair`, but if a directory's link isn't the place of its entry, `on_wrong_link` is
+// given the directory and that place. It may fail, mend the link, or leave it as it is. If it
+// leaves it, the walk remembers the place.
 pub fn walk<n>(
   edit store: Store<n>,
-  mend: fn(edit Store<n>, Address, Place) fails Error,
+  on_wrong_link: fn(edit Store<n>, Address, Place) -> Outcome fails Error,
   visit: fn(edit Store<n>, Pair) fails Error,
 ) {
   if store.root != anchor { visit(edit store, store.load(anchor)) }
@@ -26,7 +32,7 @@ pub fn walk<n>(
   // A walk that finds more pairs than there's room for is going round in circles.
   for _ in 0..store.device.geometry.block_count / 2 {
     visit(edit store, store.load(position.pair))
-    position = next_position(edit store, position, mend) else return
+    position = next_position(edit store, position, on_wrong_link) else return
   }
 
   fail Error.corrupt
@@ -43,21 +49,16 @@ data WayOut { directory: Address, place: Place }
 fn next_position<n>(
   edit store: Store<n>,
   from: Position,
-  mend: fn(edit Store<n>, Address, Place) fails Error,
+  on_wrong_link: fn(edit Store<n>, Address, Place) -> Outcome fails Error,
 ) -> Position? {
   var at = from, from_id = 0
   for _ in 0..store.device.geometry.block_count / 2 {
     pair = store.load(at.pair)
     if subdirectory_from(edit store, pair, from_id) is some((id, child)) {
       place = Place { directory: at.directory, pair: at.pair, id }
-      if store.load(child).parent != place {
-        if store.device.is_read_only {
-          moves.check_left_behind(edit store, child, place)
-          if at.way_out is not none { fail Error.corrupt }
-          at.way_out = WayOut { directory: child, place }
-        } else {
-          mend(edit store, child, place)
-        }
+      if store.load(child).parent != place and on_wrong_link(edit store, child, place) == :left {
+        if at.way_out is not none { fail Error.corrupt }
+        at.way_out = WayOut { directory: child, place }
       }
 
       return Position { ..at, directory: child, pair: child }

@@ -10,23 +10,36 @@ fn Volume.start(edit self) {
       or every note_epoch(_, pair) returned _ { pair.header.epoch < @store.epoch }
   }
 
+  @store = Store.new(@store.device.restarted())
   if @has_other_geometry() { fail Error.wrong_geometry }
   first = @store.load(anchor) catch :corrupt { fail @why_root_is_unreadable() }
   @store.root = first.root else anchor
-  if @is_read_only() { renames.assume_finished(edit @store) } else { renames.finish(edit @store) }
+  if @is_read_only() { @start_read_only() } else { @start_writable() }
+}
 
-  {
-    (last_epoch, seed) = @survey()
-
-    // Each epoch took an erase, so no real chip lasts until they run out.
-    @store.epoch = last_epoch.checked_add(1) else fail Error.corrupt
-    @lookahead = Lookahead.new(@geometry().block_count, seed)
-  } catch :corrupt {
-    // Only writing needs the whole tree.
-    if not @is_read_only() { fail Error.corrupt }
-    @check_root()
-    (@store.is_damaged, @store.epoch) = (true, store.no_epoch)
+fn Volume.start_writable(edit self) {
+  claim if succeeds {
+    every note_epoch(_, pair) returned _ { pair.header.epoch < @store.epoch }
   }
+
+  renames.finish(edit @store)
+  Survey { epoch, seed, generation } = @survey(links.mend)
+  (@store.epoch, @generation) = (epoch, generation)
+  @lookahead = Lookahead.new(@geometry().block_count, seed)
+}
+
+// Only writing needs the whole tree, or anything that the survey finds.
+fn Volume.start_read_only(edit self) {
+  renames.assume_finished(edit @store)
+  if @is_tree_sound() { return }
+  @check_root()
+  @store.has_unchecked_links = true
+}
+
+// Whether an ordinary mount's survey would succeed.
+fn Volume.is_tree_sound(edit self) -> Bool {
+  _ = @survey(links.leave) catch :corrupt { return false }
+  true
 }
 
 // Reads each of the root's pairs. If one had a parent, a path could lead back into it.
@@ -35,23 +48,30 @@ fn Volume.check_root(edit self) {
   if stray is not none { fail Error.corrupt }
 }
 
-// Returns the latest epoch of any pair, and a number that's different after each commit, and at
-// each remount. On the way, it finishes any move that was cut off, unless the volume is
-// read-only.
-fn Volume.survey(edit self) -> (u32, u32) {
+// What a mount needs before it writes. The epoch is later than any pair's, and the seed is
+// different after each commit, and at each remount.
+data Survey { epoch: u32, seed: u32, generation: u32 }
+
+// Walks the whole tree. A move that was cut off may have left links behind for `on_wrong_link`.
+fn Volume.survey(
+  edit self,
+  on_wrong_link: fn(edit Store<n>, Address, Place) -> links.Outcome fails Error,
+) -> Survey {
   claim if succeeds {
-    every note_epoch(_, pair) returned _ { pair.header.epoch <= result.0 }
+    every note_epoch(_, pair) returned _ { pair.header.epoch < result.epoch }
   }
 
-  var last_epoch = store.no_epoch, seed = @lookahead.seed, generation = @generation
-  tree.walk(edit @store, moves.mend_parent, (edit _, pair) => {
+  // A refused program leaves no trace on the chip. Going on from the last seed is what makes a
+  // remount start from another block.
+  var seed = @lookahead.seed, last_epoch = store.no_epoch, generation = @generation
+  tree.walk(edit @store, on_wrong_link, (edit _, pair) => {
     note_epoch(edit last_epoch, pair)
     seed = sample.mix(seed, pair.checksum)  // With XOR, what two pairs share would cancel out.
     generation = moves.generation_after(generation, pair)
   })
 
-  @generation = generation
-  (last_epoch, seed)
+  // Each epoch took an erase, so no real chip lasts until they run out.
+  Survey { epoch: last_epoch.checked_add(1) else fail Error.corrupt, seed, generation }
 }
 
 fn note_epoch(edit last_epoch: u32, pair: log.Pair) {

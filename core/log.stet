@@ -6,6 +6,8 @@ import ./device { Device, Erased, Writer }
 import ./errors { Error }
 import ./record { Address, Contents, FoundHeader, Header, Identity, Rename, Place, Record }
 
+const no_id: u32 = 1 << 16
+
 // A record changes the total by less than 300, and a block has fewer than 2^18 records.
 type ByteTotal = Int where -(1 << 40) <= it <= 1 << 40
 
@@ -28,6 +30,10 @@ pub data Pair {
   former: Address? = none,
   root: Address? = none,
   recorded_identity: Identity? = none,
+
+  // An entry that's still in the log, but is assumed to be removed. An optional would take more
+  // stack, in each call that passes a Pair.
+  hidden_id: u32 = no_id,
 }
 
 pub fn Pair.identity(self) -> Identity {
@@ -82,6 +88,15 @@ pub fn read_header<n>(edit device: Device<n>, block: u32) -> (FoundHeader, u32) 
 
 // A pair, and its entry with the name that was wanted.
 pub data Search { pair: Pair, found: Entry? = none }
+
+// Takes a change as made, though it isn't in the log. It mustn't add or update an entry, or remove
+// a second one.
+pub fn Search.assume(edit self, change: Record) {
+  @pair.apply(change)
+  :remove(id, _) = change else return
+  @pair.hidden_id = id
+  if @found?.id == id { @found = none }
+}
 
 // Reads a pair's latest state, and looks for a name in the same pass.
 pub fn search<n>(edit device: Device<n>, address: Address, name: [u8]) -> Search {

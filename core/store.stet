@@ -70,7 +70,7 @@ pub fn Store.search(edit self, address: Address, name: [u8]) -> Search {
   result
 }
 
-// From now on, the pairs read as if these had been committed. None may add or update an entry.
+// From now on, the pairs read as if these had been committed. `Search.assume` says which may be.
 pub fn Store.assume(edit self, changes: [Assumed?; 2]) {
   @assumed = changes
   @recent.fill(none)
@@ -79,17 +79,10 @@ pub fn Store.assume(edit self, changes: [Assumed?; 2]) {
 fn Store.read_log(edit self, address: Address, name: [u8]) -> Search {
   var result = log.search(edit @device, address, name)
   for each in @assumed {
-    if each is some(assumed) and assumed.pair == address { result.pair.apply(assumed.change) }
+    if each is some(assumed) and assumed.pair == address { result.assume(assumed.change) }
   }
 
-  if result.found is some(entry) and @is_assumed_removed(address, entry.id) { result.found = none }
   result
-}
-
-fn Store.is_assumed_removed(self, address: Address, id: u16) -> Bool {
-  @assumed.any(
-    each => each?.pair == address and each?.change is some(:remove(gone, _)) and gone == id
-  )
 }
 
 fn Store.recall(self, address: Address) -> Pair? {
@@ -104,7 +97,7 @@ fn Store.remember(edit self, pair: Pair) {
 
 // Going through a pair's ids in order takes one pass over its log for each window of them.
 pub fn Store.entry(edit self, pair: Pair, id: u16) -> Entry? {
-  if @is_assumed_removed(pair.address, id) { return none }
+  if id == pair.hidden_id { return none }
   first_id = Int(id) - Int(id) % window_size
   wanted = (some(pair.address), pair.checksum, first_id)
   if (@window.pair, @window.checksum, @window.first_id) != wanted {

@@ -83,6 +83,18 @@ test "a new mount doesn't append after a torn commit, even one that left no trac
   expect contents_of("a") == file(2)
 }
 
+test "an entry that's assumed to be removed is found neither by name nor by id" {
+  var store = with_one_file()
+  store.commit(address, [:add(1, file(1), 1)], "b")
+  expect store.entry_from(store.load(address), 0)?.id == 0
+
+  store.assume([some(Assumed { pair: address, change: :remove(0, 1) }), none])
+  pair = store.load(address)
+  expect pair.entry_count == 1 and store.entry_from(pair, 0)?.id == 1
+  expect store.search(address, "a").found is none and store.search(address, "b").found?.id == 1
+  expect contents_of("a") == file(0)
+}
+
 test "a new pair ignores what its blocks held before" {
   var store = with_one_file()
   store = mount(2)

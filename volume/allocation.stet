@@ -23,6 +23,8 @@ fn Volume.allocate(edit self, held: [u32]) -> Erased {
 
   var candidate = @find_candidate(held, []), refused = [u32(0); max_refusals]
   for count in 0..max_refusals {
+    invariant last Volume.find_free returned found and candidate.block == found
+
     if @store.device.try_erase(candidate.block) is some(erased) { return erased }
     refused[count] = candidate.block
     candidate = @find_replacement(candidate, held, refused[..count + 1])

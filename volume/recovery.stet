@@ -23,9 +23,10 @@ fn Volume.start_writable(edit self) {
   }
 
   renames.finish(edit @store)
-  Survey { epoch, seed, generation } = @survey(links.mend)
-  (@store.epoch, @generation) = (epoch, generation)
-  @lookahead = Lookahead.new(@geometry().block_count, seed)
+  found = @survey(links.mend)
+  @generation = found.generation
+  @store.epoch = found.next_epoch()
+  @lookahead = Lookahead.new(@geometry().block_count, found.seed)
 }
 
 // Only writing needs the whole tree, or anything that the survey finds.
@@ -38,7 +39,7 @@ fn Volume.start_read_only(edit self) {
 
 // Whether an ordinary mount's survey would succeed.
 fn Volume.is_tree_sound(edit self) -> Bool {
-  _ = @survey(links.leave) catch :corrupt { return false }
+  _ = @survey(links.leave).next_epoch() catch :corrupt { return false }
   true
 }
 
@@ -48,9 +49,12 @@ fn Volume.check_root(edit self) {
   if stray is not none { fail Error.corrupt }
 }
 
-// What a mount needs before it writes. The epoch is later than any pair's, and the seed is
-// different after each commit, and at each remount.
-data Survey { epoch: u32, seed: u32, generation: u32 }
+// What a mount needs before it writes. The seed is different after each commit, and at each
+// remount.
+data Survey { last_epoch: u32, seed: u32, generation: u32 }
+
+// Each epoch took an erase, so no real chip lasts until they run out.
+fn Survey.next_epoch(self) -> u32 { @last_epoch.checked_add(1) else fail Error.corrupt }
 
 // Walks the whole tree. A move that was cut off may have left links behind for `on_wrong_link`.
 fn Volume.survey(
@@ -58,7 +62,7 @@ fn Volume.survey(
   on_wrong_link: fn(edit Store<n>, Address, Place) -> links.Outcome fails Error,
 ) -> Survey {
   claim if succeeds {
-    every note_epoch(_, pair) returned _ { pair.header.epoch < result.epoch }
+    every note_epoch(_, pair) returned _ { pair.header.epoch <= result.last_epoch }
   }
 
   // A refused program leaves no trace on the chip. Going on from the last seed is what makes a
@@ -70,8 +74,7 @@ fn Volume.survey(
     generation = moves.generation_after(generation, pair)
   })
 
-  // Each epoch took an erase, so no real chip lasts until they run out.
-  Survey { epoch: last_epoch.checked_add(1) else fail Error.corrupt, seed, generation }
+  Survey { last_epoch, seed, generation }
 }
 
 fn note_epoch(edit last_epoch: u32, pair: log.Pair) {

@@ -1,5 +1,7 @@
 import ../flash { Flash, Geometry }
 import ../ram_flash { RamFlash, Tear }
+import ../tests/helpers { long }
+import ../tests/layout { all_pairs, free_blocks }
 import ../tests/rig { read_only_view, tree_on_chip, view_of }
 import ../tinyfs { Volume }
 import ./device { Device }
@@ -11,9 +13,6 @@ type Small = Volume<64, 1>
 
 with Flash = RamFlash.new(geometry)
 
-// An entry with this name fills a pair by itself.
-const long = "x".repeat(116)
-
 // Both the root and "/d" have two pairs, each with a subdirectory.
 fn sample() -> Store<64> {
   var volume = Small.format(geometry)
@@ -22,20 +21,8 @@ fn sample() -> Store<64> {
   Store.new(Device.new(geometry))
 }
 
-fn all_pairs(edit store: Store<64>) -> List<Pair> {
-  var pairs = List<Pair>()
-  tree.each_pair(edit store, (edit _, pair) => pairs.push(pair))
-  pairs
-}
-
-fn free_blocks(edit store: Store<64>) -> List<u32> {
-  var free = List.filled_by(geometry.block_count, block => u32(block))
-  tree.each_block(edit store, used => free.retain(block => block != used))
-  free
-}
-
-fn free_pair(edit store: Store<64>) -> Address {
-  free = free_blocks(edit store)
+fn free_pair() -> Address {
+  free = free_blocks(geometry)
   Address { first: free[0], second: free[1] }
 }
 
@@ -47,12 +34,12 @@ fn move_to(edit store: Store<64>, pair: Pair, to: Address) {
 test "a moved pair leaves the tree as it was, and has no more need of its old blocks" {
   var store = sample()
   (before, used) = (tree_on_chip(geometry), Small.mount(geometry).used_blocks())
-  pair = all_pairs(edit store)[each(1..8)]
-  to = free_pair(edit store)
+  pair = store.load(all_pairs(geometry)[each(1..8)])
+  to = free_pair()
   move_to(edit store, pair, to)
 
   for block in [pair.address.first, pair.address.second] { _ = store.device.erase(block) }
-  expect all_pairs(edit store).any(found => found.address == to)
+  expect all_pairs(geometry).has(to)
   expect tree_on_chip(geometry) == before and Small.mount(geometry).used_blocks() == used
 }
 
@@ -60,7 +47,7 @@ test "the root takes two more blocks the first time that it moves, and no more l
   var store = sample()
   (before, used) = (tree_on_chip(geometry), Small.mount(geometry).used_blocks())
   for _ in 0..4 {
-    (root, to) = (store.load(store.root), free_pair(edit store))
+    (root, to) = (store.load(store.root), free_pair())
     move_to(edit store, root, to)
     expect store.root == to and store.load(anchor).entry_count == 0
     expect tree_on_chip(geometry) == before and Small.mount(geometry).used_blocks() == used + 2
@@ -75,7 +62,7 @@ test "a mount finishes a move that was cut off, or finds that it hadn't happened
   while not is_finished {
     var store = sample()
     before = tree_on_chip(geometry)
-    (pair, to) = (all_pairs(edit store)[index], free_pair(edit store))
+    (pair, to) = (store.load(all_pairs(geometry)[index]), free_pair())
     Flash.cut_power_after(writes, tear)
     move_to(edit store, pair, to) catch :flash_failed {}
     is_finished = Flash.has_power()
@@ -90,7 +77,7 @@ test "a read-only mount sees a cut-off move as an ordinary mount would leave it"
   var writes = 0, is_finished = false
   while not is_finished {
     var store = sample()
-    (pair, to) = (all_pairs(edit store)[index], free_pair(edit store))
+    (pair, to) = (store.load(all_pairs(geometry)[index]), free_pair())
     Flash.cut_power_after(writes, tear)
     move_to(edit store, pair, to) catch :flash_failed {}
     is_finished = Flash.has_power()
@@ -117,7 +104,7 @@ test "a read-only mount reads directories that two moves left behind, but can't 
 
   var store = Store<64>.new(Device.new(geometry))
   is_nested = each(false, true)
-  free = free_blocks(edit store)
+  free = free_blocks(geometry)
   leave_behind(edit store, "/d", Address { first: free[0], second: free[1] })
   other = if is_nested { "/d/a/x" } else { "/e" }
   leave_behind(edit store, other, Address { first: free[2], second: free[3] })
@@ -136,7 +123,7 @@ test "a read-only mount reads directories that two moves left behind, but can't 
 test "a directory with two entries isn't taken for one that a move left behind" {
   var store = sample()
   (child, head) = (directory.open(edit store, "/d/a"), directory.open(edit store, "/{long}"))
-  (pair, to) = (store.load(head), free_pair(edit store))
+  (pair, to) = (store.load(head), free_pair())
   move_to(edit store, pair, to)
   store.commit(to, [:add(0, :directory(child), 1)], "a")
 
@@ -153,7 +140,7 @@ test "a directory with two entries isn't taken for one that a move left behind" 
 // Moves a directory's first pair behind a volume's back, and returns where it was.
 fn move_directory(edit volume: Small, path: Str) -> Address {
   var store = Store<64>.new(Device.new(geometry))
-  (head, to) = (directory.open(edit store, path), free_pair(edit store))
+  (head, to) = (directory.open(edit store, path), free_pair())
   pair = store.load(head)
   move_to(edit store, pair, to)
   volume.remount()

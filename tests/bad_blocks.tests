@@ -4,7 +4,7 @@ import random { Rng }
 import ../flash { Fault, Flash, Geometry }
 import ../ram_flash { RamFlash, Tear }
 import ../tinyfs { Error, Volume }
-import ./helpers { BadBlocks, load, pattern }
+import ./helpers { BadBlocks, count_wakes, load, long, pattern }
 import ./layout { free_blocks, has_root_moved, log_block, pairs_of }
 import ./rig { tree_on_chip }
 
@@ -20,7 +20,7 @@ test "every wake gets past a block that won't erase" {
   set_time_limit(120s)
   with Flash = BadBlocks { unerasable: [each(u32(2), 200, 255)] } {
     _ = Storage.format(geometry)
-    for wake in 1..=3000 { Storage.mount(geometry).save("/boots", u32(wake).le_bytes()) }
+    count_wakes<256>(geometry, "/boots", 3000)
 
     var volume = Storage.mount(geometry)
     expect load(edit volume, "/boots") == u32(3000).le_bytes()
@@ -72,9 +72,6 @@ DeadChip is Flash {
     fail Fault {}
   }
 }
-
-// An entry with this name fills a pair by itself.
-const long = "x".repeat(116)
 
 table Call           | blocks_needed: Int {
   add_file           | 2

@@ -1,6 +1,7 @@
 import ../flash { Flash, Geometry }
 import ../ram_flash { RamFlash }
 import ../tinyfs { Volume }
+import ./helpers { sorted_names }
 
 const geometry = Geometry { block_size: 256, block_count: 128, program_size: 4 }
 
@@ -76,12 +77,6 @@ test "a split with no room for the new directory too changes nothing" {
   if chip.block_count >= 20 { expect volume.make_directory("0001/a") succeeds }
 }
 
-fn names(edit volume: Small, path: Str) -> List<Text> {
-  var listing = volume.list(path), found = List<Text>()
-  while volume.next_entry(edit listing) is some(entry) { found.push(entry.name()) }
-  found.sorted()
-}
-
 // Makes a root whose 24 entries fill three pairs.
 fn with_three_pairs() -> Small {
   var volume = Small.format(geometry)
@@ -96,7 +91,7 @@ test "only an empty directory can be removed" {
   expect volume.remove("b") fails :not_found
   expect volume.remove("/") fails :invalid_path
   for path in ["a/b", "a"] { volume.remove(path) }
-  expect names(edit volume, "/") == [] and volume.used_blocks() == 2
+  expect sorted_names(edit volume, "/") == [] and volume.used_blocks() == 2
   expect volume.list("a") fails :not_found
 }
 
@@ -116,7 +111,7 @@ test "a directory isn't empty just because its first pair is" {
   for i in 0..9 { volume.make_directory("a/{i.zero_pad(4)}") }
   for i in 0..8 { volume.remove("a/{i.zero_pad(4)}") }
   expect volume.remove("a") fails :not_empty
-  expect names(edit volume, "a") == ["0008"]
+  expect sorted_names(edit volume, "a") == ["0008"]
 }
 
 test "a listing has each entry once, even if they're removed as it goes" {

@@ -1,5 +1,8 @@
-import ../flash { Fault, Flash }
-import ../tinyfs { File, Volume }
+import ../flash { Fault, Flash, Geometry }
+import ../tinyfs { File, Listing, Volume, WearLimit }
+
+// In blocks of 256 bytes, an entry with this name fills a pair by itself.
+pub const long = "x".repeat(116)
 
 // Bytes that differ from block to block, and from seed to seed.
 pub fn pattern(size: Size, seed: Int = 0) -> List<u8> {
@@ -20,6 +23,26 @@ pub fn load<n, m>(edit volume: Volume<n, m>, path: Str) -> List<u8> {
   contents = read_rest(edit volume, file)
   volume.close(file)
   contents
+}
+
+// Adds the names that a listing has yet to give.
+pub fn list_rest<n, m>(edit volume: Volume<n, m>, edit listing: Listing, edit names: List<Text>) {
+  while volume.next_entry(edit listing) is some(entry) { names.push(entry.name()) }
+}
+
+pub fn sorted_names<n, m>(edit volume: Volume<n, m>, directory: Str) -> List<Text> {
+  var listing = volume.list(directory), names = List<Text>()
+  list_rest(edit volume, edit listing, edit names)
+  names.sorted()
+}
+
+// Each wake mounts with buffers of `n` bytes, and saves its own number, counting from 1.
+pub fn count_wakes<n>(geometry: Geometry, path: Str, wakes: Size, limit: WearLimit? = 100) {
+  for wake in 1..=wakes {
+    var volume = Volume<n, 2>.mount(geometry)
+    volume.set_wear_limit(limit)
+    volume.save(path, u32(wake).le_bytes())
+  }
 }
 
 // What an erased block reads as. Behind a driver that encrypts, it's different at each address.

@@ -5,7 +5,7 @@ import ../core/record { Address }
 import ../flash { Flash, Geometry }
 import ../ram_flash { RamFlash, Tear }
 import ../tinyfs { Volume }
-import ./helpers { WriteProtection, load, pattern }
+import ./helpers { WriteProtection, list_rest, load, pattern, sorted_names }
 import ./layout { log_block, pairs_of, store_on_chip }
 import ./model { Model, Node }
 import ./rig { Rig, predict, read_only_view }
@@ -29,9 +29,7 @@ test "a flipped bit in an empty directory doesn't keep a bootloader from its fir
     Flash.damage(log_start + bit / 8, u8(1) << (bit % 8))
     with Flash = WriteProtection {} {
       volume = Storage.mount_read_only(geometry)
-      var listing = volume.list("/"), names = List<Text>()
-      while volume.next_entry(edit listing) is some(entry) { names.push(entry.name()) }
-      expect names.sorted() == ["firmware", "logs", "settings"]
+      expect sorted_names(edit volume, "/") == ["firmware", "logs", "settings"]
 
       expect volume.list("/logs") fails :corrupt
       expect volume.open("/logs/x", :read) fails :corrupt
@@ -107,7 +105,7 @@ fn names_in(edit volume: Storage, directory: Str) -> (List<Text>, Bool) {
   var names = List<Text>()
   {
     var listing = volume.list(directory)
-    while volume.next_entry(edit listing) is some(entry) { names.push(entry.name()) }
+    list_rest(edit volume, edit listing, edit names)
   } catch :corrupt {
     return (names, false)
   }

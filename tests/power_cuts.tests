@@ -5,7 +5,7 @@ import random
 import ../flash { Fault, Flash, Geometry }
 import ../ram_flash { RamFlash, Tear }
 import ../tinyfs { Volume, WearLimit }
-import ./helpers { Blank, pattern }
+import ./helpers { Blank, long, pattern }
 import ./layout { all_pairs, has_root_moved, pairs_of }
 import ./model { Action, Model }
 import ./rig { Rig, predict, read_only_view, tree_on_chip, view_of }
@@ -104,9 +104,6 @@ fn survives_every_cut(setup: [Action], actions: [Action], limit: WearLimit = 100
 
   expect first > 0
 }
-
-// An entry with this name fills a pair by itself.
-const long = "x".repeat(116)
 
 const sample: List<Action> = [
   :make_directory("/d"),

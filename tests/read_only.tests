@@ -1,7 +1,7 @@
 import ../flash { Flash, Geometry }
 import ../ram_flash { RamFlash }
 import ../tinyfs { Error, Mode, Volume }
-import ./helpers { WriteProtection, load, pattern }
+import ./helpers { WriteProtection, load, pattern, sorted_names }
 
 const geometry = Geometry { block_size: 4096, block_count: 256, program_size: 16 }
 const firmware_size = 700_000
@@ -26,10 +26,7 @@ fn expect_as_installed(edit volume: Storage) {
   expect_both_files(edit volume)
   expect volume.stat("/firmware") == :file(firmware_size)
   expect volume.stat("/config") == :directory and volume.stat("/missing") is none
-
-  var listing = volume.list("/"), names = List<Text>()
-  while volume.next_entry(edit listing) is some(entry) { names.push(entry.name()) }
-  expect names.sorted() == ["config", "firmware"]
+  expect sorted_names(edit volume, "/") == ["config", "firmware"]
   expect volume.used_blocks() == 177 and volume.is_read_only()
 }
 

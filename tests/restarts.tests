@@ -5,7 +5,7 @@ import random { Rng }
 import ../flash { Flash, Geometry }
 import ../ram_flash { RamFlash }
 import ../tinyfs { Volume }
-import ./helpers { BadBlocks, load, pattern }
+import ./helpers { BadBlocks, count_wakes, load, long, pattern }
 import ./layout { pairs_of }
 
 const geometry = Geometry { block_size: 4096, block_count: 256, program_size: 16 }
@@ -31,9 +31,7 @@ fn most_erases_since(counts: [Int]) -> Int {
 // at any block, free or not.
 fn expect_even_wakes<n>(shape: Geometry, most_erases: Int, old_reads: Int, old_bytes: Int) {
   (counts, before) = (copy Flash.erase_counts, Flash.usage)
-  for wake in 1..=10_000 {
-    Volume<n, 2>.mount(shape).save("/boots", u32(wake).le_bytes())
-  }
+  count_wakes<n>(shape, "/boots", 10_000)
 
   expect most_erases_since(counts) <= most_erases
   expect Flash.usage.erases - before.erases <= 21_000
@@ -109,9 +107,7 @@ test "every wake finds the one free block" {
     var volume = Volume<24, 2>.format(fine_geometry)
     volume.save("/boots", u32(0).le_bytes())
     volume.save("/firmware", pattern(8_348_000))
-    for wake in 1..=100 {
-      Volume<24, 2>.mount(fine_geometry).save("/boots", u32(wake).le_bytes())
-    }
+    count_wakes<24>(fine_geometry, "/boots", 100)
 
     volume.remount()
     expect volume.used_blocks() == 2047
@@ -234,11 +230,7 @@ test "nor does the one that follows a run of blocks that won't erase" (seed: u64
     _ = Storage.format(shape)
     (counts, free) = (copy Flash.erase_counts, shape.block_count - 10)
     with Flash = BadBlocks { unerasable: List.filled_by(8, i => u32(first + i)) } {
-      for _ in 0..16 * free {
-        var volume = Storage.mount(shape)
-        volume.set_wear_limit(none)
-        volume.save("/state", "same")
-      }
+      count_wakes<256>(shape, "/state", 16 * free, limit: none)
     }
 
     expect_even_wear(shape, counts, free, pinned: ["/"])
@@ -253,7 +245,7 @@ fn Renewal.round(self, edit volume: Storage) {
   path: Text = match self {
     :move => "/f"
     :new_directory => "/d/f"
-    :split => "x".repeat(116)
+    :split => long
   }
 
   if self == :new_directory { volume.make_directory("/d") }

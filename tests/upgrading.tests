@@ -6,7 +6,7 @@ import sha256 { Sha256 }
 import ../flash { Flash, Geometry }
 import ../ram_flash { RamFlash }
 import ../tinyfs { Volume, act_as_old_version }
-import ./helpers { load, pattern }
+import ./helpers { count_wakes, load, pattern }
 import ./layout { has_root_moved }
 import ./rig { read_only_view, view_of }
 
@@ -62,7 +62,7 @@ test "an old chip mounts with every file intact, and starts to spread its wear" 
     expect load(edit volume, "/boots") == u32(1000).le_bytes()
 
     before = copy Flash.erase_counts
-    for wake in 1..=10_000 { Storage.mount(geometry).save("/boots", u32(wake).le_bytes()) }
+    count_wakes<256>(geometry, "/boots", 10_000)
     for block, count in Flash.erase_counts { expect count - before[block] <= 700 }
 
     volume.remount()
@@ -78,7 +78,7 @@ test "an old chip with a large file gets even wear without a format" {
     volume.save("/firmware", pattern(700_000))
 
     before = copy Flash.erase_counts
-    for wake in 1..=10_000 { Storage.mount(geometry).save("/boots", u32(wake).le_bytes()) }
+    count_wakes<256>(geometry, "/boots", 10_000)
     for block, count in Flash.erase_counts { expect count - before[block] <= 1000 }
 
     volume.remount()

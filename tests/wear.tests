@@ -4,7 +4,7 @@ import random
 import ../flash { Flash, Geometry }
 import ../ram_flash { RamFlash, Tear }
 import ../tinyfs { Volume }
-import ./helpers { load, read_rest }
+import ./helpers { count_wakes, list_rest, load, long, read_rest, sorted_names }
 import ./layout { has_root_moved, pairs_of }
 
 const geometry = Geometry { block_size: 4096, block_count: 256, program_size: 16 }
@@ -13,10 +13,6 @@ const small_geometry = Geometry { block_size: 256, block_count: 128, program_siz
 type Storage = Volume<256, 2>
 
 with Flash = RamFlash.new(geometry)
-
-fn count_wakes(path: Str, wakes: Size, shape: Geometry = geometry) {
-  for wake in 1..=wakes { Storage.mount(shape).save(path, u32(wake).le_bytes()) }
-}
 
 test "the limit is 100 after a format or a mount, and a remount keeps it" {
   var volume = Storage.format(geometry)
@@ -32,7 +28,7 @@ test "the limit is 100 after a format or a mount, and a remount keeps it" {
 test "a counter in the root wears no block much" {
   set_time_limit(120s)
   _ = Storage.format(geometry)
-  count_wakes("/boots", 10_000)
+  count_wakes<256>(geometry, "/boots", 10_000)
 
   var volume = Storage.mount(geometry)
   expect load(edit volume, "/boots") == u32(10_000).le_bytes() and volume.used_blocks() == 5
@@ -42,12 +38,7 @@ test "a counter in the root wears no block much" {
 test "with no limit, the root stays where it is" {
   set_time_limit(120s)
   _ = Storage.format(geometry)
-  for wake in 1..=10_000 {
-    var volume = Storage.mount(geometry)
-    volume.set_wear_limit(none)
-    volume.save("/boots", u32(wake).le_bytes())
-  }
-
+  count_wakes<256>(geometry, "/boots", 10_000, limit: none)
   expect Flash.erase_counts[..2] == [5001, 5001] and Storage.mount(geometry).used_blocks() == 3
 }
 
@@ -81,7 +72,7 @@ test "a counter in a directory with a parent and subdirectories wears no block m
   var volume = Storage.format(geometry)
   for path in ["/a", "/a/b", "/a/b/x", "/a/b/y"] { volume.make_directory(path) }
   for name in ["x", "y"] { volume.save("/a/b/{name}/f", name) }
-  count_wakes("/a/b/boots", 10_000)
+  count_wakes<256>(geometry, "/a/b/boots", 10_000)
 
   volume = Storage.mount(geometry)
   for name in ["x", "y"] { expect load(edit volume, "/a/b/{name}/f") == name.bytes }
@@ -109,12 +100,12 @@ test "a full volume goes on working, and its root moves once there's room" {
   set_time_limit(120s)
   shape = Geometry { ..geometry, block_count: 16 }
   Storage.format(shape).save("/big", List.filled(48_000, u8(1)))
-  count_wakes("/boots", 1 + 1000, shape)
+  count_wakes<256>(shape, "/boots", 1 + 1000)
   expect Storage.mount(shape).used_blocks() == 15
 
   Storage.mount(shape).remove("/big")
   before = copy Flash.erase_counts
-  count_wakes("/boots", 1000, shape)
+  count_wakes<256>(shape, "/boots", 1000)
   for block in 0..2 { expect Flash.erase_counts[block] - before[block] <= 150 }
 }
 
@@ -142,16 +133,14 @@ test "listings, readers and writers carry on while every pair of their directory
       unmoved.retain(pair => pairs.has(pair))
     }
 
-    while volume.next_entry(edit listing) is some(entry) { seen.push(entry.name()) }
+    list_rest(edit volume, edit listing, edit seen)
     expect unmoved.is_empty() and seen.sorted() == names
     expect read_rest(edit volume, reader) == "a".bytes
     for path in ["/d/f15", "/d/new"] { expect volume.save(path, "c") fails :busy }
     for writer in writers { volume.close(writer) }
 
     volume = Volume<64, 4>.mount(small_geometry)
-    (listing, seen) = (volume.list("/d"), [])
-    while volume.next_entry(edit listing) is some(entry) { seen.push(entry.name()) }
-    expect seen.size == 31
+    expect sorted_names(edit volume, "/d").size == 31
     expect load(edit volume, "/d/f15") == "ab".bytes and load(edit volume, "/d/new") == "b".bytes
   }
 }
@@ -181,9 +170,6 @@ test "a listing doesn't stray into a directory that has its own one's old path a
   }
 }
 
-// An entry with this name fills a pair by itself.
-const long = "x".repeat(116)
-
 table Call           | blocks_needed: Int {
   replace_file       | 1
   add_and_split      | 3
@@ -200,7 +186,7 @@ test "a due root moves just when eight blocks are free besides the call's own" {
   with Flash = RamFlash.new(shape) {
     var volume = Storage.format(shape)
     volume.save("/held", "h")
-    count_wakes("/boots", 10, shape)
+    count_wakes<256>(shape, "/boots", 10)
 
     // This file's block counts once, whether a reader has it too or has it alone.
     volume.remount()
@@ -225,9 +211,9 @@ test "a due root moves just when eight blocks are free besides the call's own" {
 
 test "a format starts the root's count again, and gives the anchor's blocks back" {
   _ = Storage.format(geometry)
-  count_wakes("/boots", each(190, 300))
+  count_wakes<256>(geometry, "/boots", each(190, 300))
   _ = Storage.format(geometry)
-  count_wakes("/boots", 190)
+  count_wakes<256>(geometry, "/boots", 190)
   expect Storage.mount(geometry).used_blocks() == 3
 }
 
@@ -235,7 +221,7 @@ test "a format starts the root's count again, and gives the anchor's blocks back
 fn crowded() -> Storage {
   shape = Geometry { ..geometry, block_count: 16 }
   Storage.format(shape).save("/big", List.filled(40_000, u8(1)))
-  count_wakes("/boots", 200, shape)
+  count_wakes<256>(shape, "/boots", 200)
 
   var volume = Storage.mount(shape)
   volume.save("/empty", [])

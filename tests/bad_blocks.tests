@@ -1,10 +1,11 @@
 // The chip refuses to write some of the free blocks. A wake is a new mount and then a save.
 
 import random { Rng }
-import ../flash { Fault, Flash, Geometry }
+import ../flash { Flash, Geometry }
 import ../ram_flash { RamFlash, Tear }
 import ../tinyfs { Error, Volume }
-import ./helpers { BadBlocks, count_wakes, load, long, pattern }
+import ./calls { Call }
+import ./helpers { BadBlocks, count_wakes, load, pattern }
 import ./layout { free_blocks, has_root_moved, log_block, pairs_of }
 import ./rig { tree_on_chip }
 
@@ -54,44 +55,19 @@ test "a call gets past 32 in a row, and soon gives up if the chip has stopped er
   }
 
   volume.remove("/firmware")
-  var dead = DeadChip {}
+  var dead = BadBlocks { unerasable: blocks(0, geometry.block_count) }
   with Flash = edit dead { expect volume.save("/boots", "5678") fails :flash_failed }
   expect dead.refusals == 33
   volume.remount()
   expect load(edit volume, "/boots") == "1234".bytes
 }
 
-// Refuses every erase.
-type DeadChip { refusals: Int = 0 }
+// One call that needs no block of its own is left to move the root, which takes two.
+fn moves_root(call: Call) -> Bool { call == :replace_empty_file }
 
-DeadChip is Flash {
-  forward read, program
-
-  fn erase(edit self, _block: u32) fails Fault {
-    @refusals += 1
-    fail Fault {}
-  }
-}
-
-table Call           | blocks_needed: Int {
-  add_file           | 2
-  add_directory      | 2
-  add_and_split      | 3
-  directory_in_split | 4
-  rename_and_split   | 2
-  move_root          | 2
-}
-
-fn Call.make(self, edit volume: Storage) {
-  volume.set_wear_limit(if self == :move_root { 4 } else { none })
-  match self {
-    :add_file => volume.save("/new", pattern(300))
-    :add_directory => volume.make_directory("/new")
-    :add_and_split => volume.save(long, "new")
-    :directory_in_split => volume.make_directory(long)
-    :rename_and_split => volume.rename("/old", long)
-    :move_root => volume.save("/empty", [])
-  }
+fn make_call(edit volume: Storage, call: Call) {
+  volume.set_wear_limit(if moves_root(call) { 4 } else { none })
+  call.make(edit volume)
 }
 
 // Leaves the root due to move at a limit of 4, and the allocator at any of the free blocks.
@@ -105,19 +81,21 @@ test "a call fails just when too few of the free blocks are good, and not for sp
   set_time_limit(120s)
   var rng = random.new(seed)
   call = each(Call.all)
-  good = rng.below(call.blocks_needed + 1)
-  bad = if call == :move_root { 8 } else { rng.between(1, 8) }
+  needed = if moves_root(call) { 2 } else { call.blocks_needed }
+  good = rng.below(needed + 1)
+  bad = if moves_root(call) { 8 } else { rng.between(1, 8) }
   shape = Geometry { block_size: 256, block_count: 3 + good + bad }
   with Flash = RamFlash.new(shape) {
     var volume = used_a_little(shape, edit rng)
     before = tree_on_chip(shape)
 
     with Flash = BadBlocks { unerasable: rng.sample(free_blocks(shape), bad) } {
-      if good == call.blocks_needed {
-        call.make(edit volume)
-        expect volume.used_blocks() == 3 + good and has_root_moved(shape) == (call == :move_root)
+      if good == needed {
+        make_call(edit volume, call)
+        expect volume.used_blocks() == 3 + good - call.blocks_freed
+        expect has_root_moved(shape) == moves_root(call)
       } else {
-        expect call.make(edit volume) fails :flash_failed
+        expect make_call(edit volume, call) fails :flash_failed
         expect volume.stat("/old") fails :flash_failed
         expect tree_on_chip(shape) == before
       }
@@ -162,7 +140,7 @@ test "no call's retries keep taking the blocks that won't program" (seed: u64) {
   with Flash = RamFlash.new(shape) {
     var volume = used_a_little(shape, edit rng)
     with Flash = BadBlocks { unprogrammable: rng.sample(free_blocks(shape), 4) } {
-      expect succeeds_within(20, edit volume, (edit tried) => call.make(edit tried))
+      expect succeeds_within(20, edit volume, (edit tried) => make_call(edit tried, call))
     }
   }
 }

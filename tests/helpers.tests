@@ -84,7 +84,16 @@ pub WriteProtection is Flash {
 }
 
 // Passes calls on to the chip, but refuses to erase some blocks, and to program others.
-pub data BadBlocks { unerasable: List<u32> = [], unprogrammable: List<u32> = [] }
+pub data BadBlocks {
+  unerasable: List<u32> = [],
+  unprogrammable: List<u32> = [],
+  patch: Patch? = none,
+  refusals: Int = 0,  // How many erases it has refused.
+}
+
+// Lets some blocks be erased, and then makes the next eight that are asked for unerasable, wherever
+// they are. It leaves out those that are `spared`, and those that have been erased.
+pub data Patch { spared: Set<u32>, erases_before_it: Int }
 
 pub BadBlocks is Flash {
   forward read
@@ -95,8 +104,18 @@ pub BadBlocks is Flash {
     Flash.program(block, offset, bytes)
   }
 
-  fn erase(self, block: u32) fails Fault {
-    if @unerasable.has(block) { fail Fault {} }
+  fn erase(edit self, block: u32) fails Fault {
+    if edit @patch is some(patch) and not patch.spared.has(block) {
+      patch.erases_before_it -= 1
+      is_bad = patch.erases_before_it < 0 and @unerasable.size < 8
+      if is_bad { @unerasable.push_unique(block) } else { patch.spared.add(block) }
+    }
+
+    if @unerasable.has(block) {
+      @refusals += 1
+      fail Fault {}
+    }
+
     Flash.erase(block)
   }
 }

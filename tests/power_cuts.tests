@@ -5,7 +5,7 @@ import random
 import ../flash { Fault, Flash, Geometry }
 import ../ram_flash { RamFlash, Tear }
 import ../tinyfs { Volume, WearLimit }
-import ./helpers { Blank, long, pattern }
+import ./helpers { BadBlocks, Blank, Patch, long, pattern }
 import ./layout { all_pairs, has_root_moved, pairs_of }
 import ./model { Action, Model }
 import ./rig { Rig, predict, read_only_view, tree_on_chip, view_of }
@@ -366,33 +366,10 @@ test "cuts at random while pairs keep moving" (seed: u64) {
   cut_at_random(seed, 4, 24)
 }
 
-// Erases some free blocks, and then refuses the next eight that it's asked for, wherever they are.
-// It never refuses one that a directory has, or that it has erased.
-type BadPatch { spared: Set<u32>, erases_before_it: Int, refused: Set<u32> = Set() }
-
-fn BadPatch.new(shape: Geometry, erases_before_it: Int) -> BadPatch {
+// Refuses to erase eight free blocks in a row, and never one that a directory has.
+fn bad_patch(shape: Geometry, erases_before_it: Int) -> BadBlocks {
   in_pairs = all_pairs(shape).flat_map(pair => [pair.first, pair.second].list())
-  BadPatch { spared: Set.of(in_pairs + [0, 1]), erases_before_it }
-}
-
-BadPatch is Flash {
-  forward read
-
-  fn program(self, block: u32, offset: Size, bytes: [u8]) fails Fault {
-    if @refused.has(block) { panic("a block that wasn't erased is programmed") }
-    Flash.program(block, offset, bytes)
-  }
-
-  fn erase(edit self, block: u32) fails Fault {
-    if not @spared.has(block) {
-      @erases_before_it -= 1
-      if @erases_before_it < 0 and @refused.size < 8 { @refused.add(block) }
-    }
-
-    if @refused.has(block) { fail Fault {} }
-    @spared.add(block)
-    Flash.erase(block)
-  }
+  BadBlocks { patch: Patch { spared: Set.of(in_pairs + [0, 1]), erases_before_it } }
 }
 
 test "any call gets past eight blocks that won't erase, or is cut off as a whole" (seed: u64) {
@@ -403,7 +380,7 @@ test "any call gets past eight blocks that won't erase, or is cut off as a whole
     var trial = Trial.new(shape, limit: 4)
     for _ in 0..100 {
       action: Action = if rng.chance(0.1) { :remount } else { trial.model.invent_action(edit rng) }
-      patch = BadPatch.new(shape, rng.below(5))
+      patch = bad_patch(shape, rng.below(5))
       if rng.chance(0.3) { Flash.cut_power_after(rng.below(16), Tear.all[rng.below(5)]) }
       is_done = with Flash = take patch { trial.step(action) }
       expect is_done or not Flash.has_power()

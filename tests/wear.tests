@@ -4,7 +4,8 @@ import random
 import ../flash { Flash, Geometry }
 import ../ram_flash { RamFlash, Tear }
 import ../tinyfs { Volume }
-import ./helpers { count_wakes, list_rest, load, long, read_rest, sorted_names }
+import ./calls { Call }
+import ./helpers { count_wakes, list_rest, load, read_rest, sorted_names }
 import ./layout { has_root_moved, pairs_of }
 
 const geometry = Geometry { block_size: 4096, block_count: 256, program_size: 16 }
@@ -170,23 +171,13 @@ test "a listing doesn't stray into a directory that has its own one's old path a
   }
 }
 
-table Call           | blocks_needed: Int {
-  replace_file       | 1
-  add_and_split      | 3
-  add_directory      | 2
-  directory_in_split | 4
-  rename_in_place    | 0
-  rename_and_split   | 2
-  remove_file        | 0
-}
-
 test "a due root moves just when eight blocks are free besides the call's own" {
   (call, spare, is_held_by_reader) = (each(Call.all), each(7, 8), each(false, true))
   shape = Geometry { ..small_geometry, block_count: 4 + call.blocks_needed + spare }
   with Flash = RamFlash.new(shape) {
     var volume = Storage.format(shape)
     volume.save("/held", "h")
-    count_wakes<256>(shape, "/boots", 10)
+    count_wakes<256>(shape, "/old", 10)
 
     // This file's block counts once, whether a reader has it too or has it alone.
     volume.remount()
@@ -195,16 +186,7 @@ test "a due root moves just when eight blocks are free besides the call's own" {
     volume.save("/empty", [])
 
     volume.set_wear_limit(4)
-    match call {
-      :replace_file => volume.save("/boots", "b")
-      :add_and_split => volume.save(long, "b")
-      :add_directory => volume.make_directory("/d")
-      :directory_in_split => volume.make_directory(long)
-      :rename_in_place => volume.rename("/boots", "/b")
-      :rename_and_split => volume.rename("/boots", long)
-      :remove_file => volume.remove("/boots")
-    }
-
+    call.make(edit volume)
     expect has_root_moved(shape) == (spare == 8)
   }
 }

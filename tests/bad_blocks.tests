@@ -1,13 +1,15 @@
-// The chip refuses to write some of the free blocks. A wake is a new mount and then a save.
+// The chip refuses to erase or program some of its blocks. A wake is a new mount and then a save.
 
 import random { Rng }
 import ../flash { Flash, Geometry }
 import ../ram_flash { RamFlash, Tear }
 import ../tinyfs { Error, Volume }
 import ./calls { Call }
-import ./helpers { BadBlocks, count_wakes, load, pattern }
-import ./layout { free_blocks, has_root_moved, log_block, pairs_of }
+import ./helpers { BadBlocks, Patch, count_wakes, load, pattern }
+import ./layout { all_pairs, free_blocks, has_root_moved, log_block, pairs_of }
+import ./model { Action }
 import ./rig { tree_on_chip }
+import ./trial { Trial }
 
 const geometry = Geometry { block_size: 4096, block_count: 256, program_size: 16 }
 
@@ -100,6 +102,33 @@ test "a call fails just when too few of the free blocks are good, and not for sp
         expect tree_on_chip(shape) == before
       }
     }
+  }
+}
+
+// Refuses to erase eight free blocks in a row, and never one that a directory has.
+fn bad_patch(shape: Geometry, erases_before_it: Int) -> BadBlocks {
+  in_pairs = all_pairs(shape).flat_map(pair => [pair.first, pair.second].list())
+  BadBlocks { patch: Patch { spared: Set.of(in_pairs + [0, 1]), erases_before_it } }
+}
+
+test "any call gets past eight blocks that won't erase, or is cut off as a whole" (seed: u64) {
+  set_time_limit(120s)
+  var rng = random.new(seed)
+  shape = Geometry { block_size: 256, block_count: 200, program_size: [4, 64][rng.below(2)] }
+  with Flash = RamFlash.new(shape) {
+    var trial = Trial.new(shape, limit: 4)
+    for _ in 0..100 {
+      action: Action = if rng.chance(0.1) { :remount } else { trial.model.invent_action(edit rng) }
+      patch = bad_patch(shape, rng.below(5))
+      if rng.chance(0.3) { Flash.cut_power_after(rng.below(16), Tear.all[rng.below(5)]) }
+      is_done = with Flash = take patch { trial.step(action) }
+      expect is_done or not Flash.has_power()
+      Flash.restore_power()
+      if not is_done { trial.recover(action) }
+    }
+
+    expect tree_on_chip(shape) == trial.model.tree
+    trial.rig.expect_all_space_back()
   }
 }
 

@@ -2,61 +2,15 @@
 // its cuts.
 
 import random
-import ../flash { Fault, Flash, Geometry }
+import ../flash { Flash, Geometry }
 import ../ram_flash { RamFlash, Tear }
 import ../tinyfs { Volume, WearLimit }
-import ./helpers { BadBlocks, Blank, Patch, long, pattern }
-import ./layout { all_pairs, has_root_moved, pairs_of }
-import ./model { Action, Model }
-import ./rig { Rig, predict, read_only_view, tree_on_chip, view_of }
+import ./helpers { Blank, long, pattern }
+import ./layout { has_root_moved, pairs_of }
+import ./model { Action }
+import ./rig { tree_on_chip }
 import ./space { SpaceAudit }
-
-const geometry = Geometry { block_size: 256, block_count: 48, program_size: 4 }
-
-// A real volume and the model, kept in step. Without an audit, no call may be refused for space.
-unique type Trial { rig: Rig<64>, model: Model, audit: SpaceAudit? = none }
-
-fn Trial.new(shape: Geometry = geometry, limit: WearLimit = 100) -> Trial {
-  Trial { rig: Rig.new(shape, limit), model: Model.new() }
-}
-
-// Returns false if the flash failed, and then the model hasn't taken the action.
-fn Trial.step(edit self, action: Action) -> Bool {
-  outcome = if edit @audit is some(audit) {
-    audit.attempt(edit @rig, @model, action)
-  } else {
-    @rig.attempt(action)
-  }
-
-  match outcome {
-    :refused(:flash_failed) => return false
-    :refused(:no_space) if @audit is not none => @model.run_out_of_space(action)
-    else => expect outcome == predict(edit @model, action)
-  }
-
-  true
-}
-
-// Expects the whole tree to be as it was before the interrupted action, or as it would be after it.
-fn Trial.expect_before_or_after(edit self, action: Action) {
-  before = @model.tree
-  _ = predict(edit @model, action)
-  found = tree_on_chip(@rig.volume.geometry())
-  expect found == before or found == @model.tree
-  _ = predict(edit @model, :remount)
-  @model.tree = found
-}
-
-// Remounts after an interrupted action. Until then, a read-only mount has to give the same answers.
-fn Trial.recover(edit self, action: Action) {
-  (shape, old_paths) = (@rig.volume.geometry(), @model.tree.keys())
-  seen = read_only_view(shape, old_paths)
-  @rig.volume.remount()
-  @expect_before_or_after(action)
-
-  var ordinary = Volume<256, 1>.mount(shape)
-  expect seen == view_of(edit ordinary, old_paths)
-}
+import ./trial { Trial, geometry, nested, sample, until_due }
 
 // Cuts the power at one of the writes that the actions make, and then at one that the next mount
 // makes. Returns how many of those two cuts came about.
@@ -104,19 +58,6 @@ fn survives_every_cut(setup: [Action], actions: [Action], limit: WearLimit = 100
 
   expect first > 0
 }
-
-const sample: List<Action> = [
-  :make_directory("/d"),
-  :make_directory("/d/sub"),
-  :make_directory("/e"),
-  :make_directory("/e/empty"),
-  :save("/a", pattern(600, 1)),
-  :save("/b", []),
-  :save("/d/sub/c", pattern(10, 2)),
-  :save("/e/f", pattern(300, 3)),
-  :save("/e/g", []),
-  :save("/d/{long}", pattern(10, 4)),
-]
 
 test "a file that's saved is whole, old or absent" {
   survives_every_cut(sample, [:save(each("/a", "/new", "/{long}"), pattern(700, 9))])
@@ -172,35 +113,6 @@ test "a file that's renamed is in exactly one place" {
 test "a directory that's renamed is in exactly one place" {
   (from, to) = each(("/d", "/new"), ("/d", "/e/empty"), ("/d", "/{long}"), ("/d/sub", "/e/new"))
   survives_every_cut(sample, [:rename(from, to)])
-}
-
-const nested: List<Action> = [
-  :make_directory("/a"),
-  :make_directory("/a/b"),
-  :make_directory("/a/b/x"),
-  :make_directory("/a/b/y"),
-  :save("/a/b/x/f", [1]),
-  :save("/a/b/y/f", [2]),
-]
-
-// Adds wakes that save a file to the setup, until the next would move a pair of its directory.
-fn until_due(setup: [Action], path: Str) -> List<Action> {
-  with Flash = RamFlash.new(geometry) {
-    var trial = Trial.new(limit: 4), actions = setup.list()
-    wake = [Action.remount, :save(path, [3])]
-    actions.extend(wake)
-    expect actions.all(action => trial.step(action))
-
-    directory = path.cut_last('/').0
-    before = pairs_of(geometry, directory)
-    for _ in 0..8 {
-      expect wake.all(action => trial.step(action))
-      if pairs_of(geometry, directory) != before { return actions }
-      actions.extend(wake)
-    }
-  }
-
-  panic("the directory never moved")
 }
 
 test "a save that moves a directory is all or nothing" {
@@ -364,75 +276,4 @@ test "cuts at random on chips of other shapes, whatever an erase leaves" (seed: 
 test "cuts at random while pairs keep moving" (seed: u64) {
   set_time_limit(120s)
   cut_at_random(seed, 4, 24)
-}
-
-// Refuses to erase eight free blocks in a row, and never one that a directory has.
-fn bad_patch(shape: Geometry, erases_before_it: Int) -> BadBlocks {
-  in_pairs = all_pairs(shape).flat_map(pair => [pair.first, pair.second].list())
-  BadBlocks { patch: Patch { spared: Set.of(in_pairs + [0, 1]), erases_before_it } }
-}
-
-test "any call gets past eight blocks that won't erase, or is cut off as a whole" (seed: u64) {
-  set_time_limit(120s)
-  var rng = random.new(seed)
-  shape = Geometry { block_size: 256, block_count: 200, program_size: [4, 64][rng.below(2)] }
-  with Flash = RamFlash.new(shape) {
-    var trial = Trial.new(shape, limit: 4)
-    for _ in 0..100 {
-      action: Action = if rng.chance(0.1) { :remount } else { trial.model.invent_action(edit rng) }
-      patch = bad_patch(shape, rng.below(5))
-      if rng.chance(0.3) { Flash.cut_power_after(rng.below(16), Tear.all[rng.below(5)]) }
-      is_done = with Flash = take patch { trial.step(action) }
-      expect is_done or not Flash.has_power()
-      Flash.restore_power()
-      if not is_done { trial.recover(action) }
-    }
-
-    expect tree_on_chip(shape) == trial.model.tree
-    trial.rig.expect_all_space_back()
-  }
-}
-
-// Passes calls on to the chip, but fails one read.
-type Glitch { reads_before_it: Int }
-
-Glitch is Flash {
-  forward program, erase
-
-  fn read(edit self, block: u32, offset: Size, edit into: [u8]) fails Fault {
-    @reads_before_it -= 1
-    if @reads_before_it == -1 { fail Fault {} }
-    Flash.read(block, offset, edit into)
-  }
-}
-
-fn survives_every_failed_read(setup: [Action], action: Action, limit: WearLimit = 100) {
-  var reads = 0
-  loop {
-    with Flash = RamFlash.new(geometry) {
-      var trial = Trial.new(geometry, limit)
-      expect (setup + [Action.remount]).all(each => trial.step(each))
-      if with Flash = Glitch { reads_before_it: reads } { trial.step(action) } { break }
-
-      expect trial.rig.attempt(:save("/other", [1])) == :refused(:flash_failed)
-      trial.recover(action)
-      trial.rig.expect_all_space_back()
-    }
-
-    reads += 1
-  }
-
-  expect reads > 0
-}
-
-test "a read that fails does no more harm than a cut" {
-  action =
-    each(Action.save("/{long}", pattern(700)), :rename("/d", "/e/empty"), :remove("/d/{long}"))
-  survives_every_failed_read(sample, action)
-}
-
-test "nor does one that fails during a move" {
-  set_time_limit(120s)
-  path = each("/boots", "/a/b/boots")
-  survives_every_failed_read(until_due(nested, path), :save(path, [4]), limit: 4)
 }

@@ -1,7 +1,7 @@
 import ../flash { Fault, Flash, Geometry }
 import ../ram_flash { RamFlash }
 import ../tinyfs { Volume }
-import ./helpers { WriteProtection, load, pattern }
+import ./helpers { WriteProtection, count_wakes, load, pattern }
 import ./layout { pairs_of }
 
 // Of a long program only the start is kept, and its last kept byte stands for the rest.
@@ -156,5 +156,33 @@ test "those buffers are enough to mount it read-only, if that move is cut off" {
     erases = Flash.usage.erases
     volume.remount()
     expect Flash.usage.erases - erases > 35
+  }
+}
+
+test "every wake finds the one free block" {
+  set_time_limit(120s)
+  geometry = Geometry { block_size: 4096, block_count: 2048, program_size: 8 }
+  with Flash = RamFlash.new(geometry) {
+    var volume = Volume<24, 2>.format(geometry)
+    volume.save("/boots", u32(0).le_bytes())
+    volume.save("/firmware", pattern(8_348_000))
+    count_wakes<24>(geometry, "/boots", 100)
+
+    volume.remount()
+    expect volume.used_blocks() == 2047
+    expect volume.save("/two", pattern(5000)) fails :no_space
+    expect load(edit volume, "/boots") == u32(100).le_bytes()
+    expect load(edit volume, "/firmware") == pattern(8_348_000)
+  }
+}
+
+test "a mount reads only the pairs, however large the files are" {
+  geometry = Geometry { block_size: 4096, block_count: 256, program_size: 16 }
+  with Flash = RamFlash.new(geometry) {
+    Volume<256, 2>.format(geometry).save("/firmware", pattern(each(4, 900_000)))
+    before = Flash.usage
+    _ = Volume<256, 2>.mount(geometry)
+    expect Flash.usage.reads - before.reads <= 5
+    expect Flash.usage.bytes_read - before.bytes_read <= 384
   }
 }

@@ -1,4 +1,4 @@
-// How evenly a chip wears. A wake is a new mount and then one call.
+// When a pair reaches the wear limit, and when it then moves. A wake is a new mount and one call.
 
 import random
 import ../flash { Flash, Geometry }
@@ -24,16 +24,6 @@ test "the limit is 100 after a format or a mount, and a remount keeps it" {
   volume.save("/a", "a")
   volume.remount()
   expect volume.wear_limit() == limit and Storage.mount(geometry).wear_limit() == 100
-}
-
-test "a counter in the root wears no block much" {
-  set_time_limit(120s)
-  _ = Storage.format(geometry)
-  count_wakes<256>(geometry, "/boots", 10_000)
-
-  var volume = Storage.mount(geometry)
-  expect load(edit volume, "/boots") == u32(10_000).le_bytes() and volume.used_blocks() == 5
-  expect Flash.erase_counts.all(count => count <= 700) and Flash.usage.erases <= 21_000
 }
 
 test "with no limit, the root stays where it is" {
@@ -66,35 +56,6 @@ test "an erase counts only if the commit after it is finished" {
   // of them bring one to 100 erases, and the next moves it.
   var volume = Storage.mount(geometry)
   expect finished == 197 and load(edit volume, "/boots") == u32(finished).le_bytes()
-}
-
-test "a counter in a directory with a parent and subdirectories wears no block much" {
-  set_time_limit(120s)
-  var volume = Storage.format(geometry)
-  for path in ["/a", "/a/b", "/a/b/x", "/a/b/y"] { volume.make_directory(path) }
-  for name in ["x", "y"] { volume.save("/a/b/{name}/f", name) }
-  count_wakes<256>(geometry, "/a/b/boots", 10_000)
-
-  volume = Storage.mount(geometry)
-  for name in ["x", "y"] { expect load(edit volume, "/a/b/{name}/f") == name.bytes }
-  expect load(edit volume, "/a/b/boots") == u32(10_000).le_bytes()
-  expect Flash.erase_counts.all(count => count <= 700) and volume.used_blocks() <= 15
-}
-
-test "renames between directories don't make the anchor a hot spot" {
-  set_time_limit(120s)
-  var volume = Storage.format(geometry)
-  for path in ["/in", "/out"] { volume.make_directory(path) }
-  volume.save("/in/f", "f")
-  for _ in 0..5000 {
-    Storage.mount(geometry).rename("/in/f", "/out/f")
-    Storage.mount(geometry).rename("/out/f", "/in/f")
-  }
-
-  volume = Storage.mount(geometry)
-  expect load(edit volume, "/in/f") == "f".bytes and volume.stat("/out/f") is none
-  expect Flash.erase_counts.all(count => count <= 1000)
-  expect Flash.erase_counts[..2].all(count => count <= 130)
 }
 
 test "a full volume goes on working, and its root moves once there's room" {

@@ -1,5 +1,4 @@
-// How evenly restarts wear the free blocks, when much of the chip is taken. A wake is a new mount
-// and then a save.
+// How evenly the blocks wear, with restarts and without. A wake is a new mount and then one call.
 
 import random { Rng }
 import ../flash { Flash, Geometry }
@@ -14,6 +13,45 @@ const fine_geometry = Geometry { block_size: 4096, block_count: 2048, program_si
 type Storage = Volume<256, 2>
 
 with Flash = RamFlash.new(geometry)
+
+test "a counter in the root wears no block much" {
+  set_time_limit(120s)
+  _ = Storage.format(geometry)
+  count_wakes<256>(geometry, "/boots", 10_000)
+
+  var volume = Storage.mount(geometry)
+  expect load(edit volume, "/boots") == u32(10_000).le_bytes() and volume.used_blocks() == 5
+  expect Flash.erase_counts.all(count => count <= 700) and Flash.usage.erases <= 21_000
+}
+
+test "a counter in a directory with a parent and subdirectories wears no block much" {
+  set_time_limit(120s)
+  var volume = Storage.format(geometry)
+  for path in ["/a", "/a/b", "/a/b/x", "/a/b/y"] { volume.make_directory(path) }
+  for name in ["x", "y"] { volume.save("/a/b/{name}/f", name) }
+  count_wakes<256>(geometry, "/a/b/boots", 10_000)
+
+  volume = Storage.mount(geometry)
+  for name in ["x", "y"] { expect load(edit volume, "/a/b/{name}/f") == name.bytes }
+  expect load(edit volume, "/a/b/boots") == u32(10_000).le_bytes()
+  expect Flash.erase_counts.all(count => count <= 700) and volume.used_blocks() <= 15
+}
+
+test "renames between directories don't make the anchor a hot spot" {
+  set_time_limit(120s)
+  var volume = Storage.format(geometry)
+  for path in ["/in", "/out"] { volume.make_directory(path) }
+  volume.save("/in/f", "f")
+  for _ in 0..5000 {
+    Storage.mount(geometry).rename("/in/f", "/out/f")
+    Storage.mount(geometry).rename("/out/f", "/in/f")
+  }
+
+  volume = Storage.mount(geometry)
+  expect load(edit volume, "/in/f") == "f".bytes and volume.stat("/out/f") is none
+  expect Flash.erase_counts.all(count => count <= 1000)
+  expect Flash.erase_counts[..2].all(count => count <= 130)
+}
 
 fn with_firmware<n>(shape: Geometry, size: Size) -> Volume<n, 2> {
   var volume = Volume<n, 2>.format(shape)
@@ -88,40 +126,6 @@ test "wakes wear no block much when one file fills the whole bitmap" {
     volume.remount()
     expect load(edit volume, "/firmware") == pattern(8 << 20)
   }
-}
-
-test "saves beside a large file wear evenly without restarts too" {
-  set_time_limit(120s)
-  var volume = with_firmware<256>(geometry, 700_000)
-  counts = copy Flash.erase_counts
-  for wake in 1..=10_000 { volume.save("/boots", u32(wake).le_bytes()) }
-
-  expect most_erases_since(counts) <= 250
-  expect load(edit volume, "/boots") == u32(10_000).le_bytes()
-  expect load(edit volume, "/firmware") == pattern(700_000)
-}
-
-test "every wake finds the one free block" {
-  set_time_limit(120s)
-  with Flash = RamFlash.new(fine_geometry) {
-    var volume = Volume<24, 2>.format(fine_geometry)
-    volume.save("/boots", u32(0).le_bytes())
-    volume.save("/firmware", pattern(8_348_000))
-    count_wakes<24>(fine_geometry, "/boots", 100)
-
-    volume.remount()
-    expect volume.used_blocks() == 2047
-    expect volume.save("/two", pattern(5000)) fails :no_space
-    expect load(edit volume, "/boots") == u32(100).le_bytes()
-    expect load(edit volume, "/firmware") == pattern(8_348_000)
-  }
-}
-
-test "a mount reads only the pairs, however large the files are" {
-  _ = with_firmware<256>(geometry, each(4, 900_000))
-  before = Flash.usage
-  _ = Storage.mount(geometry)
-  expect Flash.usage.reads - before.reads <= 5 and Flash.usage.bytes_read - before.bytes_read <= 384
 }
 
 test "counters in two directories don't keep going back to the same blocks" {
@@ -235,6 +239,17 @@ test "nor does the one that follows a run of blocks that won't erase" (seed: u64
 
     expect_even_wear(shape, counts, free, pinned: ["/"])
   }
+}
+
+test "saves beside a large file wear evenly without restarts too" {
+  set_time_limit(120s)
+  var volume = with_firmware<256>(geometry, 700_000)
+  counts = copy Flash.erase_counts
+  for wake in 1..=10_000 { volume.save("/boots", u32(wake).le_bytes()) }
+
+  expect most_erases_since(counts) <= 250
+  expect load(edit volume, "/boots") == u32(10_000).le_bytes()
+  expect load(edit volume, "/firmware") == pattern(700_000)
 }
 
 // The ways in which a busy pair comes to have new blocks.

@@ -1,7 +1,7 @@
 import ../flash { Flash, Geometry }
 import ../ram_flash { RamFlash }
 import ../tinyfs { Volume }
-import ./helpers { sorted_names }
+import ./helpers { sorted_names, with_three_pairs }
 
 const geometry = Geometry { block_size: 256, block_count: 128, program_size: 4 }
 
@@ -77,13 +77,6 @@ test "a split with no room for the new directory too changes nothing" {
   if chip.block_count >= 20 { expect volume.make_directory("0001/a") succeeds }
 }
 
-// Makes a root whose 24 entries fill three pairs.
-fn with_three_pairs() -> Small {
-  var volume = Small.format(geometry)
-  for i in 0..24 { volume.make_directory(i.zero_pad(4)) }
-  volume
-}
-
 test "only an empty directory can be removed" {
   var volume = Small.format(geometry)
   for path in ["a", "a/b"] { volume.make_directory(path) }
@@ -96,7 +89,7 @@ test "only an empty directory can be removed" {
 }
 
 test "a pair that's emptied is given back, and room in one that isn't is used again" {
-  var volume = with_three_pairs()
+  var volume = with_three_pairs(geometry)
   for i in 8..16 { volume.remove(i.zero_pad(4)) }
   expect volume.used_blocks() == 2 * 16 + 4
 
@@ -112,47 +105,4 @@ test "a directory isn't empty just because its first pair is" {
   for i in 0..8 { volume.remove("a/{i.zero_pad(4)}") }
   expect volume.remove("a") fails :not_empty
   expect sorted_names(edit volume, "a") == ["0008"]
-}
-
-test "a listing has each entry once, even if they're removed as it goes" {
-  var volume = with_three_pairs(), seen = List<Text>()
-  every_nth = each(1, 2, 100)
-  var listing = volume.list("/")
-  while volume.next_entry(edit listing) is some(entry) {
-    expect entry.kind == :directory
-    seen.push(entry.name())
-    if seen.size % every_nth == 0 { volume.remove(entry.name()) }
-  }
-
-  expect seen.sorted() == List.filled_by(24, i => i.zero_pad(4))
-}
-
-test "a listing isn't misled when its pair's blocks are reused" {
-  var volume = with_three_pairs()
-  var listing = volume.list("/")
-  for _ in 0..10 { _ = volume.next_entry(edit listing) }
-  is_renamed = each(false, true)
-  for i in 8..16 {
-    name = i.zero_pad(4)
-    if is_renamed { volume.rename(name, "0001/{name}") } else { volume.remove(name) }
-  }
-
-  for _ in 0..200 { volume.save("0000/x", "overwrites a free block") }
-
-  for i in 16..24 {
-    expect volume.next_entry(edit listing)?.name() == i.zero_pad(4)
-  }
-
-  expect volume.next_entry(edit listing) is none
-}
-
-test "a listing doesn't carry on in another directory that has taken its path" {
-  var volume = Small.format(geometry)
-  for path in ["logs", "logs/a", "logs/b"] { volume.make_directory(path) }
-  var listing = volume.list("logs")
-  _ = volume.next_entry(edit listing)
-
-  volume.rename("logs", "old-logs")
-  volume.make_directory("logs")
-  expect volume.next_entry(edit listing) fails :not_found
 }

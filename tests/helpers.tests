@@ -36,6 +36,13 @@ pub fn sorted_names<n, m>(edit volume: Volume<n, m>, directory: Str) -> List<Tex
   names.sorted()
 }
 
+// Makes a root whose 24 entries fill three pairs, if a block has 256 bytes.
+pub fn with_three_pairs(geometry: Geometry) -> Volume<8, 2> {
+  var volume = Volume<8, 2>.format(geometry)
+  for i in 0..24 { volume.make_directory(i.zero_pad(4)) }
+  volume
+}
+
 // Each wake mounts with buffers of `n` bytes, and saves its own number, counting from 1.
 pub fn count_wakes<n>(geometry: Geometry, path: Str, wakes: Size, limit: WearLimit? = 100) {
   for wake in 1..=wakes {

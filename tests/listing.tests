@@ -1,11 +1,60 @@
-// Lists a directory while random calls change the tree.
+// What a listing gives while the tree changes under it.
 
 import random { Rng }
 import ../flash { Flash, Geometry }
 import ../ram_flash { RamFlash }
 import ../tinyfs { Volume }
+import ./helpers { list_rest, load, read_rest, sorted_names, with_three_pairs }
+import ./layout { pairs_of }
 import ./model { Action, Model }
 import ./rig { Rig, predict }
+
+const plain_geometry = Geometry { block_size: 256, block_count: 128, program_size: 4 }
+
+with Flash = RamFlash.new(plain_geometry)
+
+test "a listing has each entry once, even if they're removed as it goes" {
+  var volume = with_three_pairs(plain_geometry), seen = List<Text>()
+  every_nth = each(1, 2, 100)
+  var listing = volume.list("/")
+  while volume.next_entry(edit listing) is some(entry) {
+    expect entry.kind == :directory
+    seen.push(entry.name())
+    if seen.size % every_nth == 0 { volume.remove(entry.name()) }
+  }
+
+  expect seen.sorted() == List.filled_by(24, i => i.zero_pad(4))
+}
+
+test "a listing isn't misled when its pair's blocks are reused" {
+  var volume = with_three_pairs(plain_geometry)
+  var listing = volume.list("/")
+  for _ in 0..10 { _ = volume.next_entry(edit listing) }
+  is_renamed = each(false, true)
+  for i in 8..16 {
+    name = i.zero_pad(4)
+    if is_renamed { volume.rename(name, "0001/{name}") } else { volume.remove(name) }
+  }
+
+  for _ in 0..200 { volume.save("0000/x", "overwrites a free block") }
+
+  for i in 16..24 {
+    expect volume.next_entry(edit listing)?.name() == i.zero_pad(4)
+  }
+
+  expect volume.next_entry(edit listing) is none
+}
+
+test "a listing doesn't carry on in another directory that has taken its path" {
+  var volume = Volume<8, 2>.format(plain_geometry)
+  for path in ["logs", "logs/a", "logs/b"] { volume.make_directory(path) }
+  var listing = volume.list("logs")
+  _ = volume.next_entry(edit listing)
+
+  volume.rename("logs", "old-logs")
+  volume.make_directory("logs")
+  expect volume.next_entry(edit listing) fails :not_found
+}
 
 const geometry = Geometry { block_size: 256, block_count: 100, program_size: 4 }
 const listed = "/d"
@@ -142,5 +191,68 @@ test "a file that's replaced before its turn is still listed" {
     })
 
     expect seen == ["a", "settings"]
+  }
+}
+
+const moving_geometry = Geometry { block_size: 256, block_count: 128, program_size: 16 }
+
+test "listings, readers and writers carry on while every pair of their directory moves" {
+  with Flash = RamFlash.new(moving_geometry) {
+    var volume = Volume<64, 4>.format(moving_geometry)
+    volume.set_wear_limit(4)
+    volume.make_directory("/d")
+    files = List.filled_by(30, i => "f{i.zero_pad(2)}")
+    for name in files { volume.save("/d/{name}", "a") }
+
+    var listing = volume.list("/d"), seen = List<Text>()
+    for _ in 0..10 { seen.push(volume.next_entry(edit listing)?.name() else "") }
+    reader = volume.open("/d/f00", :read)
+    writers = [volume.open("/d/f15", :append), volume.open("/d/new", :replace)]
+    for writer in writers { volume.write(writer, "b") }
+
+    var unmoved = pairs_of(moving_geometry, "/d")
+    for round in 0..20 {
+      for name in files {
+        if name != "f15" { volume.save("/d/{name}", [u8(round)]) }
+      }
+
+      pairs = pairs_of(moving_geometry, "/d")
+      unmoved.retain(pair => pairs.has(pair))
+    }
+
+    list_rest(edit volume, edit listing, edit seen)
+    expect unmoved.is_empty() and seen.sorted() == files
+    expect read_rest(edit volume, reader) == "a".bytes
+    for path in ["/d/f15", "/d/new"] { expect volume.save(path, "c") fails :busy }
+    for writer in writers { volume.close(writer) }
+
+    volume = Volume<64, 4>.mount(moving_geometry)
+    expect sorted_names(edit volume, "/d").size == 31
+    expect load(edit volume, "/d/f15") == "ab".bytes and load(edit volume, "/d/new") == "b".bytes
+  }
+}
+
+test "a listing doesn't stray into a directory that has its own one's old path and old blocks" {
+  shape = Geometry { ..moving_geometry, block_count: 17 }
+  with Flash = RamFlash.new(shape) {
+    var volume = Volume<256, 2>.format(shape)
+    volume.set_wear_limit(4)
+    volume.make_directory("/d")
+    var listing = volume.list("/d")
+    origin = pairs_of(shape, "/d")
+    while pairs_of(shape, "/d") == origin { volume.save("/d/f", []) }
+
+    volume.set_wear_limit(none)
+    volume.rename("/d", "/old")
+    var rng = random.new(1)
+    for _ in 0..200 {
+      volume.make_directory("/d")
+      if pairs_of(shape, "/d") == origin { break }
+      volume.remove("/d")
+      volume.save("/other", List.filled(rng.below(2), u8(0)))  // This varies which blocks pair up.
+    }
+
+    expect pairs_of(shape, "/d") == origin
+    expect volume.next_entry(edit listing) fails :not_found
   }
 }

@@ -1,12 +1,11 @@
 // When a pair reaches the wear limit, and when it then moves. A wake is a new mount and one call.
 
-import random
 import ../flash { Flash, Geometry }
 import ../ram_flash { RamFlash, Tear }
 import ../tinyfs { Volume }
 import ./calls { Call }
-import ./helpers { count_wakes, list_rest, load, read_rest, sorted_names }
-import ./layout { has_root_moved, pairs_of }
+import ./helpers { count_wakes, load }
+import ./layout { has_root_moved }
 
 const geometry = Geometry { block_size: 4096, block_count: 256, program_size: 16 }
 const small_geometry = Geometry { block_size: 256, block_count: 128, program_size: 16 }
@@ -69,67 +68,6 @@ test "a full volume goes on working, and its root moves once there's room" {
   before = copy Flash.erase_counts
   count_wakes<256>(shape, "/boots", 1000)
   for block in 0..2 { expect Flash.erase_counts[block] - before[block] <= 150 }
-}
-
-test "listings, readers and writers carry on while every pair of their directory moves" {
-  with Flash = RamFlash.new(small_geometry) {
-    var volume = Volume<64, 4>.format(small_geometry)
-    volume.set_wear_limit(4)
-    volume.make_directory("/d")
-    names = List.filled_by(30, i => "f{i.zero_pad(2)}")
-    for name in names { volume.save("/d/{name}", "a") }
-
-    var listing = volume.list("/d"), seen = List<Text>()
-    for _ in 0..10 { seen.push(volume.next_entry(edit listing)?.name() else "") }
-    reader = volume.open("/d/f00", :read)
-    writers = [volume.open("/d/f15", :append), volume.open("/d/new", :replace)]
-    for writer in writers { volume.write(writer, "b") }
-
-    var unmoved = pairs_of(small_geometry, "/d")
-    for round in 0..20 {
-      for name in names {
-        if name != "f15" { volume.save("/d/{name}", [u8(round)]) }
-      }
-
-      pairs = pairs_of(small_geometry, "/d")
-      unmoved.retain(pair => pairs.has(pair))
-    }
-
-    list_rest(edit volume, edit listing, edit seen)
-    expect unmoved.is_empty() and seen.sorted() == names
-    expect read_rest(edit volume, reader) == "a".bytes
-    for path in ["/d/f15", "/d/new"] { expect volume.save(path, "c") fails :busy }
-    for writer in writers { volume.close(writer) }
-
-    volume = Volume<64, 4>.mount(small_geometry)
-    expect sorted_names(edit volume, "/d").size == 31
-    expect load(edit volume, "/d/f15") == "ab".bytes and load(edit volume, "/d/new") == "b".bytes
-  }
-}
-
-test "a listing doesn't stray into a directory that has its own one's old path and old blocks" {
-  shape = Geometry { ..small_geometry, block_count: 17 }
-  with Flash = RamFlash.new(shape) {
-    var volume = Storage.format(shape)
-    volume.set_wear_limit(4)
-    volume.make_directory("/d")
-    var listing = volume.list("/d")
-    origin = pairs_of(shape, "/d")
-    while pairs_of(shape, "/d") == origin { volume.save("/d/f", []) }
-
-    volume.set_wear_limit(none)
-    volume.rename("/d", "/old")
-    var rng = random.new(1)
-    for _ in 0..200 {
-      volume.make_directory("/d")
-      if pairs_of(shape, "/d") == origin { break }
-      volume.remove("/d")
-      volume.save("/other", List.filled(rng.below(2), u8(0)))  // This varies which blocks pair up.
-    }
-
-    expect pairs_of(shape, "/d") == origin
-    expect volume.next_entry(edit listing) fails :not_found
-  }
 }
 
 test "a due root moves just when eight blocks are free besides the call's own" {

@@ -46,7 +46,7 @@ test "a draft reads as its front and then the rest of its base, which stays as i
   expect contents(edit original, edit device) == counting(1000)
 }
 
-test "the front stays open after it's promoted, unless it had to be padded" {
+test "a draft's front stays open after it's promoted, unless it had to be padded" {
   var device = Device<16>.new(geometry), draft = Draft<16>.new(SkipList {})
   size = each(20..24)
   extend(edit draft, edit device, counting(size))
@@ -55,7 +55,7 @@ test "the front stays open after it's promoted, unless it had to be padded" {
   expect draft.base.size == size and contents(edit draft, edit device) == counting(size)
 }
 
-test "shrinking takes no block" {
+test "shrinking a draft takes no block" {
   var device = Device<16>.new(geometry), draft = Draft<16>.new(SkipList {})
   extend(edit draft, edit device, counting(601))
   size = each(0, 1, 256, 257, 600)

@@ -7,7 +7,7 @@ fn allocate_one(edit lookahead: Lookahead<1>, used: [u32]) -> u32 {
   })
 }
 
-test "it hands out only free blocks, and refuses only when there are none" (
+test "the allocator hands out only free blocks, and refuses only when there are none" (
   block_count: SmallCount,
   seed: u32,
   steps: List<Step>,
@@ -30,7 +30,7 @@ test "it hands out only free blocks, and refuses only when there are none" (
   }
 }
 
-test "it goes round the whole volume before it reuses a block" {
+test "the allocator goes round the whole volume before it reuses a block" {
   var lookahead = Lookahead<1>.new(20, u32(each(0..20)))
   first = Int(allocate_one(edit lookahead, []))
   for turn in 1..45 {

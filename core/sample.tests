@@ -9,7 +9,7 @@ fn choose_among(block_count: BlockCount, seed: u32, is_free: fn(Int) -> Bool) ->
   sample.choose()
 }
 
-test "it never chooses a marked block, and misses no free one on a small chip" (
+test "a sample never chooses a marked block, and misses no free one on a small chip" (
   free: List<u16>,
   seed: u32,
 ) {
@@ -49,7 +49,7 @@ fn Layout.rank(self, block: Int, block_count: Int) -> Int? {
   if 0 <= rank < tenth { rank } else { none }
 }
 
-test "with a tenth free it finds a block, and favors no part of the free ones" {
+test "with a tenth free a sample finds a block, and favors no part of the free ones" {
   set_time_limit(120s)
   (layout, block_count) = (each(Layout.all), each(250, 300, 2600, 65_536, 0xffff_ffff))
 

@@ -89,7 +89,7 @@ test "any of a thousand blocks is found in at most twenty reads" {
   }
 }
 
-test "each block is visited once" {
+test "each block of a list is visited once" {
   var device = Device<16>.new(geometry), visited = List<u32>()
   blocks = each(0..10)
   build(edit device, blocks).each_block(edit device, block => visited.push(block))

@@ -1,6 +1,6 @@
 import ../flash { Flash, Geometry }
 import ../ram_flash { RamFlash, Tear }
-import ./record { Contents, Rename, Place }
+import ./record { Contents, Place, Rename }
 import ./skip_list { SkipList }
 
 const geometry = Geometry { block_size: 2048, block_count: 4, program_size: 16 }

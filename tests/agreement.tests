@@ -33,13 +33,15 @@ test "with plenty of space, every call agrees with the model" (seed: u64) {
   with Flash = RamFlash.new(geometry) { compare(Rig<16>.new(geometry), seed, 300) }
 }
 
-test "it agrees on a chip that's often full, and wider than its bitmap" (seed: u64) {
+test "calls agree with the model on a chip that's often full, and wider than its bitmap" (
+  seed: u64,
+) {
   set_time_limit(120s)
   geometry = Geometry { block_size: 256, block_count: 12 + Int(seed % 30) }
   with Flash = RamFlash.new(geometry) { compare(Rig<2>.new(geometry), seed, 300, may_fill: true) }
 }
 
-test "it agrees on chips of other shapes" {
+test "calls agree with the model on chips of many shapes" {
   set_time_limit(120s)
   (block_size, program_size) =
     each((256, 16), (256, 256), (264, 8), (512, 128), (4096, 1), (4096, 16), (4096, 256))
@@ -47,7 +49,9 @@ test "it agrees on chips of other shapes" {
   with Flash = RamFlash.new(geometry) { compare(Rig<256>.new(geometry), each(u64(1), 2), 500) }
 }
 
-test "it agrees while pairs keep moving, on a chip that's sometimes without room" (seed: u64) {
+test "calls agree with the model while pairs keep moving, or sometimes have no room to" (
+  seed: u64,
+) {
   set_time_limit(120s)
   geometry = Geometry { block_size: 256, block_count: 20 + Int(seed % 60), program_size: 4 }
   with Flash = RamFlash.new(geometry) {
@@ -55,7 +59,7 @@ test "it agrees while pairs keep moving, on a chip that's sometimes without room
   }
 }
 
-test "a read-only volume agrees too, even if its pairs are due to move" (seed: u64) {
+test "a read-only volume agrees with the model, even if its pairs are due to move" (seed: u64) {
   set_time_limit(120s)
   geometry = Geometry { block_size: 256, block_count: 500, program_size: 128 }
   with Flash = RamFlash.new(geometry) {

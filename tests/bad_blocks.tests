@@ -30,7 +30,7 @@ test "every wake gets past a block that won't erase" {
   }
 }
 
-test "a file gets past eight in a row, and takes every good block" {
+test "a file gets past eight blocks in a row that won't erase, and takes every good block" {
   with Flash = BadBlocks { unerasable: blocks(100, 8) } {
     var volume = Storage.format(geometry)
     volume.save("/firmware", pattern(1_000_000))
@@ -44,7 +44,7 @@ test "a file gets past eight in a row, and takes every good block" {
   }
 }
 
-test "a call gets past 32 in a row, and soon gives up if the chip has stopped erasing" {
+test "a call gets past 32 bad blocks in a row, and soon gives up if the chip has stopped erasing" {
   set_time_limit(120s)
   var volume = Storage.format(geometry)
   volume.save("/firmware", pattern(900_000))
@@ -174,7 +174,7 @@ test "no call's retries keep taking the blocks that won't program" (seed: u64) {
   }
 }
 
-test "nor do those of a file that needs up to all of the good blocks" (seed: u64) {
+test "a retry gets past a block that won't program, even if it needs all the others" (seed: u64) {
   set_time_limit(120s)
   var rng = random.new(seed)
   shape = Geometry { block_size: 256, block_count: rng.between(20, 300) }

@@ -2,7 +2,7 @@
 
 import random { Rng }
 import ../core/device { Device }
-import ../core/record { Address, Contents, Identity, Rename, Place, Record }
+import ../core/record { Address, Contents, Identity, Place, Record, Rename }
 import ../core/skip_list { SkipList }
 import ../core/store { Store, anchor }
 import ../core/tree
@@ -160,7 +160,7 @@ const shapes: List<Geometry> = [
   Geometry { block_size: 2048, block_count: 16, program_size: 16 },
 ]
 
-test "nor do they on chips of other shapes, or when reads differ from time to time" (seed: u64) {
+test "damage and misreads cause no panic or endless loop on chips of many shapes" (seed: u64) {
   set_time_limit(120s)
   var rng = random.new(seed)
   for shape in shapes {
@@ -171,7 +171,7 @@ test "nor do they on chips of other shapes, or when reads differ from time to ti
   }
 }
 
-test "nor do they while pairs keep moving" (seed: u64) {
+test "damage and misreads cause no panic or endless loop while pairs keep moving" (seed: u64) {
   set_time_limit(120s)
   var rng = random.new(seed)
   shape = Geometry { block_size: 256, block_count: 64, program_size: 128 }
@@ -211,7 +211,7 @@ test "a file that points off the chip is reported, and can be removed" {
   expect volume.save("b", "x") succeeds
 }
 
-test "such a file can be removed from a pair that's due to rename" {
+test "a file that points off the chip can be removed from a pair that's due to move" {
   var volume = Volume<4, 1>.format(geometry)
   for _ in 0..10 { forge(anchor, :next(none)) }
   forge(anchor, :add(0, :file(SkipList { head: 24, size: 1000 }), 1))

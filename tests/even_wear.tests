@@ -225,7 +225,7 @@ test "no free block gets three times its share, whichever files each wake saves"
   }
 }
 
-test "nor does the one that follows a run of blocks that won't erase" (seed: u64) {
+test "the block after a run that won't erase doesn't get three times its share" (seed: u64) {
   set_time_limit(120s)
   var rng = random.new(seed)
   shape = Geometry { block_size: 256, block_count: rng.between(32, 64) }
@@ -241,7 +241,7 @@ test "nor does the one that follows a run of blocks that won't erase" (seed: u64
   }
 }
 
-test "saves beside a large file wear evenly without restarts too" {
+test "without restarts, saves beside a large file wear evenly" {
   set_time_limit(120s)
   var volume = with_firmware<256>(geometry, 700_000)
   counts = copy Flash.erase_counts
@@ -269,7 +269,7 @@ fn Renewal.round(self, edit volume: Storage) {
   if self == :new_directory { volume.remove("/d") }
 }
 
-test "nor does any without restarts, whatever the count of free blocks" {
+test "without restarts, no block gets three times its share, whatever the count of free blocks" {
   set_time_limit(120s)
   (renewal, free) = (each(Renewal.all), each(16..64))
   shape = Geometry { block_size: 256, block_count: free + 2, program_size: 256 }

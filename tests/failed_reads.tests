@@ -45,7 +45,7 @@ test "a read that fails does no more harm than a cut" {
   survives_every_failed_read(sample, action)
 }
 
-test "nor does one that fails during a move" {
+test "a read that fails during a move does no more harm than a cut" {
   set_time_limit(120s)
   path = each("/boots", "/a/b/boots")
   survives_every_failed_read(until_due(nested, path), :save(path, [4]), limit: 4)

@@ -19,7 +19,7 @@ test "a saved file is there after a restart" {
   expect volume.used_blocks() == 2 + blocks
 }
 
-test "each mode does what it says" {
+test "each mode of opening a file does what it says" {
   (mode, expected) = each((Mode.update, "XYc"), (Mode.append, "abcXY"), (Mode.replace, "XY"))
   var volume = Small.format(geometry)
   volume.save("old", "abc")

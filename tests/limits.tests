@@ -128,7 +128,7 @@ test "a directory moves with the smallest buffers, however deep it is and howeve
   }
 }
 
-test "those buffers are enough to mount it read-only, if that move is cut off" {
+test "the smallest buffers mount a deep and wide tree read-only, after its move is cut off" {
   geometry = Geometry { block_size: 256, block_count: 300 }
   with Flash = RamFlash.new(geometry) {
     var volume = Volume<1, 1>.format(geometry)

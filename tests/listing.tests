@@ -136,7 +136,7 @@ test "a listing has each lasting name once, or fails if its directory has gone" 
   }
 }
 
-test "so it does while pairs keep moving" (seed: u64) {
+test "a listing has each lasting name once while pairs keep moving" (seed: u64) {
   set_time_limit(120s)
   var rng = random.new(seed)
 

@@ -120,14 +120,14 @@ test "a save that moves a directory is all or nothing" {
   survives_every_cut(until_due(nested, "/a/b/boots"), [:save("/a/b/boots", [4])], limit: 4)
 }
 
-test "so is one that moves the root, for the first time or again" {
+test "a save that moves the root is all or nothing, for the first time or again" {
   set_time_limit(120s)
   var setup = until_due(nested, "/boots")
   if each(false, true) { setup = until_due(setup, "/boots") }
   survives_every_cut(setup, [:save("/boots", [4])], limit: 4)
 }
 
-test "so is one that moves any pair of a chain, when each has a subdirectory" {
+test "a save that moves any pair of a chain is all or nothing, when each has a subdirectory" {
   set_time_limit(120s)
 
   // Two of these names fill a pair.
@@ -163,7 +163,7 @@ test "a rename moves the root, its source, its target and the directory itself" 
   }
 }
 
-test "that rename is all or nothing too" {
+test "a rename that moves four pairs is all or nothing" {
   set_time_limit(120s)
   survives_every_cut(with_four_due(), [four_way_rename], limit: 4)
 }
@@ -218,7 +218,8 @@ test "formatting a volume whose root has moved leaves it whole or empty" {
   }
 }
 
-test "a long life with cuts at random" (seed: u64) with Flash = RamFlash.new(geometry) {
+test "a volume lives through a long run of cuts at random" (seed: u64)
+    with Flash = RamFlash.new(geometry) {
   set_time_limit(120s)
   var trial = Trial.new(), rng = random.new(seed), cuts = 0
   trial.audit = SpaceAudit.new()
@@ -268,12 +269,12 @@ fn cut_at_random(seed: u64, limit: WearLimit, reach: Size) {
   }
 }
 
-test "cuts at random on chips of other shapes, whatever an erase leaves" (seed: u64) {
+test "calls are all or nothing on chips of many shapes, whatever an erase leaves" (seed: u64) {
   set_time_limit(120s)
   cut_at_random(seed, 100, 12)
 }
 
-test "cuts at random while pairs keep moving" (seed: u64) {
+test "calls that are cut at random are all or nothing while pairs keep moving" (seed: u64) {
   set_time_limit(120s)
   cut_at_random(seed, 4, 24)
 }

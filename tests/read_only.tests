@@ -38,7 +38,7 @@ test "a read-only mount reads files, paths, listings and the count of blocks" {
   }
 }
 
-test "it refuses every change, whatever the paths are" {
+test "a read-only volume refuses every change, whatever the paths are" {
   install()
   with Flash = WriteProtection {} {
     var volume = Storage.mount_read_only(geometry)
@@ -59,7 +59,7 @@ test "it refuses every change, whatever the paths are" {
   }
 }
 
-test "an open file and a listing carry on after a refusal" {
+test "an open file and a listing carry on after a read-only volume refuses a change" {
   install()
   with Flash = WriteProtection {} {
     var volume = Storage.mount_read_only(geometry), buffer = [u8(0); 10]
@@ -78,7 +78,7 @@ test "an open file and a listing carry on after a refusal" {
   }
 }
 
-test "writing to a reader or resizing it still closes it, and no other" {
+test "on a read-only volume, writing to a reader or resizing it closes it, and no other" {
   install()
   with Flash = WriteProtection {} {
     var volume = Storage.mount_read_only(geometry)
@@ -110,7 +110,7 @@ test "a remount stays read-only and keeps the wear limit, and an ordinary mount 
   expect writable.save("/new", "x") succeeds
 }
 
-test "it stays read-only after a fault, and after a remount that fails" {
+test "a volume stays read-only after a fault, and after a remount that fails" {
   install()
   var volume = Storage.mount_read_only(geometry)
   Flash.cut_power_after(0, :unchanged)
@@ -130,7 +130,7 @@ test "it stays read-only after a fault, and after a remount that fails" {
   }
 }
 
-test "it reads a volume whose directories have moved" {
+test "a read-only mount reads a volume whose directories have moved" {
   install()
   for wake in 1..=1000 {
     var volume = Storage.mount(geometry)
@@ -147,7 +147,7 @@ test "it reads a volume whose directories have moved" {
   }
 }
 
-test "a blank chip is still unformatted, and another geometry is still wrong" {
+test "to a read-only mount, a blank chip is unformatted and another geometry is wrong" {
   with Flash = WriteProtection {} {
     expect Storage.mount_read_only(geometry) fails :not_formatted
   }

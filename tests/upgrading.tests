@@ -100,7 +100,7 @@ test "an old chip's cut-off rename is settled by a mount, which leaves its due r
   }
 }
 
-test "a read-only mount sees that rename as it will be settled" {
+test "a read-only mount sees an old chip's cut-off rename as it will be settled" {
   with Flash = old_chip_with_cut_rename(each(0..rename_writes)) {
     paths: List<Text> = ["/a/b/x", "/a/z"]
     seen = read_only_view(small_geometry, paths)

@@ -14,7 +14,7 @@ type Storage = Volume<256, 2>
 
 with Flash = RamFlash.new(geometry)
 
-test "the limit is 100 after a format or a mount, and a remount keeps it" {
+test "the wear limit is 100 after a format or a mount, and a remount keeps it" {
   var volume = Storage.format(geometry)
   expect volume.wear_limit() == 100
 
@@ -25,14 +25,14 @@ test "the limit is 100 after a format or a mount, and a remount keeps it" {
   expect volume.wear_limit() == limit and Storage.mount(geometry).wear_limit() == 100
 }
 
-test "with no limit, the root stays where it is" {
+test "with no wear limit, the root stays where it is" {
   set_time_limit(120s)
   _ = Storage.format(geometry)
   count_wakes<256>(geometry, "/boots", 10_000, limit: none)
   expect Flash.erase_counts[..2] == [5001, 5001] and Storage.mount(geometry).used_blocks() == 3
 }
 
-test "an erase counts only if the commit after it is finished" {
+test "an erase counts as wear only if the commit after it is finished" {
   set_time_limit(120s)
   (cuts, tear) = (each(0, 9), each(Tear.all))
   Storage.format(geometry).save("/boots", u32(0).le_bytes())

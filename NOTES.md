@@ -31,13 +31,11 @@ Rules 1 to 3 are about a chip that keeps the guarantees in flash.stet, and keeps
 - Writing past the end of a file, or resizing it upward, fills the gap with zeros.
 - Paths start from the root, and extra slashes are ignored. `.` and `..` are refused. Names are compared
   byte for byte.
-- A name has at most 255 bytes, and at most half a block less 12.
 - A rename replaces a file with a file, or an empty directory with a directory.
 - Listings are in no special order. A directory that a rename replaces counts as having gone and come. A
   listing fails with `:not_found` if its directory has been renamed, even if another has taken its path.
 
 ### Space and wear
-- A block has from 256 bytes to 1 MiB, and a file is smaller than 4 GiB. Those come from the format.
 - Removing a file and cutting one short need no free block. A new directory needs two, and so does any
   call that splits one, so those can be refused while a block or three are free, after erasing them.
 - A split leaves the older entries where they are. The entry that would overfill half a block starts the
@@ -59,9 +57,7 @@ Rules 1 to 3 are about a chip that keeps the guarantees in flash.stet, and keeps
   leave a chip that's `:wrong_geometry` for both, until it's formatted again. A first format that's cut
   off leaves the chip `:not_formatted` or empty.
 - A volume that has lost the headers of both blocks 0 and 1 is `:not_formatted`, like a blank chip.
-- If a chip's block size changes, a cut can let the old size find a stale root.
-- Decay needn't be told from a cut. A log that's damaged or misread loses its commits from there on, and the
-  next change compacts what's left. So one flipped bit can silently take a directory back to an earlier state
-  or to blocks that it has left, be copied under a good checksum, or make an ordinary mount `:corrupt`. A
-  read-only mount can't enter a directory whose link to its parent is wrong. A byte may be programmed twice
-  if damage gives a block two owners, or if a log is damaged on a chip whose erased bytes don't all read alike.
+- A log that's damaged or misread loses its commits from there on, and the next change compacts what's left.
+  Besides the README's limits, one flipped bit can take a directory back to blocks that it has left, or be
+  copied under a good checksum. A read-only mount can't enter a directory whose link is wrong. A byte may be
+  programmed twice if damage gives a block two owners, or a damaged log's erased bytes don't all read alike.

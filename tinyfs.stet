@@ -17,9 +17,9 @@ import ./core/errors
 import ./core/links
 import ./core/log
 import ./core/lookahead { Lookahead }
-import ./core/renames
-import ./core/record { Address, Contents, Identity, Place, Record }
 import ./core/moves
+import ./core/record { Address, Contents, Identity, Place, Record }
+import ./core/renames
 import ./core/sample
 import ./core/skip_list { FileSize, SkipList }
 import ./core/store { NewPair, Store, anchor }

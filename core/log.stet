@@ -4,7 +4,7 @@
 import crc
 import ./device { Device, Erased, Writer }
 import ./errors { Error }
-import ./record { Address, Contents, FoundHeader, Header, Identity, Rename, Place, Record }
+import ./record { Address, Contents, FoundHeader, Header, Identity, Place, Record, Rename }
 
 const no_id: u32 = 1 << 16
 

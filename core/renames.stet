@@ -12,7 +12,7 @@
 
 import ./directory { Found, Key, Lookup }
 import ./log
-import ./record { Address, Record, Rename, Place }
+import ./record { Address, Place, Record, Rename }
 import ./store { Assumed, Store }
 
 // Whether the entry can take the name `key` and stay in its pair. `target` is what has that name.

@@ -66,7 +66,7 @@ fn Volume.survey(
   }
 
   // A refused program leaves no trace on the chip. Going on from the last seed is what makes a
-  // remount start from another block.
+  // remount start from another block. The generation goes on too, since listings outlast a remount.
   var seed = @lookahead.seed, last_epoch = store.no_epoch, generation = @generation
   tree.walk(edit @store, on_wrong_link, (edit _, pair) => {
     note_epoch(edit last_epoch, pair)
